@@ -1,0 +1,114 @@
+// Splits the notes into entries. Each line is a keyword and a value, and indentation means nothing.
+import unicode
+import ./camera { Count, Kind, Side }
+
+pub data Mistake { line: Int, message: Text }
+
+// A name as it's written, before anything has looked it up.
+pub data Mention { name: Text, line: Int }
+
+pub data Entry {
+  name: Text,
+  line: Int,
+  kind: Kind,
+  side: Side? = none,
+  count: Count? = none,
+  inside: Mention? = none,
+  covers: List<Mention> = [],
+  holds: List<Mention> = [],
+  opens_in_place: Bool = false,
+  remarks: List<Text> = [],
+}
+
+pub data Notes { title: Text? = none, entries: List<Entry> = [] }
+
+type Line { number: Int, keyword: Text, value: Text }
+
+pub fn parse(text: Str) -> Notes {
+  var notes = Notes {}
+  for index, written in text.lines() {
+    line = split_line(index + 1, written) else continue
+    if line.keyword == "camera" {
+      if notes.title is not none { fail line.mistake("the camera already has a name") }
+      notes.title = line.value
+    } else if line.keyword == "screw" {
+      notes.entries.push(Entry { ..line.entry(:screws), count: 1 })
+    } else if Kind.from_name(line.keyword) is some(kind) {
+      notes.entries.push(line.entry(kind))
+    } else if notes.entries.is_empty() {
+      fail line.mistake("expected camera, part, assembly, screw, screws or small")
+    } else {
+      notes.entries[notes.entries.size - 1].add_detail(line)
+    }
+  }
+
+  notes
+}
+
+// Returns none for a blank line or a comment.
+fn split_line(number: Int, written: Str) -> Line? {
+  words = unicode.words(written)
+  keyword = try words.first()
+  if keyword.starts_with("#") { return none }
+
+  line = Line { number, keyword: keyword.lower_ascii(), value: words[1..].join(" ") }
+  if words.any(word => word.char_list().any(c => c.is_unsafe_to_print())) {
+    fail line.mistake("this line has a control character")
+  }
+
+  if line.value.is_empty() { fail line.mistake("expected something after \"{keyword}\"") }
+  line
+}
+
+fn Line.mistake(self, message: Str) -> Mistake { Mistake { line: @number, message } }
+
+fn Line.entry(self, kind: Kind) -> Entry {
+  if @value.has(',') {
+    fail @mistake("a name can't have a comma, since commas separate names")
+  }
+
+  Entry { name: @value, line: @number, kind }
+}
+
+fn Line.mentions(self) -> List<Mention> {
+  names = @value.split(',').map(name => name.trim())
+  if names.any(name => name.is_empty()) { fail @mistake("a name is missing beside a comma") }
+  names.map(name => Mention { name, line: @number })
+}
+
+fn Entry.add_detail(edit self, line: Line) {
+  match line.keyword {
+    "side" => {
+      if @side is not none { fail line.mistake("\"{@name}\" already has a side") }
+      @side = Side.from_name(line.value.lower_ascii())
+        else fail line.mistake("a side is top, bottom, front, back, left or right")
+    }
+    "count" => {
+      if not @kind.goes_in_tray {
+        fail line.mistake("only screws and small parts have a count")
+      }
+
+      if @count is not none { fail line.mistake("\"{@name}\" already has a count") }
+      @count = parse_count(line.value) else fail line.mistake("a count is a whole number from 1 up")
+    }
+    "in" => {
+      if @kind is :screws {
+        fail line.mistake("screws go with what they hold, so leave out \"in\"")
+      }
+
+      if @inside is not none { fail line.mistake("\"{@name}\" is already in an assembly") }
+      @inside = Mention { name: line.value, line: line.number }
+    }
+    "opens" => {
+      if line.value.lower_ascii() != "in place" { fail line.mistake("expected \"opens in place\"") }
+      if @kind is not :assembly { fail line.mistake("only an assembly can be opened") }
+      @opens_in_place = true
+    }
+    "covers" => @covers.append(line.mentions())
+    "holds" => @holds.append(line.mentions())
+    "note" => @remarks.push(line.value)
+    else => fail line.mistake("\"{line.keyword}\" isn't a keyword")
+  }
+}
+
+fn parse_count(text: Str) -> Count? { Count.of(try text.to_int()) }

@@ -1,0 +1,79 @@
+// Returns the mistake in these notes, in the form "3: what's wrong".
+fn mistake_in(text: Str) -> Text {
+  _ = parse(text) catch e { return "{e.line}: {e.message}" }
+  "none"
+}
+
+test "every keyword is read" {
+  notes = parse("""
+    # A comment.
+    camera Kestrel 35
+
+    assembly lens
+      side front
+      in lens board
+      opens in place
+      covers shutter, flash wire
+      covers shim
+    screws lens screws
+      count 3
+      holds lens
+      note Use a #00 driver.
+    """)
+  expect notes.title == "Kestrel 35"
+  expect notes.entries == [
+    Entry {
+      name: "lens",
+      line: 4,
+      kind: :assembly,
+      side: :front,
+      inside: Mention { name: "lens board", line: 6 },
+      opens_in_place: true,
+      covers: [
+        Mention { name: "shutter", line: 8 },
+        Mention { name: "flash wire", line: 8 },
+        Mention { name: "shim", line: 9 },
+      ],
+    },
+    Entry {
+      name: "lens screws",
+      line: 10,
+      kind: :screws,
+      count: 3,
+      holds: [Mention { name: "lens", line: 12 }],
+      remarks: ["Use a #00 driver."],
+    },
+  ]
+}
+
+test "case, spacing and line endings don't matter" {
+  expect parse("\u{feff}Part\t top   cover \r\nSIDE Top\r\n") == parse("part top cover\nside top")
+}
+
+test "a single screw needs no count" { expect parse("screw a").entries[0].count == 1 }
+
+test "a mistake names its line" {
+  expect mistake_in("side top") == "1: expected camera, part, assembly, screw, screws or small"
+  expect mistake_in("\npart") == "2: expected something after \"part\""
+  expect mistake_in("part a\u{1b}[2J") == "1: this line has a control character"
+  expect mistake_in("part a, b") == "1: a name can't have a comma, since commas separate names"
+  expect mistake_in("part a\ncovers b,") == "2: a name is missing beside a comma"
+  expect mistake_in("part a\ncover b") == "2: \"cover\" isn't a keyword"
+  expect mistake_in("part a\nside up") == "2: a side is top, bottom, front, back, left or right"
+  expect mistake_in("part a\ncount 2") == "2: only screws and small parts have a count"
+  expect mistake_in("screw a\nin b") == "2: screws go with what they hold, so leave out \"in\""
+  expect mistake_in("part a\nopens in place") == "2: only an assembly can be opened"
+  expect mistake_in("assembly a\nopens later") == "2: expected \"opens in place\""
+}
+
+test "a count is a positive whole number" {
+  count = each("0", "-1", "2.5", "two", "99999999999999999999")
+  expect mistake_in("screws a\ncount {count}") == "2: a count is a whole number from 1 up"
+}
+
+test "a second value never silently replaces the first" {
+  expect mistake_in("camera a\ncamera b") == "2: the camera already has a name"
+  expect mistake_in("part a\nside top\nside back") == "3: \"a\" already has a side"
+  expect mistake_in("screw a\ncount 2") == "2: \"a\" already has a count"
+  expect mistake_in("part a\nin b\nin c") == "3: \"a\" is already in an assembly"
+}
