@@ -1,4 +1,5 @@
 // What the notes say about one camera.
+import unicode
 
 // The side of the camera that has to face up to get at an item.
 pub type Side = top | bottom | front | back | left | right
@@ -12,3 +13,37 @@ pub table Kind | goes_in_tray: Bool {
 }
 
 pub type Count = Int where it >= 1
+
+// A position in `Camera.items`.
+pub type Id = Size
+
+// One entry of the notes. A set of screws that come out together is one item.
+pub data Item {
+  name: Text,
+  kind: Kind,
+  side: Side,
+  count: Count = 1,
+  within: List<Id> = [],  // The assemblies around it, innermost first.
+  opens_in_place: Bool = false,
+  remark: Text = "",
+}
+
+pub type Relation = covers | holds
+
+// The blocker covers or holds the blocked item. Neither of them is inside the other.
+pub data Link { blocker: Id, relation: Relation, blocked: Id }
+
+pub data Camera { title: Text?, items: List<Item>, links: List<Link> }
+
+pub fn Camera.find(self, name: Str) -> Id? {
+  key = name_key(name)
+  @items.find_where(item => name_key(item.name) == key)
+}
+
+// Names are the same if they differ only in case or spacing.
+pub fn name_key(name: Str) -> Text { unicode.name_key(unicode.words(name).join(" ")) }
+
+// Whether lifting `unit` out whole would take `item` with it. Everything carries itself.
+pub fn Camera.carries(self, unit: Id, item: Id) -> Bool {
+  unit == item or (@items.get(item) is some(found) and found.within.has(unit))
+}
