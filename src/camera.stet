@@ -47,3 +47,6 @@ pub fn name_key(name: Str) -> Text { unicode.name_key(unicode.words(name).join("
 pub fn Camera.carries(self, unit: Id, item: Id) -> Bool {
   unit == item or (@items.get(item) is some(found) and found.within.has(unit))
 }
+
+// The target is uncovered, and only comes off itself if `removes_target` is set.
+pub data Job { target: Id, removes_target: Bool = false }

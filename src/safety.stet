@@ -1,0 +1,102 @@
+// Says when a list of removals is safe and does the job. It knows nothing of how plans are found,
+// so a slip in the planner can't change what counts as safe.
+import ./camera { Camera, Id, Job, Link }
+
+// Nothing comes off twice, or while it's hidden or fastened, and at the end the job is done.
+pub spec fn is_safe(camera: Camera, job: Job, removals: [Id]) -> Bool {
+  (every at in 0..removals.size { can_come_off(camera, removals[..at], removals[at]) })
+    and is_exposed(camera, removals, job.target)
+    and removals.has(job.target) == job.removes_target
+}
+
+// An item takes its contents with it, so nothing outside it may still cover or hold any of them.
+spec fn can_come_off(camera: Camera, off: [Id], item: Id) -> Bool {
+  not off.has(item) and is_exposed(camera, off, item) and every link in camera.links {
+    if is_parted_by(camera, item, link.blocked, link.blocker) { is_gone(camera, off, link) }
+  }
+}
+
+// Nothing covers the item or an assembly around it, and each of those assemblies is out on the
+// bench unless it opens in place.
+spec fn is_exposed(camera: Camera, off: [Id], item: Id) -> Bool {
+  found = camera.items.get(item) else return false
+  (every link in camera.links {
+    if link.relation is :covers and is_part_of(camera, item, link.blocked) {
+      is_gone(camera, off, link)
+    }
+  })
+    and every assembly in found.within {
+      off.has(assembly) or (camera.items.get(assembly) is some(outer) and outer.opens_in_place)
+    }
+}
+
+// The blocker has been taken away from what it blocked, by itself or inside an assembly.
+spec fn is_gone(camera: Camera, off: [Id], link: Link) -> Bool {
+  any removed in off { is_parted_by(camera, removed, link.blocker, link.blocked) }
+}
+
+spec fn is_parted_by(camera: Camera, removed: Id, leaving: Id, staying: Id) -> Bool {
+  is_part_of(camera, leaving, removed) and not is_part_of(camera, staying, removed)
+}
+
+spec fn is_part_of(camera: Camera, item: Id, whole: Id) -> Bool {
+  item == whole or (item < camera.items.size and camera.items[item].within.has(whole))
+}
+
+pub fn check(camera: Camera, job: Job, removals: [Id]) -> Bool {
+  claim result == is_safe(camera, job, removals)
+
+  for at, item in removals {
+    invariant every done in 0..at { can_come_off(camera, removals[..done], removals[done]) }
+
+    if not check_removal(camera, removals[..at], item) { return false }
+  }
+
+  check_exposed(camera, removals, job.target) and removals.has(job.target) == job.removes_target
+}
+
+fn check_removal(camera: Camera, off: [Id], item: Id) -> Bool {
+  claim result == can_come_off(camera, off, item)
+
+  if off.has(item) or not check_exposed(camera, off, item) { return false }
+  camera.links.all(link => {
+    is_in_the_way = camera.carries(item, link.blocked) and not camera.carries(item, link.blocker)
+    not is_in_the_way or check_gone(camera, off, link)
+  })
+}
+
+fn check_exposed(camera: Camera, off: [Id], item: Id) -> Bool {
+  claim result == is_exposed(camera, off, item)
+
+  found = camera.items.get(item) else return false
+  is_uncovered = camera.links.all(link => {
+    hides = link.relation is :covers and camera.carries(link.blocked, item)
+    not hides or check_gone(camera, off, link)
+  })
+
+  is_uncovered and found.within.all(assembly => {
+    off.has(assembly) or (camera.items.get(assembly) is some(outer) and outer.opens_in_place)
+  })
+}
+
+fn check_gone(camera: Camera, off: [Id], link: Link) -> Bool {
+  claim result == is_gone(camera, off, link)
+
+  off.any(removed => {
+    camera.carries(removed, link.blocker) and not camera.carries(removed, link.blocked)
+  })
+}
+
+// The harm, in a repairer's words: a screw or a cover that isn't in any assembly is already off
+// when the thing that it holds or covers comes off.
+pub proof fn blockers_come_off_first(camera: Camera, job: Job, removals: [Id], link: Link, at: Id) {
+  require is_safe(camera, job, removals), camera.links.has(link), link.blocker != link.blocked
+  require link.blocker < camera.items.size, camera.items[link.blocker].within.is_empty()
+  require at < removals.size, removals[at] == link.blocked
+  claim removals[..at].has(link.blocker)
+}
+
+pub proof fn nothing_comes_off_twice(camera: Camera, job: Job, removals: [Id]) {
+  require is_safe(camera, job, removals)
+  claim every at in 0..removals.size { not removals[..at].has(removals[at]) }
+}
