@@ -1,0 +1,69 @@
+import ./helpers { camera_of, reach, remove }
+
+// Returns what comes off, in the order of the notes, or else why nothing can.
+fn describe(parsed: Camera, job: Job) -> Text {
+  tasks = choose(parsed, job) catch deadlock { return deadlock.explain(parsed) }
+  tasks[..tasks.size - 1].map(task => parsed.items[task.item].name).join(", ")
+}
+
+fn to_reach(text: Str, target: Str) -> Text {
+  parsed = camera_of(text)
+  describe(parsed, reach(parsed, target))
+}
+
+fn to_remove(text: Str, target: Str) -> Text {
+  parsed = camera_of(text)
+  describe(parsed, remove(parsed, target))
+}
+
+const body = """
+  part lid; side top; covers gear
+  screw lid screw; holds lid
+  part gear; side top
+  screw gear screw; holds gear
+  part base; side bottom
+  """
+
+test "only what's in the way comes off" {
+  expect to_reach(body, "gear") == "lid, lid screw"
+  expect to_remove(body, "gear") == "lid, lid screw, gear, gear screw"
+  expect to_reach(body, "base") == ""
+}
+
+const lens = """
+  part blades; side front
+  part ring; in lens; covers blades
+  part glass; in lens
+  screw mount screw; holds lens
+  assembly lens; side front
+  """
+
+test "an assembly that's in the way lifts out whole, even if opening it would be quicker" {
+  expect to_reach(lens, "blades") == "mount screw, lens"
+  expect to_reach("{lens}; opens in place", "blades") == "mount screw, lens"
+}
+
+test "an assembly is lifted out to reach what's in it, unless it opens in place" {
+  expect to_reach(lens, "glass") == "mount screw, lens"
+  expect to_remove("{lens}; opens in place", "glass") == "glass"
+}
+
+const cap = "part cap; in lens; covers mount screw"
+
+test "an assembly that hides its own screws is opened, and no further than it has to be" {
+  expect to_remove("{lens}; opens in place; {cap}", "lens") == "mount screw, lens, cap"
+  expect to_reach("{lens}; opens in place; {cap}", "blades") == "ring"
+}
+
+test "a deadlock is explained" {
+  expect to_reach("{lens}; {cap}", "glass")
+    == "these are in each other's way: \"mount screw\" holds \"lens\"; "
+      + "\"cap\" covers \"mount screw\"; \"cap\" is in \"lens\", which isn't marked \"opens in place\""
+}
+
+test "a deadlock only stops the jobs that run into it" {
+  tangled = "{body}; part a; side top; covers b; part b; side top; covers a"
+  expect to_reach(tangled, "gear") == "lid, lid screw"
+  expect to_reach(tangled, "a")
+    == "these are in each other's way: \"a\" covers \"b\"; \"b\" covers \"a\""
+}
