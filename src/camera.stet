@@ -50,3 +50,15 @@ pub fn Camera.carries(self, unit: Id, item: Id) -> Bool {
 
 // The target is uncovered, and only comes off itself if `removes_target` is set.
 pub data Job { target: Id, removes_target: Bool = false }
+
+// How the work lies on the bench. `piece` is an assembly that's been lifted out, or none for the
+// body.
+pub data Pose { piece: Id?, side: Side }
+
+pub fn Camera.pose_for(self, item: Id) -> Pose {
+  piece = @items[item].within.first_where(assembly => not @items[assembly].opens_in_place)
+  Pose { piece, side: @items[item].side }
+}
+
+// Picking up an assembly that's just been lifted out isn't a turn, since it can go down any way up.
+pub fn is_turn(from: Pose, to: Pose) -> Bool { from.piece == to.piece and from.side != to.side }
