@@ -1,0 +1,81 @@
+// Puts a whole job together: the removals, the tray and the way back.
+import ./camera { Camera, Id, Job }
+import ./ordering
+import ./safety { is_safe }
+import ./selection
+
+// Tray compartments are numbered from 1.
+pub data Step { item: Id, compartment: Size? }
+
+pub type Plan {
+  pub readonly camera: Camera,
+  pub readonly job: Job,
+  pub readonly steps: List<Step>,
+  pub readonly tray: List<Id>,  // What's in each compartment.
+  pub readonly reassembly: List<Step>,
+  pub readonly has_fewest_turns: Bool,
+}
+  claim is_safe(@camera, @job, @steps.map(step => step.item))
+  claim every step in @steps { is_stored(@camera, @tray, step) }
+  claim @reassembly == @steps.reversed()
+
+  // The harms: a screw that's lost, counted twice, put back twice or left over at the end.
+  claim every step in @steps {
+    @tray.count(item => item == step.item) == if is_loose(@camera, step.item) { 1 } else { 0 }
+  }
+  claim every step in @steps { @reassembly.count(back => back.item == step.item) == 1 }
+  claim every item in @tray {
+    any back in @reassembly { back.item == item }
+  }
+
+spec fn is_loose(camera: Camera, item: Id) -> Bool {
+  camera.items.get(item) is some(found) and found.kind is :screws | :small
+}
+
+// A step names a compartment just when it removes something small, and that's where the thing is.
+spec fn is_stored(camera: Camera, tray: [Id], step: Step) -> Bool {
+  match step.compartment {
+    some(number) => is_loose(camera, step.item) and tray.get(number - 1) == step.item
+    none => not is_loose(camera, step.item)
+  }
+}
+
+pub fn make(take camera: Camera, job: Job) -> Plan {
+  claim if succeeds { result.camera == old camera and result.job == job }
+
+  tasks = selection.choose(camera, job)
+  order = ordering.arrange(camera, tasks, ordering.search_width(tasks.size))
+  if not safety.check(camera, job, order.removals) { panic("the planner chose an unsafe order") }
+
+  (steps, tray) = fill_tray(camera, order.removals)
+  Plan {
+    camera,
+    job,
+    steps,
+    tray,
+    reassembly: steps.reversed(),
+    has_fewest_turns: order.has_fewest_turns,
+  }
+}
+
+fn fill_tray(camera: Camera, removals: [Id]) -> (List<Step>, List<Id>) {
+  claim result.0.map(step => step.item) == removals
+  claim every step in result.0 { is_stored(camera, result.1, step) }
+  claim result.1 == removals.filter(item => is_loose(camera, item))
+
+  var steps = List<Step>(), tray = List<Id>()
+  for at, item in removals {
+    invariant steps.map(step => step.item) == removals[..at]
+    invariant every step in steps { is_stored(camera, tray, step) }
+    invariant tray == removals[..at].filter(each => is_loose(camera, each))
+
+    if camera.items[item].kind.goes_in_tray {
+      tray.push(item)
+      steps.push(Step { item, compartment: tray.size })
+    } else {
+      steps.push(Step { item, compartment: none })
+    }
+  }
+
+  (steps, tray)
+}
