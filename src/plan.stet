@@ -1,5 +1,5 @@
 // Puts a whole job together: the removals, the tray and the way back.
-import ./camera { Camera, Id, Job }
+import ./camera { Camera, Id, Job, is_turn }
 import ./ordering
 import ./safety { is_safe }
 import ./selection
@@ -78,4 +78,17 @@ fn fill_tray(camera: Camera, removals: [Id]) -> (List<Step>, List<Id>) {
   }
 
   (steps, tray)
+}
+
+// Includes the last turn, if it takes one to bring the target into view.
+pub fn Plan.turn_count(self) -> Int {
+  var poses = @steps.map(step => @camera.pose_for(step.item))
+  poses.push(@camera.pose_for(@job.target))
+
+  var turns = 0
+  for at in 1..poses.size {
+    if is_turn(poses[at - 1], poses[at]) { turns += 1 }
+  }
+
+  turns
 }

@@ -1,4 +1,7 @@
+import random
 import ./helpers { camera_of, id_of, ids_of, reach }
+import ./model
+import ./needs { Deadlock }
 
 test "small things fill the tray in order, and come back in reverse" {
   parsed = camera_of("""
@@ -37,4 +40,42 @@ test "screws inside an assembly that stays whole aren't in the tray" {
     screw coil screw; holds coil
     """)
   expect make(parsed, reach(parsed, "goal")).tray.is_empty()
+}
+
+// Plans a random job, and compares it with every other way of doing it. Returns what kind of job
+// it turned out to be.
+fn compare_with_model(seed: Int) -> Text {
+  var rng = random.new(seed)
+  rig = model.random_rig(edit rng)
+  ways = rig.every_way()
+  job = Job { target: rig.target, removes_target: rig.removes_target }
+  plan = make(camera_of(rig.notes()), job) catch Deadlock(_) {
+    expect ways.is_empty()
+    return "deadlock"
+  }
+
+  order = plan.steps.map(step => Int(step.item))
+  off = order.sorted()
+  opened = rig.opened_by(off)
+  expect plan.turn_count() == rig.turns_for(order)
+  expect plan.has_fewest_turns and ways.get(off) == plan.turn_count()
+  for other, _ in ways {
+    expect not is_strict_subset(other, off)
+    expect not is_strict_subset(rig.opened_by(other), opened)
+  }
+
+  if opened.any(assembly => not off.has(assembly)) { return "opened in place" }
+  if not opened.is_empty() { return "opened and lifted" }
+  if plan.turn_count() >= 2 { "several turns" } else { "simple" }
+}
+
+fn is_strict_subset(few: [Int], many: [Int]) -> Bool {
+  few.size < many.size and few.all(item => many.has(item))
+}
+
+test "no other way removes less, opens less or turns less" {
+  set_time_limit(120s)
+  var seen = Map<Text, Int>()
+  for seed in 0..3000 { seen.increment(compare_with_model(seed)) }
+  expect seen.size == 5 and seen.all((_, count) => count >= 100)
 }
