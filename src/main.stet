@@ -1,30 +1,54 @@
-// teardown NOTES
+// teardown NOTES [PART] [--remove]
 //
 // This is the only module that reads or writes anything.
 import cli
 import io
 import system
+import ./camera { Camera, Id, Job, name_key }
+import ./checklist
 import ./entries { Mistake }
 import ./notes
+import ./plan
 
-// Lists the parts in a camera's notes.
+// Works out what must come off a camera to reach one part.
 data Options {
   notes: cli.File,  // what covers what, which screws hold what, and what lifts out whole
-}
+  part: Text?,      // the part to reach. Leave it out to list the parts
+  remove: Bool,     // take the part itself off too
+} where part is not none or not remove, "--remove needs a PART"
 
-Options is cli.Cli { notes as "NOTES" }
+Options is cli.Cli { notes as "NOTES", part as "PART", remove as "-r --remove" }
 
 // Each case holds the message for the user.
-type Failure = bad_notes(Text) | read_failed(Text) | write_failed(Text)
+type Failure = cannot_plan(Text) | read_failed(Text) | write_failed(Text)
 
 fn run(options: Options) {
   text = io.read_text(options.notes.path()) catch e { fail Failure.read_failed("{e}") }
   camera = notes.parse(text) catch Mistake(mistake) {
-    fail Failure.bad_notes("line {mistake.line}: {mistake.message}")
+    fail Failure.cannot_plan("line {mistake.line}: {mistake.message}")
   }
 
-  output = camera.items.map(item => "{item.name}\n").join("")
-  io.with_stdout(add => add(output)) catch e { fail Failure.write_failed("{e}") }
+  part = options.part else return print(camera.items.map(item => "{item.name}\n").join(""))
+  job = Job { target: find_part(camera, part), removes_target: options.remove }
+  teardown = plan.make(camera, job) catch deadlock {
+    fail Failure.cannot_plan(deadlock.explain(camera))
+  }
+
+  print(checklist.write(teardown))
+}
+
+fn find_part(camera: Camera, name: Str) -> Id {
+  if camera.find(name) is some(id) { return id }
+
+  key = name_key(name)
+  similar = camera.items.filter(item => name_key(item.name).contains(key))
+  names = similar.map(item => "\"{item.name}\"").join(" or ")
+  hint = if similar.is_empty() { "" } else { ". Did you mean {names}?" }
+  fail Failure.cannot_plan("the notes have no \"{name}\"{hint}")
+}
+
+fn print(text: Str) {
+  io.with_stdout(add => add(text)) catch e { fail Failure.write_failed("{e}") }
 }
 
 fn report_error(exit_code: u8, message: Str) -> u8 {
@@ -35,7 +59,7 @@ fn main() -> u8 {
   options = cli.read<Options>("teardown") catch e { return cli.report(e) }
   run(options) catch failure {
     return match failure {
-      :bad_notes(message) => report_error(1, message)
+      :cannot_plan(message) => report_error(1, message)
       :read_failed(message) => report_error(2, message)
       :write_failed(message) => report_error(3, message)
     }

@@ -36,6 +36,28 @@ test "notes that are missing or wrong are refused" with scenarios {
   })
 }
 
+test "a job's checklist is printed" with scenarios {
+  with_tool(() => {
+    expect run_command("notes Shutter").stdout.starts_with("Reaching the shutter\n2 steps, ")
+    expect run_command("notes shutter -r").stdout.starts_with("Removing the shutter\n3 steps, ")
+  })
+}
+
+test "a job that can't be done prints no steps" with scenarios {
+  with_tool(() => {
+    expect run_command("notes meter") == refusal(1, "the notes have no \"meter\"")
+    expect run_command("notes shut")
+      == refusal(1, "the notes have no \"shut\". Did you mean \"shutter\"?")
+    expect run_command("notes --remove").exit_code == 2
+
+    scenarios.write_file("loop", "{box_camera}\ncovers lid")
+    expect run_command("loop shutter") == refusal(
+      1,
+      "these are in each other's way: \"shutter\" covers \"lid\"; \"lid\" covers \"shutter\"",
+    )
+  })
+}
+
 test "a reader that goes away ends the tool with 141" with scenarios {
   with_tool(() => {
     process = start_command("notes")

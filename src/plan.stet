@@ -92,3 +92,10 @@ pub fn Plan.turn_count(self) -> Int {
 
   turns
 }
+
+// Whether this is an assembly that has neither the target nor any removal inside it.
+pub fn Plan.stays_whole(self, id: Id) -> Bool {
+  @camera.items[id].kind is :assembly
+    and not @camera.items[@job.target].within.has(id)
+    and not @steps.any(step => @camera.items[step.item].within.has(id))
+}

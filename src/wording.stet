@@ -1,0 +1,79 @@
+// The phrases that the checklist and the chart share.
+import ./camera { Camera, Id, Item, Pose, is_turn }
+import ./plan { Plan }
+
+pub fn title(plan: Plan) -> Text {
+  verb = if plan.job.removes_target { "Removing" } else { "Reaching" }
+  "{verb} the {plan.camera.items[plan.job.target].name}"
+}
+
+pub fn summary(plan: Plan) -> Text {
+  var screws = i128(0)
+  for id in plan.tray {
+    item = plan.camera.items[id]
+    if item.kind is :screws { screws += item.count }
+  }
+
+  steps = plan.steps.size.with_noun("step", "steps")
+  noun = if screws == 1 { "screw" } else { "screws" }
+  turns = plan.turn_count().with_noun("turn", "turns")
+  verdict = if plan.has_fewest_turns {
+    "no order has fewer"
+  } else {
+    "another order may have fewer"
+  }
+
+  "{steps}, {screws} {noun}, {turns} ({verdict})"
+}
+
+pub fn label(item: Item) -> Text {
+  if item.count == 1 { item.name } else { "{item.count} × {item.name}" }
+}
+
+pub fn piece_name(camera: Camera, pose: Pose) -> Text {
+  if pose.piece is some(assembly) { camera.items[assembly].name } else { "body" }
+}
+
+// Returns none if the work is already lying the right way.
+pub fn handling(camera: Camera, previous: Pose?, pose: Pose) -> Text? {
+  if previous == pose { return none }
+  verb = if previous is some(before) and is_turn(before, pose) { "Turn" } else { "Set down" }
+  "{verb} the {piece_name(camera, pose)} so that its {pose.side.name} faces up"
+}
+
+// Says what an item is holding, and what's to become of an assembly.
+pub fn details(plan: Plan, id: Id) -> List<Text> {
+  camera = plan.camera
+  var sentences = List<Text>()
+  held = camera.links.filter(link => link.blocker == id and link.relation is :holds)
+  if not held.is_empty() {
+    names = Set.of(held.map(link => link.blocked)).map(other => camera.items[other].name)
+    sentences.push("Holding: {names.join(", ")}.")
+  }
+
+  if plan.stays_whole(id) {
+    contents = camera.items.filter(item => item.within.first() == id and item.kind is not :screws)
+    names = contents.map(item => item.name).join(", ")
+    sentences.push(if contents.is_empty() { "Lift out whole." } else { "Lift out whole: {names}." })
+  } else if camera.items[id].kind is :assembly {
+    sentences.push(
+      if camera.items[id].opens_in_place {
+        "Lift out what's left of it."
+      } else {
+        "Lift out, to open on the bench."
+      }
+    )
+  }
+
+  sentences
+}
+
+pub fn arrival(plan: Plan) -> Text {
+  verb = if plan.job.removes_target { "Removed" } else { "Reached" }
+  "{verb}: {label(plan.camera.items[plan.job.target])}"
+}
+
+// A target that came off has had its remark shown already, at its own step.
+pub fn arrival_remark(plan: Plan) -> Text {
+  if plan.job.removes_target { "" } else { plan.camera.items[plan.job.target].remark }
+}
