@@ -48,6 +48,11 @@ pub fn Camera.carries(self, unit: Id, item: Id) -> Bool {
   unit == item or (@items.get(item) is some(found) and found.within.has(unit))
 }
 
+pub fn Camera.held_by(self, fastener: Id) -> List<Id> {
+  links = @links.filter(link => link.blocker == fastener and link.relation is :holds)
+  Set.of(links.map(link => link.blocked)).keys()
+}
+
 // The target is uncovered, and only comes off itself if `removes_target` is set.
 pub data Job { target: Id, removes_target: Bool = false }
 

@@ -73,3 +73,15 @@ test "the total of screws doesn't overflow" {
     camera_of("part a; side top; screws b; count {most}; holds a; screws c; count 2; holds a")
   expect write(plans.make(parsed, remove(parsed, "a"))).contains("9223372036854775809 screws")
 }
+
+test "a part that loses its last screw but stays on gets a warning" {
+  parsed = camera_of("""
+    part lid; side top
+    part shoe; side top
+    part lug; side top
+    screw shared; holds lid, shoe, lug
+    screw lug screw; holds lug
+    """)
+  text = write(plans.make(parsed, remove(parsed, "lid")))
+  expect text.contains("Holding: lid, shoe, lug.\n      Stays on, but will be loose: shoe.\n")
+}

@@ -99,3 +99,11 @@ pub fn Plan.stays_whole(self, id: Id) -> Bool {
     and not @camera.items[@job.target].within.has(id)
     and not @steps.any(step => @camera.items[step.item].within.has(id))
 }
+
+// Whether an item stays on though all of its fasteners come off, as when it shares its screws.
+pub fn Plan.leaves_loose(self, id: Id) -> Bool {
+  fasteners = @camera.links.filter(link => link.blocked == id and link.relation is :holds)
+  not fasteners.is_empty() and not @removes(id) and fasteners.all(link => @removes(link.blocker))
+}
+
+fn Plan.removes(self, id: Id) -> Bool { @steps.any(step => step.item == id) }

@@ -45,10 +45,12 @@ pub fn handling(camera: Camera, previous: Pose?, pose: Pose) -> Text? {
 pub fn details(plan: Plan, id: Id) -> List<Text> {
   camera = plan.camera
   var sentences = List<Text>()
-  held = camera.links.filter(link => link.blocker == id and link.relation is :holds)
-  if not held.is_empty() {
-    names = Set.of(held.map(link => link.blocked)).map(other => camera.items[other].name)
-    sentences.push("Holding: {names.join(", ")}.")
+  held = camera.held_by(id)
+  if not held.is_empty() { sentences.push("Holding: {names_of(camera, held)}.") }
+
+  loose = held.filter(other => plan.leaves_loose(other))
+  if not loose.is_empty() {
+    sentences.push("Stays on, but will be loose: {names_of(camera, loose)}.")
   }
 
   if plan.stays_whole(id) {
@@ -67,6 +69,8 @@ pub fn details(plan: Plan, id: Id) -> List<Text> {
 
   sentences
 }
+
+fn names_of(camera: Camera, ids: [Id]) -> Text { ids.map(id => camera.items[id].name).join(", ") }
 
 pub fn arrival(plan: Plan) -> Text {
   verb = if plan.job.removes_target { "Removed" } else { "Reached" }
