@@ -1,10 +1,11 @@
-// teardown NOTES [PART] [--remove]
+// teardown NOTES [PART] [--remove] [--chart FILE]
 //
 // This is the only module that reads or writes anything.
 import cli
 import io
 import system
 import ./camera { Camera, Id, Job, name_key }
+import ./chart
 import ./checklist
 import ./entries { Mistake }
 import ./notes
@@ -12,18 +13,21 @@ import ./plan
 
 // Works out what must come off a camera to reach one part.
 data Options {
-  notes: cli.File,  // what covers what, which screws hold what, and what lifts out whole
-  part: Text?,      // the part to reach. Leave it out to list the parts
-  remove: Bool,     // take the part itself off too
-} where part is not none or not remove, "--remove needs a PART"
+  notes: cli.File,         // what covers what, which screws hold what, and what lifts out whole
+  part: Text?,             // the part to reach. Leave it out to list the parts
+  remove: Bool,            // take the part itself off too
+  chart: cli.FileOrDash?,  // save the chart as SVG, or with - print it in place of the checklist
+} where part is not none or (not remove and chart is none), "--remove and --chart need a PART"
 
-Options is cli.Cli { notes as "NOTES", part as "PART", remove as "-r --remove" }
+Options is cli.Cli {
+  notes as "NOTES", part as "PART", remove as "-r --remove", chart as "-o --chart FILE"
+}
 
 // Each case holds the message for the user.
-type Failure = cannot_plan(Text) | read_failed(Text) | write_failed(Text)
+type Failure = cannot_plan(Text) | bad_input(Text) | write_failed(Text)
 
 fn run(options: Options) {
-  text = io.read_text(options.notes.path()) catch e { fail Failure.read_failed("{e}") }
+  text = io.read_text(options.notes.path()) catch e { fail Failure.bad_input("{e}") }
   camera = notes.parse(text) catch Mistake(mistake) {
     fail Failure.cannot_plan("line {mistake.line}: {mistake.message}")
   }
@@ -34,7 +38,23 @@ fn run(options: Options) {
     fail Failure.cannot_plan(deadlock.explain(camera))
   }
 
+  if options.chart is some(output) {
+    path = output.path() else return print(chart.draw(teardown))
+    save_chart(path, chart.draw(teardown), options.notes.path())
+  }
+
   print(checklist.write(teardown))
+}
+
+fn save_chart(path: Path, svg: Str, notes_path: Path) {
+  claim before io.save_or_print(_, _) { io.is_same_file(path, notes_path) returned false }
+
+  is_notes = io.is_same_file(path, notes_path) catch e { fail Failure.write_failed("{e}") }
+  if is_notes {
+    fail Failure.bad_input("the chart would overwrite the notes")
+  }
+
+  io.save_or_print(path, add => add(svg)) catch e { fail Failure.write_failed("{e}") }
 }
 
 fn find_part(camera: Camera, name: Str) -> Id {
@@ -60,7 +80,7 @@ fn main() -> u8 {
   run(options) catch failure {
     return match failure {
       :cannot_plan(message) => report_error(1, message)
-      :read_failed(message) => report_error(2, message)
+      :bad_input(message) => report_error(2, message)
       :write_failed(message) => report_error(3, message)
     }
   }

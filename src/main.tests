@@ -58,6 +58,31 @@ test "a job that can't be done prints no steps" with scenarios {
   })
 }
 
+test "the chart is saved beside the checklist, or printed in its place" with scenarios {
+  with_tool(() => {
+    expect run_command("notes shutter --chart out.svg") == run_command("notes shutter")
+    printed = run_command("notes shutter --chart -").stdout
+    expect printed.starts_with("<svg ") and scenarios.read_file("out.svg") == printed
+    expect run_command("notes shutter --chart nowhere/out.svg").exit_code == 3
+    expect run_command("notes --chart out.svg").exit_code == 2
+  })
+}
+
+test "the chart is never saved over the notes" with scenarios {
+  with_tool(() => {
+    expect run_command("notes shutter -o ./notes")
+      == refusal(2, "the chart would overwrite the notes")
+    expect scenarios.read_file("notes") == box_camera
+  })
+}
+
+test "whatever fails, the chart is the old one or the new one" with scenarios {
+  with_tool(() => {
+    scenarios.write_file("out.svg", "an earlier chart")
+    scenarios.check_all_or_nothing("notes shutter -o out.svg")
+  })
+}
+
 test "a reader that goes away ends the tool with 141" with scenarios {
   with_tool(() => {
     process = start_command("notes")

@@ -2,7 +2,7 @@
 import markup
 import unicode
 
-// Each case is also a class in chart.css, which has the same sizes.
+// Each case is also a class in style.html, which has the same sizes.
 pub table Font | size: Int | line_height: Int {
   title        | 28        | 34
   name         | 15        | 19

@@ -1,0 +1,28 @@
+// Draws a plan as one SVG sheet.
+import markup
+import ./plan { Plan }
+import ./spines
+import ./svg { Column }
+import ./wording
+
+const style: Html = embed "style.html"
+const margin = 28
+
+pub fn draw(plan: Plan) -> Text {
+  width = spines.width_for(plan)
+  var header = Column.new(margin, margin, width - 2 * margin)
+  if plan.camera.title is some(title) { header.add(:plain, title) }
+  header.add(:title, wording.title(plan))
+  header.add(:plain, wording.summary(plan))
+
+  removals = spines.draw(plan, header.y + 24)
+  height = removals.y + margin
+  sheet: Html = """
+    <svg xmlns='http://www.w3.org/2000/svg' width='{width}' height='{height}' viewBox='0 0 {width} {height}'>
+    <title>{wording.title(plan)}</title>
+    {style}<rect class='paper' width='{width}' height='{height}'/>
+    {header.shapes}{removals.shapes()}</svg>
+
+    """
+  sheet.xml()
+}

@@ -1,0 +1,179 @@
+// Draws the removals from top to bottom. The main spine is the body, and each opened assembly has a
+// side spine one lane to the right of its parent's. Everything else branches off to the right, and
+// a side spine ends before its parent has another row, so no lines cross.
+import markup
+import ./camera { Id }
+import ./plan { Plan, Step }
+import ./svg { Column }
+import ./wording
+
+const main_spine_x = 70
+const lane_width = 48
+const branch_length = 64
+const label_width = 380
+const row_gap = 12
+
+// Each case is a class in style.html that sets the current color.
+type Ink = black | blue | purple | pink | brass | green
+
+// A side spine takes the color for its depth.
+const side_inks: List<Ink> = [:blue, :purple, :pink]
+
+// A spine that's still being drawn. `tip` is how far down it has got.
+type Spine { assembly: Id?, tip: Int }
+
+pub type Drawing {
+  pub readonly width: Int,
+  pub readonly y: Int,  // The top of the next row.
+  spines: List<Spine>,  // The main spine, and then each one that's open inside it.
+  lines: List<Html> = [],
+  marks: List<Html> = [],
+}
+
+pub fn draw(plan: Plan, top: Int) -> Drawing {
+  var drawing = Drawing {
+    width: width_for(plan),
+    y: top,
+    spines: [Spine { assembly: none, tip: top }],
+  }
+
+  for at, step in plan.steps {
+    drawing.move_to(plan, step.item)
+    drawing.add_step(plan, at + 1, step)
+  }
+
+  drawing.move_to(plan, plan.job.target)
+  drawing.add_arrival(plan)
+  drawing
+}
+
+pub fn width_for(plan: Plan) -> Int {
+  var deepest = plan.camera.items[plan.job.target].within.size
+  for step in plan.steps {
+    deepest = max(deepest, plan.camera.items[step.item].within.size)
+  }
+
+  lane_x(deepest) + branch_length + label_width + 60
+}
+
+pub fn Drawing.shapes(self) -> Html { "{@lines}{@marks}" }
+
+fn lane_x(depth: Int) -> Int { main_spine_x + depth * lane_width }
+
+fn lane_ink(depth: Int) -> Ink {
+  if depth == 0 { :black } else { side_inks[(depth - 1) % side_inks.size] }
+}
+
+fn Drawing.depth(self) -> Int { @spines.size - 1 }
+
+// Ends the side spines that this item isn't on, and starts those that it is.
+fn Drawing.move_to(edit self, plan: Plan, item: Id) {
+  path = plan.camera.items[item].within.reversed()
+  while @depth() > 0 and path.get(@depth() - 1) != @spines[@depth()].assembly { _ = @spines.pop() }
+  for assembly in path[@depth()..] { @fork(plan, assembly) }
+}
+
+fn Drawing.fork(edit self, plan: Plan, assembly: Id) {
+  from_x = lane_x(@depth())
+  to_x = from_x + lane_width
+  top = @y - row_gap
+  tip = top + 44
+  ink = lane_ink(@depth() + 1)
+  @extend_spine(max(top, @spines[@depth()].tip))
+  @lines.push("""
+    <path class='spine {ink.name}' d='M{from_x} {top}c0 30 {lane_width} 14 {lane_width} 44'/>
+
+    """)
+  @spines.push(Spine { assembly, tip })
+
+  item = plan.camera.items[assembly]
+  place = if item.opens_in_place { "opened in place" } else { "opened on the bench" }
+  var label = Column.new(to_x + 24, top + 18, label_width)
+  label.add(:plain, "Inside the {item.name}, {place}")
+  @marks.push("<g class='fork {ink.name}'>{label.shapes}</g>\n")
+  @y = max(label.y, tip) + 4
+}
+
+fn Drawing.extend_spine(edit self, to: Int) {
+  depth = @depth()
+  from = replace(edit @spines[depth].tip, to)
+  ink = lane_ink(depth)
+  @lines.push("<path class='spine {ink.name}' d='M{lane_x(depth)} {from}V{to}'/>\n")
+}
+
+fn Drawing.add_step(edit self, plan: Plan, number: Int, step: Step) {
+  x = lane_x(@depth())
+  y = @y + 13
+  @extend_spine(y)
+
+  if step.compartment is not none {
+    label = describe(plan, step.item, x + branch_length + 12, @y + 16)
+    @add_branch(x, y, number, :brass)
+    @marks.push("<circle class='solid brass' cx='{x + branch_length}' cy='{y + 13}' r='4'/>\n")
+    @end_row(label, 0)
+  } else if plan.stays_whole(step.item) {
+    label = describe(plan, step.item, x + branch_length + 12, @y + 16)
+    @add_branch(x, y, number, :green)
+    @add_card(x + branch_length, @y + 8, label)
+    @end_row(label, 12)
+  } else {
+    ink = lane_ink(@depth())
+    @marks.push("""
+      <circle class='solid {ink.name}' cx='{x}' cy='{y}' r='13'/>
+      <text class='number reversed' x='{x}' y='{y + 4}'>{number}</text>
+
+      """)
+    @end_row(describe(plan, step.item, x + 24, @y + 3), 0)
+  }
+}
+
+fn describe(plan: Plan, id: Id, x: Int, y: Int) -> Column {
+  item = plan.camera.items[id]
+  var label = Column.new(x, y, label_width)
+  label.add(if item.kind.goes_in_tray { :plain } else { :name }, wording.label(item))
+  label.add(:detail, wording.details(plan, id).join(" "))
+  label.add(:remark, item.remark)
+  label
+}
+
+fn Drawing.add_branch(edit self, x: Int, y: Int, number: Int, ink: Ink) {
+  @marks.push("""
+    <path class='branch {ink.name}' d='M{x} {y}c28 0 24 13 44 13H{x + branch_length}'/>
+    <circle class='ring {ink.name}' cx='{x}' cy='{y}' r='12'/>
+    <text class='number' x='{x}' y='{y + 4}'>{number}</text>
+
+    """)
+}
+
+// Two stacked cards, for several parts that leave as one.
+fn Drawing.add_card(edit self, x: Int, y: Int, label: Column) {
+  width = label.widest + 24
+  height = label.y - y + 6
+  for offset in [4, 0] {
+    @marks.push("""
+      <rect class='card' x='{x + offset}' y='{y + offset}' width='{width}' height='{height}' rx='7'/>
+
+      """)
+  }
+}
+
+fn Drawing.add_arrival(edit self, plan: Plan) {
+  x = lane_x(@depth())
+  y = @y + 20
+  @extend_spine(y)
+  @marks.push("""
+    <circle class='ring red' cx='{x}' cy='{y}' r='16'/>
+    <circle class='solid red' cx='{x}' cy='{y}' r='9'/>
+
+    """)
+
+  var label = Column.new(x + 28, y - 10, label_width)
+  label.add(:name, wording.arrival(plan))
+  label.add(:remark, wording.arrival_remark(plan))
+  @end_row(label, 12)
+}
+
+fn Drawing.end_row(edit self, label: Column, padding: Int) {
+  @marks.extend(label.shapes)
+  @y = max(label.y + padding, @y + 26) + row_gap
+}
