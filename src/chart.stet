@@ -3,13 +3,15 @@ import markup
 import ./plan { Plan }
 import ./spines
 import ./svg { Column }
+import ./tray
 import ./wording
 
 const style: Html = embed "style.html"
 const margin = 28
 
 pub fn draw(plan: Plan) -> Text {
-  width = spines.width_for(plan)
+  tray_x = spines.width_for(plan)
+  width = tray_x + tray.width + margin
   var header = Column.new(margin, margin, width - 2 * margin)
   if plan.camera.title is some(title) { header.add(:plain, title) }
   header.add(:title, wording.title(plan))
@@ -21,7 +23,7 @@ pub fn draw(plan: Plan) -> Text {
     <svg xmlns='http://www.w3.org/2000/svg' width='{width}' height='{height}' viewBox='0 0 {width} {height}'>
     <title>{wording.title(plan)}</title>
     {style}<rect class='paper' width='{width}' height='{height}'/>
-    {header.shapes}{removals.shapes()}</svg>
+    {header.shapes}{removals.shapes()}{tray.draw(plan, removals.branch_ends, tray_x)}</svg>
 
     """
   sheet.xml()

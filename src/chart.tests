@@ -49,3 +49,14 @@ test "a name can't add markup" {
   chart = chart_for("camera <script>; part a&b; side top; note </svg>", "a&b")
   expect not chart.contains("<script") and not chart.contains("a&b") and chart.count("</svg>") == 1
 }
+
+test "each screw is drawn in a compartment, up to six" {
+  (count, drawn) = each((1, 1), (6, 6), (7, 5), (1_000_000, 5))
+  chart = chart_for(folder.replace("count 2", "count {count}"), "blades")
+  expect chart.count("class='compartment'") == 1 and chart.count("class='thread'") == drawn
+  expect chart.contains("…") == (drawn < count)
+}
+
+test "a job with no small parts has no tray" {
+  expect not chart_for(folder, "strap").contains("class='tray'")
+}

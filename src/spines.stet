@@ -22,20 +22,19 @@ const side_inks: List<Ink> = [:blue, :purple, :pink]
 // A spine that's still being drawn. `tip` is how far down it has got.
 type Spine { assembly: Id?, tip: Int }
 
+// Where a small part's label ends, so that a line can lead from there to its compartment.
+pub data BranchEnd { compartment: Size, x: Int, y: Int }
+
 pub type Drawing {
-  pub readonly width: Int,
   pub readonly y: Int,  // The top of the next row.
+  pub readonly branch_ends: List<BranchEnd> = [],
   spines: List<Spine>,  // The main spine, and then each one that's open inside it.
   lines: List<Html> = [],
   marks: List<Html> = [],
 }
 
 pub fn draw(plan: Plan, top: Int) -> Drawing {
-  var drawing = Drawing {
-    width: width_for(plan),
-    y: top,
-    spines: [Spine { assembly: none, tip: top }],
-  }
+  var drawing = Drawing { y: top, spines: [Spine { assembly: none, tip: top }] }
 
   for at, step in plan.steps {
     drawing.move_to(plan, step.item)
@@ -53,7 +52,7 @@ pub fn width_for(plan: Plan) -> Int {
     deepest = max(deepest, plan.camera.items[step.item].within.size)
   }
 
-  lane_x(deepest) + branch_length + label_width + 60
+  lane_x(deepest) + branch_length + label_width + 40
 }
 
 pub fn Drawing.shapes(self) -> Html { "{@lines}{@marks}" }
@@ -106,10 +105,11 @@ fn Drawing.add_step(edit self, plan: Plan, number: Int, step: Step) {
   y = @y + 13
   @extend_spine(y)
 
-  if step.compartment is not none {
+  if step.compartment is some(compartment) {
     label = describe(plan, step.item, x + branch_length + 12, @y + 16)
     @add_branch(x, y, number, :brass)
     @marks.push("<circle class='solid brass' cx='{x + branch_length}' cy='{y + 13}' r='4'/>\n")
+    @branch_ends.push(BranchEnd { compartment, x: label.right() + 8, y: y + 13 })
     @end_row(label, 0)
   } else if plan.stays_whole(step.item) {
     label = describe(plan, step.item, x + branch_length + 12, @y + 16)
@@ -147,7 +147,7 @@ fn Drawing.add_branch(edit self, x: Int, y: Int, number: Int, ink: Ink) {
 
 // Two stacked cards, for several parts that leave as one.
 fn Drawing.add_card(edit self, x: Int, y: Int, label: Column) {
-  width = label.widest + 24
+  width = label.right() + 12 - x
   height = label.y - y + 6
   for offset in [4, 0] {
     @marks.push("""

@@ -14,6 +14,13 @@ text { font-family: Helvetica, Arial, "Liberation Sans", sans-serif; fill: #2327
 .ring { fill: #fffdf8; stroke: currentColor; stroke-width: 2.5 }
 .solid { fill: currentColor }
 .card { fill: #e3f2ee; stroke: #1f7a68; stroke-width: 1.5 }
+.middle { text-anchor: middle }
+.tray { fill: #ddd6c6; stroke: #b9b09a }
+.compartment { fill: #fffdf8; stroke: #a87410; stroke-width: 1.5 }
+.leader { stroke: #a87410; stroke-width: 1.5; stroke-dasharray: 1 5; stroke-linecap: round }
+.metal { fill: #e6c274; stroke: #6b4a08 }
+.thread { stroke: #6b4a08 }
+.hole { fill: #fffdf8; stroke: #6b4a08 }
 .black { color: #23272e }
 .blue { color: #2563b0 }
 .purple { color: #8347ad }

@@ -16,7 +16,7 @@ pub type Column {
   x: Int,
   width: Int,
   pub readonly y: Int,
-  pub readonly widest: Int = 0,
+  widest: Int = 0,
   pub readonly shapes: List<Html> = [],
 }
 
@@ -29,6 +29,8 @@ pub fn Column.add(edit self, font: Font, text: Str) {
     @widest = max(@widest, width_of(line, font))
   }
 }
+
+pub fn Column.right(self) -> Int { @x + @widest }
 
 // Breaks at spaces, and inside any word that's too wide for a line of its own.
 fn wrap(text: Str, font: Font, width: Int) -> List<Text> {
