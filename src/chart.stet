@@ -1,6 +1,7 @@
 // Draws a plan as one SVG sheet.
 import markup
 import ./plan { Plan }
+import ./poses
 import ./spines
 import ./svg { Column }
 import ./tray
@@ -23,7 +24,8 @@ pub fn draw(plan: Plan) -> Text {
     <svg xmlns='http://www.w3.org/2000/svg' width='{width}' height='{height}' viewBox='0 0 {width} {height}'>
     <title>{wording.title(plan)}</title>
     {style}<rect class='paper' width='{width}' height='{height}'/>
-    {header.shapes}{removals.shapes()}{tray.draw(plan, removals.branch_ends, tray_x)}</svg>
+    {header.shapes}{poses.draw(removals.bands, removals.y, width)}
+    {removals.shapes()}{tray.draw(plan, removals.branch_ends, tray_x)}</svg>
 
     """
   sheet.xml()

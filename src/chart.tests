@@ -60,3 +60,11 @@ test "each screw is drawn in a compartment, up to six" {
 test "a job with no small parts has no tray" {
   expect not chart_for(folder, "strap").contains("class='tray'")
 }
+
+test "each pose has a band, and only turns are numbered" {
+  chart = chart_for(folder, "blades")
+  expect chart.count("class='picture'") == 3
+  expect chart.count(">BACK UP<") == 1 and chart.count(">FRONT UP<") == 2
+  expect chart.contains(">Turn 1: the body<") and not chart.contains("Turn 2")
+  expect chart.contains(">Set down the shutter<")
+}

@@ -2,12 +2,13 @@
 // side spine one lane to the right of its parent's. Everything else branches off to the right, and
 // a side spine ends before its parent has another row, so no lines cross.
 import markup
-import ./camera { Id }
+import ./camera { Camera, Id, Pose }
 import ./plan { Plan, Step }
+import ./poses { Band }
 import ./svg { Column }
 import ./wording
 
-const main_spine_x = 70
+const main_spine_x = poses.width + 24
 const lane_width = 48
 const branch_length = 64
 const label_width = 380
@@ -27,6 +28,7 @@ pub data BranchEnd { compartment: Size, x: Int, y: Int }
 
 pub type Drawing {
   pub readonly y: Int,  // The top of the next row.
+  pub readonly bands: List<Band> = [],
   pub readonly branch_ends: List<BranchEnd> = [],
   spines: List<Spine>,  // The main spine, and then each one that's open inside it.
   lines: List<Html> = [],
@@ -34,7 +36,7 @@ pub type Drawing {
 }
 
 pub fn draw(plan: Plan, top: Int) -> Drawing {
-  var drawing = Drawing { y: top, spines: [Spine { assembly: none, tip: top }] }
+  var drawing = Drawing { y: top, spines: [Spine { assembly: none, tip: top + row_gap }] }
 
   for at, step in plan.steps {
     drawing.move_to(plan, step.item)
@@ -43,6 +45,7 @@ pub fn draw(plan: Plan, top: Int) -> Drawing {
 
   drawing.move_to(plan, plan.job.target)
   drawing.add_arrival(plan)
+  drawing.end_band()
   drawing
 }
 
@@ -67,9 +70,21 @@ fn Drawing.depth(self) -> Int { @spines.size - 1 }
 
 // Ends the side spines that this item isn't on, and starts those that it is.
 fn Drawing.move_to(edit self, plan: Plan, item: Id) {
+  @take_pose(plan.camera, plan.camera.pose_for(item))
   path = plan.camera.items[item].within.reversed()
   while @depth() > 0 and path.get(@depth() - 1) != @spines[@depth()].assembly { _ = @spines.pop() }
   for assembly in path[@depth()..] { @fork(plan, assembly) }
+}
+
+fn Drawing.take_pose(edit self, camera: Camera, pose: Pose) {
+  if @bands.last()?.pose == pose { return }
+  @end_band()
+  @bands.push(Band(camera, @bands, pose, @y))
+  @y += 2 * row_gap
+}
+
+fn Drawing.end_band(edit self) {
+  if @bands.last() is some(band) { @y = max(@y, band.caption_bottom()) }
 }
 
 fn Drawing.fork(edit self, plan: Plan, assembly: Id) {
@@ -78,7 +93,7 @@ fn Drawing.fork(edit self, plan: Plan, assembly: Id) {
   top = @y - row_gap
   tip = top + 44
   ink = lane_ink(@depth() + 1)
-  @extend_spine(max(top, @spines[@depth()].tip))
+  @extend_spine(top)
   @lines.push("""
     <path class='spine {ink.name}' d='M{from_x} {top}c0 30 {lane_width} 14 {lane_width} 44'/>
 
@@ -90,7 +105,7 @@ fn Drawing.fork(edit self, plan: Plan, assembly: Id) {
   var label = Column.new(to_x + 24, top + 18, label_width)
   label.add(:plain, "Inside the {item.name}, {place}")
   @marks.push("<g class='fork {ink.name}'>{label.shapes}</g>\n")
-  @y = max(label.y, tip) + 4
+  @y = max(label.y, tip) + row_gap
 }
 
 fn Drawing.extend_spine(edit self, to: Int) {

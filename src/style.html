@@ -21,6 +21,9 @@ text { font-family: Helvetica, Arial, "Liberation Sans", sans-serif; fill: #2327
 .metal { fill: #e6c274; stroke: #6b4a08 }
 .thread { stroke: #6b4a08 }
 .hole { fill: #fffdf8; stroke: #6b4a08 }
+.shaded { fill: #f4efe3 }
+.picture { fill: #fff; stroke: #23272e; stroke-width: 1.5; stroke-linejoin: round }
+.glass { fill: #a9cbe8 }
 .black { color: #23272e }
 .blue { color: #2563b0 }
 .purple { color: #8347ad }
