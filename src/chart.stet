@@ -2,6 +2,7 @@
 import markup
 import ./plan { Plan }
 import ./poses
+import ./reassembly
 import ./spines
 import ./svg { Column }
 import ./tray
@@ -19,13 +20,14 @@ pub fn draw(plan: Plan) -> Text {
   header.add(:plain, wording.summary(plan))
 
   removals = spines.draw(plan, header.y + 24)
-  height = removals.y + margin
+  way_back = reassembly.draw(plan, margin, removals.y, width - 2 * margin)
+  height = way_back.bottom + margin
   sheet: Html = """
     <svg xmlns='http://www.w3.org/2000/svg' width='{width}' height='{height}' viewBox='0 0 {width} {height}'>
     <title>{wording.title(plan)}</title>
     {style}<rect class='paper' width='{width}' height='{height}'/>
     {header.shapes}{poses.draw(removals.bands, removals.y, width)}
-    {removals.shapes()}{tray.draw(plan, removals.branch_ends, tray_x)}</svg>
+    {removals.shapes()}{tray.draw(plan, removals.branch_ends, tray_x)}{way_back.shapes}</svg>
 
     """
   sheet.xml()

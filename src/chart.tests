@@ -68,3 +68,12 @@ test "each pose has a band, and only turns are numbered" {
   expect chart.contains(">Turn 1: the body<") and not chart.contains("Turn 2")
   expect chart.contains(">Set down the shutter<")
 }
+
+test "the reassembly list has each step once, last first" {
+  (_, some(list)) = chart_for(folder, "blades").cut_text("Putting it back") else panic("no list")
+  steps = list.lines().filter(line => line.starts_with("<text class='plain'"))
+  expect steps.map(line => line.trim_suffix("</text>").cut('>').1 else "")
+    == ["Step 3: lens", "Step 2: shutter", "Step 1: 2 × mount screws, from tray 1"]
+  expect list.count("class='tick'") == 3
+  expect not chart_for(folder, "strap").contains("Putting it back")
+}

@@ -1,6 +1,7 @@
 <style>
 text { font-family: Helvetica, Arial, "Liberation Sans", sans-serif; fill: #23272e }
 .title { font-size: 28px; font-weight: bold }
+.heading { font-size: 20px; font-weight: bold }
 .name { font-size: 15px; font-weight: bold }
 .plain { font-size: 13px }
 .detail { font-size: 12px; fill: #555c66 }
@@ -24,6 +25,7 @@ text { font-family: Helvetica, Arial, "Liberation Sans", sans-serif; fill: #2327
 .shaded { fill: #f4efe3 }
 .picture { fill: #fff; stroke: #23272e; stroke-width: 1.5; stroke-linejoin: round }
 .glass { fill: #a9cbe8 }
+.tick { fill: #fff; stroke: #555c66; stroke-width: 1.2 }
 .black { color: #23272e }
 .blue { color: #2563b0 }
 .purple { color: #8347ad }

@@ -5,6 +5,7 @@ import unicode
 // Each case is also a class in style.html, which has the same sizes.
 pub table Font | size: Int | line_height: Int {
   title        | 28        | 34
+  heading      | 20        | 26
   name         | 15        | 19
   plain        | 13        | 17
   detail       | 12        | 16
