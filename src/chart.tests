@@ -64,7 +64,7 @@ test "a job with no small parts has no tray" {
 test "each pose has a band, and only turns are numbered" {
   chart = chart_for(folder, "blades")
   expect chart.count("class='picture'") == 3
-  expect chart.count(">BACK UP<") == 1 and chart.count(">FRONT UP<") == 2
+  expect chart.count(">back faces up<") == 1 and chart.count(">front faces up<") == 2
   expect chart.contains(">Turn 1: the body<") and not chart.contains("Turn 2")
   expect chart.contains(">Set down the shutter<")
 }

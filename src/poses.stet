@@ -16,7 +16,7 @@ pub fn Band.new(camera: Camera, earlier: [Band], pose: Pose, top: Int) -> Band {
   turn: Int? = if is_turned { earlier.count(band => band.turn is not none) + 1 } else { none }
 
   var caption = Column.new(28, top + picture_height, width - 36)
-  caption.add(:name, "{pose.side.name.upper_ascii()} UP")
+  caption.add(:name, "{pose.side.name} faces up")
   action = if turn is some(number) { "Turn {number}:" } else { "Set down" }
   caption.add(:detail, "{action} the {wording.piece_name(camera, pose)}")
   Band { pose, top, turn, caption }
