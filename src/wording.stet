@@ -14,16 +14,18 @@ pub fn summary(plan: Plan) -> Text {
     if item.kind is :screws { screws += item.count }
   }
 
-  steps = plan.steps.size.with_noun("step", "steps")
-  noun = if screws == 1 { "screw" } else { "screws" }
-  turns = plan.turn_count().with_noun("turn", "turns")
   verdict = if plan.has_fewest_turns {
     "no order has fewer"
   } else {
     "another order may have fewer"
   }
 
-  "{steps}, {screws} {noun}, {turns} ({verdict})"
+  steps = counted(plan.steps.size, "step")
+  "{steps}, {counted(screws, "screw")}, {counted(plan.turn_count(), "turn")} ({verdict})"
+}
+
+fn counted(count: i128, noun: Str) -> Text {
+  if count == 1 { "1 {noun}" } else { "{count} {noun}s" }
 }
 
 pub fn label(item: Item) -> Text {
