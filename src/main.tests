@@ -1,5 +1,6 @@
 // These tests run the real main on a simulated machine.
 import server/scenarios { CommandResult, run_command, start_command }
+import ./needs { Deadlock }
 
 const box_camera = """
   part lid
@@ -89,4 +90,24 @@ test "a reader that goes away ends the tool with 141" with scenarios {
     process.close_output()
     expect process.wait_for_exit(1m) == 141
   })
+}
+
+const kestrel: [u8] = embed "../examples/kestrel.txt"
+
+test "damaged notes are refused or planned, and never cause a panic" (
+  position: u16,
+  new_byte: u8?,
+  target: u8,
+  removes_target: Bool,
+) {
+  var input = copy kestrel
+  index = Int(position) % input.size
+  if new_byte is some(byte) { input[index] = byte } else { input.truncate(index) }
+
+  damaged = notes.parse(input.utf8_lossy()) catch Mistake(_) { return }
+  if damaged.items.is_empty() { return }
+  job = Job { target: Int(target) % damaged.items.size, removes_target }
+  teardown = plan.make(damaged, job) catch Deadlock(_) { return }
+  expect checklist.write(teardown).contains("TAKE APART")
+  expect chart.draw(teardown).ends_with("</svg>\n")
 }

@@ -18,10 +18,24 @@ expect_text() {
   grep -qF -- "$2" "$1" || { echo "expected '$2' in $1, but got: $(cat "$1")"; exit 1; }
 }
 
-cp "$(dirname "$0")/../examples/kestrel.txt" notes
+examples="$(dirname "$0")/../examples"
+cp "$examples/kestrel.txt" notes
 
 expect_exit 0 "$PROGRAM" notes
 expect_text out 'shutter blades'
+
+# The README shows this chart. After a change to the drawing, look at the new one and save it there.
+expect_exit 0 "$PROGRAM" notes 'shutter blades' --chart chart.svg
+expect_text out '25 steps, 18 screws, 4 turns (no order has fewer)'
+cmp chart.svg "$examples/kestrel.svg"
+
+ln -s notes link.svg
+expect_exit 2 "$PROGRAM" notes shutter --chart link.svg
+expect_text err 'would overwrite the notes'
+cmp notes "$examples/kestrel.txt"
+
+expect_exit 1 "$PROGRAM" notes bellows
+expect_text err 'the notes have no "bellows"'
 
 expect_exit 2 "$PROGRAM" missing
 expect_text err 'no such file or folder'

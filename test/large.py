@@ -1,0 +1,38 @@
+#!/usr/bin/env python3
+# Plans a camera several times larger than any real one, and checks what's printed and drawn.
+import os
+import random
+import re
+import subprocess
+import xml.etree.ElementTree as xml
+
+PART_COUNT = 2000
+SIDES = ["top", "bottom", "front", "back", "left", "right"]
+
+rng = random.Random(1)
+notes = ["part p0", "side top"]
+must_precede = []
+for part in range(1, PART_COUNT):
+    covered = [f"p{rng.randrange(part)}" for _ in range(2)]
+    notes += [f"part p{part}", f"side {rng.choice(SIDES)}", "covers " + ", ".join(covered)]
+    notes += [f"screws s{part}", "count 2", f"holds p{part}", f"side {rng.choice(SIDES)}"]
+    must_precede += [(f"s{part}", f"p{part}")] + [(f"p{part}", other) for other in covered]
+
+with open("notes", "w") as file:
+    file.write("\n".join(notes))
+
+command = [os.environ["PROGRAM"], "notes", "p0", "--remove", "--chart", "chart.svg"]
+printed = subprocess.run(command, check=True, capture_output=True, encoding="utf-8").stdout
+step = re.compile(r"^ *(\d+)\. (?:2 × )?(\w+)(?: (?:->|<-) tray (\d+))?$", re.MULTILINE)
+apart, back = (step.findall(half) for half in printed.split("PUT BACK"))
+
+position = {name: int(number) for number, name, _ in apart}
+assert len(apart) == len(position) == 2 * PART_COUNT - 1
+assert all(position[first] < position[second] for first, second in must_precede)
+assert back == apart[::-1]
+assert [int(tray) for _, name, tray in apart if name[0] == "s"] == list(range(1, PART_COUNT))
+
+classes = [element.get("class") for element in xml.parse("chart.svg").iter()]
+assert classes.count("compartment") == PART_COUNT - 1
+assert classes.count("thread") == 2 * (PART_COUNT - 1)
+assert classes.count("tick") == len(apart)
