@@ -13,3 +13,14 @@
 4. Every removed screw belongs to exactly one tray compartment, and returns once in the reassembly list.
 5. I don't turn the camera more often than those removals need, or else I'm told that there may be a better order.
 6. The chart is never saved over my notes.
+
+## Other rules that a user would notice
+- Whatever covers an assembly covers all that's in it, and whatever blocks a part from outside its assembly keeps that assembly from lifting out.
+- Where there's a choice of what to remove, no step of the plan can be left out, but a different choice might be shorter. An assembly that has to be opened anyway stays on the camera if it can.
+- Turning an assembly on the bench counts as a turn, and so does a last turn to face the target. First setting down the body or an assembly doesn't.
+- A screw stays in as late as the chosen turns allow.
+- A part that stays on but loses all of its fasteners gets a warning.
+- Parts that are in each other's way only stop the jobs that need one of them off, and the message lists the loop.
+- An assembly and something inside it can't cover or hold each other, a fastener inside an assembly can't hold anything outside it, and screws can't hold screws. Such notes are refused.
+- A name can't have a comma, and no two entries may share one.
+- Steps keep their numbers in the reassembly list, so it counts down.
