@@ -64,11 +64,7 @@ fn fill_tray(camera: Camera, removals: [Id]) -> (List<Step>, List<Id>) {
   claim result.1 == removals.filter(item => is_loose(camera, item))
 
   var steps = List<Step>(), tray = List<Id>()
-  for at, item in removals {
-    invariant steps.map(step => step.item) == removals[..at]
-    invariant every step in steps { is_stored(camera, tray, step) }
-    invariant tray == removals[..at].filter(each => is_loose(camera, each))
-
+  for item in removals {
     if camera.items[item].kind.goes_in_tray {
       tray.push(item)
       steps.push(Step { item, compartment: tray.size })

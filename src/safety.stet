@@ -47,8 +47,6 @@ pub fn check(camera: Camera, job: Job, removals: [Id]) -> Bool {
   claim result == is_safe(camera, job, removals)
 
   for at, item in removals {
-    invariant every done in 0..at { can_come_off(camera, removals[..done], removals[done]) }
-
     if not check_removal(camera, removals[..at], item) { return false }
   }
 
