@@ -16,7 +16,7 @@ data Options {
   notes: cli.File,         // what covers what, which screws hold what, and what lifts out whole
   part: Text?,             // the part to reach. Leave it out to list the parts
   remove: Bool,            // take the part itself off too
-  chart: cli.FileOrDash?,  // save the chart as SVG, or with - print it in place of the checklist
+  chart: cli.FileOrDash?,  // save the chart as SVG
 } where part is not none or (not remove and chart is none), "--remove and --chart need a PART"
 
 Options is cli.Cli {
