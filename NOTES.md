@@ -23,4 +23,5 @@
 - Parts that are in each other's way only stop the jobs that need one of them off, and the message lists the loop.
 - An assembly and something inside it can't cover or hold each other, a fastener inside an assembly can't hold anything outside it, and screws can't hold screws. Such notes are refused.
 - A name can't have a comma, and no two entries may share one.
+- Lines end with LF or CR LF. Any other line break in the middle of a line is refused, even in a comment, since it could hide a `covers` line.
 - Steps keep their numbers in the reassembly list, so it counts down.

@@ -49,6 +49,12 @@ pub fn parse(text: Str) -> Notes {
 fn split_line(number: Int, written: Str) -> Line? {
   words = unicode.words(written)
   keyword = try words.first()
+
+  // An editor may show two lines here, and a note or a comment would swallow the second.
+  if unicode.trim(written).char_list().any(c => is_line_break(c)) {
+    fail Mistake { line: number, message: "this line has a line break that isn't a plain newline" }
+  }
+
   if keyword.starts_with("#") { return none }
 
   line = Line { number, keyword: keyword.lower_ascii(), value: words[1..].join(" ") }
@@ -58,6 +64,10 @@ fn split_line(number: Int, written: Str) -> Line? {
 
   if line.value.is_empty() { fail line.mistake("expected something after \"{keyword}\"") }
   line
+}
+
+fn is_line_break(c: Char) -> Bool {
+  c is '\r' | '\u{b}' | '\u{c}' | '\u{85}' | '\u{2028}' | '\u{2029}'
 }
 
 fn Line.mistake(self, message: Str) -> Mistake { Mistake { line: @number, message } }

@@ -66,6 +66,14 @@ test "a mistake names its line" {
   expect mistake_in("assembly a\nopens later") == "2: expected \"opens in place\""
 }
 
+test "a line can't hide behind an unusual line break" {
+  line_break = each("\r", "\u{b}", "\u{c}", "\u{85}", "\u{2028}", "\u{2029}")
+  before = each("note Careful.", "# Careful.", "camera Kestrel", "part lid")
+  expect mistake_in("part a\n{before}{line_break}covers b")
+    == "2: this line has a line break that isn't a plain newline"
+  expect mistake_in("part a\n{line_break}\n{before}{line_break}\ncovers b") == "none"
+}
+
 test "a count is a positive whole number" {
   count = each("0", "-1", "2.5", "two", "99999999999999999999")
   expect mistake_in("screws a\ncount {count}") == "2: a count is a whole number from 1 up"
