@@ -1,68 +1,54 @@
-// A slow model of a small camera, which tries every way of taking it apart. It tracks which loose
-// piece each thing is on, and uses none of the program's code.
-import random
+// A slow model of a camera, which tries every way of taking it apart. It tracks which loose piece
+// each thing is on, and uses none of the program's code.
 
-data Thing { kind: Text, side: Text, parent: Int?, opens_in_place: Bool }
-data Tie { verb: Text, from: Int, to: Int }
-pub type Rig { things: List<Thing>, ties: List<Tie>, pub target: Int, pub removes_target: Bool }
-
-const kinds: List<Text> = ["part", "part", "small", "assembly", "assembly"]
-const sides: List<Text> = ["top", "front", "back"]
-
-pub fn random_rig(edit rng: random.Rng) -> Rig {
-  size = rng.between(3, 7)
-  var rig = Rig { things: [], ties: [], target: rng.below(size), removes_target: rng.chance(0.5) }
-  for id in 0..size {
-    outer = rng.below(id + 1)
-    rig.things.push(Thing {
-      kind: if id == 0 { "assembly" } else { kinds[rng.below(kinds.size)] },
-      side: sides[rng.below(sides.size)],
-      parent: if outer < id and rig.things[outer].kind == "assembly" { outer } else { none },
-      opens_in_place: rng.chance(0.6),
-    })
-  }
-
-  for screw in size..size + 2 {
-    held = rng.below(size)
-    other = rng.below(size)
-    parent = rig.things[held].parent
-    rig.things.push(Thing { ..rig.things[held], kind: "screw", side: sides[rng.below(sides.size)] })
-    rig.ties.push(Tie { verb: "holds", from: screw, to: held })
-    if parent is none or rig.outward(other)[1..].any(outer => outer == parent) {
-      rig.ties.push(Tie { verb: "holds", from: screw, to: other })
-    }
-  }
-
-  // Covers mostly point toward the target, so that jobs are long and deadlocks aren't too common.
-  var needed: List<Int> = [rig.target]
-  for _ in 0..rng.below(10) {
-    from = rng.below(rig.things.size)
-    to = if rng.chance(0.8) { needed[rng.below(needed.size)] } else { rng.below(rig.things.size) }
-    if needed.has(from) and rng.chance(0.8) { continue }
-    if rig.outward(from).has(to) or rig.outward(to).has(from) { continue }
-    rig.ties.push(Tie { verb: "covers", from, to })
-    needed.push(from)
-  }
-
-  rig
+pub data Thing {
+  kind: Text,
+  side: Text,
+  inherits_side: Bool,
+  parent: Int?,
+  opens_in_place: Bool = false,
+  count: Int = 1,
 }
 
+pub data Tie { verb: Text, from: Int, to: Int }
+pub data Rig { things: List<Thing>, ties: List<Tie>, target: Int, removes_target: Bool }
+
+pub fn name_of(thing: Int) -> Text { "t{thing}" }
+
+// Odd things are written in another style, with their names in capitals and on one line.
 pub fn Rig.notes(self) -> Text {
   var text = ""
   for id, thing in @things {
-    text.add("{thing.kind} t{id}\nside {thing.side}\n")
-    if thing.kind != "screw" and thing.parent is some(parent) { text.add("in t{parent}\n") }
-    if thing.kind == "assembly" and thing.opens_in_place { text.add("opens in place\n") }
-    for tie in @ties {
-      if tie.from == id { text.add("{tie.verb} t{tie.to}\n") }
+    text.add("{thing.kind} {name_of(id)}\n")
+    if not thing.inherits_side { text.add("side {thing.side}\n") }
+    if thing.kind == "screws" or (thing.kind == "small" and thing.count > 1) {
+      text.add("count {thing.count}\n")
+    }
+
+    if not thing.is_screw() and thing.parent is some(parent) { text.add("in {name_of(parent)}\n") }
+    if thing.opens_in_place { text.add("opens in place\n") }
+    for verb in ["holds", "covers"] {
+      names = @tied_to(id, verb).map(other => name_of(other))
+      if id % 2 == 0 {
+        for name in names { text.add("{verb} {name}\n") }
+      } else if not names.is_empty() {
+        text.add("  {verb} {names.join(", ").upper_ascii()}\n")
+      }
     }
   }
 
   text
 }
 
+pub fn Thing.is_screw(self) -> Bool { @kind is "screw" | "screws" }
+
+// What this thing covers, or what it holds.
+pub fn Rig.tied_to(self, thing: Int, verb: Str) -> List<Int> {
+  @ties.filter(tie => tie.from == thing and tie.verb == verb).map(tie => tie.to)
+}
+
 // The thing, and then each assembly around it.
-fn Rig.outward(self, thing: Int) -> List<Int> {
+pub fn Rig.outward(self, thing: Int) -> List<Int> {
   var path: List<Int> = [thing]
   while @things[path[path.size - 1]].parent is some(parent) { path.push(parent) }
   path

@@ -1,7 +1,7 @@
-import random
 import ./helpers { camera_of, id_of, ids_of, reach }
-import ./model
+import ./model { Rig }
 import ./needs { Deadlock }
+import ./rigs
 
 test "small things fill the tray in order, and come back in reverse" {
   parsed = camera_of("""
@@ -42,16 +42,15 @@ test "screws inside an assembly that stays whole aren't in the tray" {
   expect make(parsed, reach(parsed, "goal")).tray.is_empty()
 }
 
-// Plans a random job, and compares it with every other way of doing it. Returns what kind of job
-// it turned out to be.
-fn compare_with_model(seed: Int) -> Text {
-  var rng = random.new(seed)
-  rig = model.random_rig(edit rng)
+// Plans a random job, and compares it with every other way of doing it. Returns what the job turned
+// out to involve.
+fn compare_with_model(seed: Int) -> List<Text> {
+  rig = rigs.small(seed)
   ways = rig.every_way()
   job = Job { target: rig.target, removes_target: rig.removes_target }
   plan = make(camera_of(rig.notes()), job) catch Deadlock(_) {
     expect ways.is_empty()
-    return "deadlock"
+    return ["deadlock"]
   }
 
   order = plan.steps.map(step => Int(step.item))
@@ -64,9 +63,31 @@ fn compare_with_model(seed: Int) -> Text {
     expect not is_strict_subset(rig.opened_by(other), opened)
   }
 
-  if opened.any(assembly => not off.has(assembly)) { return "opened in place" }
-  if not opened.is_empty() { return "opened and lifted" }
-  if plan.turn_count() >= 2 { "several turns" } else { "simple" }
+  var features = order.flat_map(thing => features_of(rig, thing))
+  features.push(
+    if opened.any(assembly => not off.has(assembly)) {
+      "opened in place"
+    } else if not opened.is_empty() {
+      "opened and lifted"
+    } else if plan.turn_count() >= 2 {
+      "several turns"
+    } else {
+      "simple"
+    }
+  )
+  Set.of(features).keys()
+}
+
+fn features_of(rig: Rig, removed: Int) -> List<Text> {
+  thing = rig.things[removed]
+  var features = List<Text>()
+  if not rig.tied_to(removed, "holds").is_empty() { features.push("held by {thing.kind}") }
+  if thing.count > 1 { features.push("several {thing.kind}") }
+  if thing.inherits_side {
+    features.push(if thing.is_screw() { "side of what's held" } else { "side of the assembly" })
+  }
+
+  features
 }
 
 fn is_strict_subset(few: [Int], many: [Int]) -> Bool {
@@ -76,6 +97,9 @@ fn is_strict_subset(few: [Int], many: [Int]) -> Bool {
 test "no other way removes less, opens less or turns less" {
   set_time_limit(120s)
   var seen = Map<Text, Int>()
-  for seed in 0..3000 { seen.increment(compare_with_model(seed)) }
-  expect seen.size == 5 and seen.all((_, count) => count >= 100)
+  for seed in 0..3000 {
+    for feature in compare_with_model(seed) { seen.increment(feature) }
+  }
+
+  expect seen.size == 14 and seen.all((_, count) => count >= 100)
 }

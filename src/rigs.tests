@@ -1,0 +1,97 @@
+// Makes random cameras for the model, with everything that the notes can say.
+import random { Rng }
+import ./model { Rig, Thing, Tie }
+
+const kinds: List<Text> = ["part", "part", "small", "assembly", "assembly"]
+const sides: List<Text> = ["top", "front", "back", "bottom", "left", "right"]
+
+// Has at most nine entries, so that every way of doing the job can be tried.
+pub fn small(seed: Int) -> Rig {
+  var rng = random.new(seed)
+  size = rng.between(3, 7)
+  var rig = Rig { things: [], ties: [], target: rng.below(size), removes_target: rng.chance(0.5) }
+  for id in 0..size {
+    kind = if id == 0 { "assembly" } else { pick(edit rng, kinds) }
+    outer = rng.below(id + 1)
+    is_inside = outer < id and rig.things[outer].kind == "assembly"
+    rig.add_part(edit rng, kind, if is_inside { outer } else { none }, sides[..3])
+  }
+
+  for _ in 0..2 {
+    held = List.filled_by(rng.between(1, 3), _ => rng.below(size))
+    rig.add_screws(edit rng, held, sides[..3])
+  }
+
+  // Ties mostly point toward the target, so that jobs are long and deadlocks aren't too common.
+  var needed: List<Int> = [rig.target]
+  for _ in 0..rng.below(10) {
+    from = rng.below(rig.things.size)
+    to = if rng.chance(0.8) { pick(edit rng, needed) } else { rng.below(rig.things.size) }
+    if needed.has(from) and rng.chance(0.8) { continue }
+    if rig.add_tie(edit rng, from, to) { needed.push(from) }
+  }
+
+  rig.shuffled(edit rng)
+}
+
+fn pick<T: Copy>(edit rng: Rng, choices: [T]) -> T { choices[rng.below(choices.size)] }
+
+fn Rig.add_part(edit self, edit rng: Rng, kind: Str, parent: Int?, choices: [Text]) {
+  inherited: Text? = if parent is some(outer) and rng.chance(0.4) {
+    @things[outer].side
+  } else {
+    none
+  }
+
+  @things.push(Thing {
+    kind,
+    side: inherited else pick(edit rng, choices),
+    inherits_side: inherited is not none,
+    parent,
+    opens_in_place: kind == "assembly" and rng.chance(0.6),
+    count: if kind == "small" { rng.between(1, 3) } else { 1 },
+  })
+}
+
+fn Rig.add_screws(edit self, edit rng: Rng, held: [Int], choices: [Text]) {
+  for to in held { @ties.push(Tie { verb: "holds", from: @things.size, to }) }
+  parent = @outward(held[0])[1..]
+    .first_where(outer => { held.all(thing => @outward(thing)[1..].has(outer)) })
+
+  is_set = rng.chance(0.6)
+  inherits_side = rng.chance(0.3)
+  @things.push(Thing {
+    kind: if is_set { "screws" } else { "screw" },
+    side: if inherits_side { @things[held[0]].side } else { pick(edit rng, choices) },
+    inherits_side,
+    parent,
+    count: if is_set { rng.between(1, 8) } else { 1 },
+  })
+}
+
+// Has one thing cover the other, or hold it as a ring or a clip would. Returns false if one is
+// inside the other.
+fn Rig.add_tie(edit self, edit rng: Rng, from: Int, to: Int) -> Bool {
+  if @outward(from).has(to) or @outward(to).has(from) { return false }
+
+  blocker = @things[from]
+  is_in_reach = blocker.parent is none or @outward(to).any(outer => outer == blocker.parent)
+  odds = if blocker.kind == "small" { 0.8 } else { 0.4 }
+  holds = is_in_reach and not blocker.is_screw() and rng.chance(odds)
+  @ties.push(Tie { verb: if holds { "holds" } else { "covers" }, from, to })
+  true
+}
+
+// The same camera with its entries in another order, so that an assembly may follow its contents.
+fn Rig.shuffled(self, edit rng: Rng) -> Rig {
+  var new_ids = List.filled_by(@things.size, id => Int(id))
+  rng.shuffle(edit new_ids)
+
+  var things = copy @things
+  for id, thing in @things {
+    things[new_ids[id]] = Thing { ..thing, parent: thing.parent.map(outer => new_ids[outer]) }
+  }
+
+  ties = @ties.map(tie => Tie { ..tie, from: new_ids[tie.from], to: new_ids[tie.to] })
+  Rig { things, ties, target: new_ids[@target], removes_target: @removes_target }
+}
