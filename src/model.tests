@@ -63,14 +63,14 @@ fn Rig.live_ties(self, off: [Int]) -> List<Tie> {
   @ties.filter(tie => @piece(off, tie.from) == @piece(off, tie.to))
 }
 
-fn Rig.can_see(self, off: [Int], thing: Int) -> Bool {
+pub fn Rig.can_see(self, off: [Int], thing: Int) -> Bool {
   path = @outward(thing)
   path[1..].all(outer => off.has(outer) or @things[outer].opens_in_place)
     and not @live_ties(off).any(tie => tie.verb == "covers" and path.has(tie.to))
 }
 
 // A tie may only be broken by taking away what covers, or the very screw that holds.
-fn Rig.can_take(self, off: [Int], thing: Int) -> Bool {
+pub fn Rig.can_take(self, off: [Int], thing: Int) -> Bool {
   if off.has(thing) or not @can_see(off, thing) { return false }
   after = off + [thing]
   @live_ties(off).all(tie => {

@@ -1,3 +1,6 @@
+import ./model { Tie }
+import ./rigs
+
 // Returns the mistake in these notes, whose lines are separated by semicolons.
 fn mistake_in(text: Str) -> Text {
   _ = parse(text.replace(";", "\n")) catch e { return "{e.line}: {e.message}" }
@@ -64,4 +67,24 @@ test "impossible links are refused" {
     == "5: \"a\" and \"b\" can't block each other, as one is in the other"
   expect mistake_in("assembly a;side top;small clip;in a;holds b;part b;side top")
     == "5: \"b\" is outside \"a\", so nothing in there can hold it"
+}
+
+test "a random camera is read back as it was written" {
+  for rig in rigs.assorted(600) {
+    parsed = parse(rig.notes())
+    expect parsed.items.size == rig.things.size
+    for id, thing in rig.things {
+      item = parsed.items[id]
+      expect item.kind.name == if thing.is_screw() { "screws" } else { thing.kind }
+      expect item.within.map(outer => Int(outer)) == rig.outward(id)[1..]
+      expect item.side.name == thing.side and item.count == thing.count
+      expect item.opens_in_place == thing.opens_in_place
+    }
+
+    ties = parsed.links.map(link => {
+      Tie { verb: link.relation.name, from: link.blocker, to: link.blocked }
+    })
+
+    expect Set.of(ties) == Set.of(rig.ties)
+  }
 }

@@ -103,3 +103,19 @@ test "no other way removes less, opens less or turns less" {
 
   expect seen.size == 14 and seen.all((_, count) => count >= 100)
 }
+
+test "the model can follow the plan for a large camera" {
+  set_time_limit(120s)
+  var long_jobs = 0, deep_jobs = 0
+  for seed in 0..300 {
+    rig = rigs.large(seed)
+    job = Job { target: rig.target, removes_target: rig.removes_target }
+    plan = make(camera_of(rig.notes()), job) catch Deadlock(_) { continue }
+    order = plan.steps.map(step => Int(step.item))
+    expect plan.turn_count() == rig.turns_for(order)
+    if order.size >= 20 { long_jobs += 1 }
+    if rig.opened_by(order).size >= 4 { deep_jobs += 1 }
+  }
+
+  expect long_jobs >= 100 and deep_jobs >= 50
+}

@@ -34,6 +34,43 @@ pub fn small(seed: Int) -> Rig {
   rig.shuffled(edit rng)
 }
 
+// Has up to 60 entries, and assemblies that nest deeply.
+pub fn large(seed: Int) -> Rig {
+  var rng = random.new(seed)
+  size = rng.between(12, 40)
+  target = size - 1 - rng.below(5)
+  var rig = Rig { things: [], ties: [], target, removes_target: rng.chance(0.5) }
+  var open = List<Int>()
+  for id in 0..size {
+    if rng.chance(0.15) { _ = open.pop() }
+    rig.add_part(edit rng, pick(edit rng, kinds), open.last(), sides)
+    if rig.things[id].kind == "assembly" and rng.chance(0.6) { open.push(id) }
+  }
+
+  // If a thing only blocks later ones, they can all come off in the order they were made.
+  var needed: List<Int> = [target]
+  for from in reverse 0..target {
+    if rng.chance(0.8) and rig.add_tie(edit rng, from, pick(edit rng, needed)) { needed.push(from) }
+  }
+
+  for _ in 0..size / 2 {
+    held = List.filled_by(rng.between(1, 2), _ => pick(edit rng, needed))
+    rig.add_screws(edit rng, held, sides)
+  }
+
+  // A few ties point the other way, and may force an assembly open or stop the job.
+  for _ in 0..rng.below(3) {
+    _ = rig.add_tie(edit rng, rng.below(rig.things.size), rng.below(rig.things.size))
+  }
+
+  rig.shuffled(edit rng)
+}
+
+// Small cameras have the oddest shapes, and large ones have the longest jobs.
+pub fn assorted(count: Size) -> List<Rig> {
+  List.filled_by(count, seed => if seed % 4 == 0 { large(seed) } else { small(seed) })
+}
+
 fn pick<T: Copy>(edit rng: Rng, choices: [T]) -> T { choices[rng.below(choices.size)] }
 
 fn Rig.add_part(edit self, edit rng: Rng, kind: Str, parent: Int?, choices: [Text]) {

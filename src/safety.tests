@@ -1,4 +1,6 @@
+import random
 import ./helpers { camera_of, ids_of, reach, remove }
+import ./rigs
 
 fn can_reach(text: Str, target: Str, order: Str) -> Bool {
   parsed = camera_of(text)
@@ -48,4 +50,27 @@ test "an assembly can't be lifted while something in it is fastened to the body"
   wired = "{lens}; small clip; side front; holds glass"
   expect not can_remove(wired, "lens", "hood, lens")
   expect can_remove(wired, "lens", "hood, clip, lens")
+}
+
+// The planner only offers orders that are safe, so its tests can't show that the check refuses any.
+test "the check agrees with the model on every step of a random teardown" {
+  set_time_limit(120s)
+  for seed in 0..500 {
+    rig = rigs.small(seed)
+    parsed = camera_of(rig.notes())
+    var rng = random.new(seed), off = List<Int>()
+    loop {
+      removals = off.map(thing => Id(thing))
+      var free = List<Int>()
+      for target in 0..rig.things.size {
+        can_take = rig.can_take(off, target)
+        is_in_view = rig.can_see(off, target) and not off.has(target)
+        expect check(parsed, Job { target, removes_target: true }, removals + [target]) == can_take
+        expect check(parsed, Job { target }, removals) == is_in_view
+        if can_take { free.push(target) }
+      }
+
+      off.push(rng.choice(free) else break)
+    }
+  }
 }
