@@ -1,4 +1,5 @@
 import ./helpers { camera_of, reach, remove }
+import ./instructions { Handling, Instruction }
 import ./plan as plans
 
 const folder = """
@@ -84,4 +85,42 @@ test "a part that loses its last screw but stays on gets a warning" {
     """)
   text = write(plans.make(parsed, remove(parsed, "lid")))
   expect text.contains("Holding: lid, shoe, lug.\n      Stays on, but will be loose: shoe.\n")
+}
+
+// Reads one half of a checklist as a repairer would. `arrow` leads to a step's compartment.
+fn read_half(text: Str, arrow: Str) -> List<Instruction> {
+  var found = List<Instruction>(), handling: Handling? = none
+  for line in text.lines() {
+    if not line.starts_with(" ") {
+      expect handling is none
+      handling = Handling.read(line.trim_suffix("."))
+    } else if line[..6].is_blank() {
+      found[found.size - 1].add_remark(line[6..])
+    } else {
+      (label, tray) = line[6..].cut_text(" {arrow} tray ")
+      found.push(Instruction {
+        handling: handling.take(),
+        number: line[..6].trim().trim_suffix(".").to_int(),
+        label,
+        tray: tray?.to_int(),
+      })
+    }
+  }
+
+  expect handling is none
+  found
+}
+
+test "a repairer can follow the checklist for a random camera, there and back" {
+  set_time_limit(120s)
+  for (rig, plan) in instructions.random_jobs() {
+    (top, some(steps)) = write(plan).cut_text("\n\nTAKE APART\n") else panic("no steps")
+    (first_half, second_half) = steps.cut_text("\nPUT BACK\n")
+    apart = read_half(first_half, "->")
+    order = instructions.order_in(apart)
+
+    expect top.lines()[1].starts_with("{instructions.totals(rig, order)} (")
+    expect apart == instructions.taking_apart(rig, order)
+    expect read_half(second_half else "", "<-") == instructions.putting_back(rig, order)
+  }
 }

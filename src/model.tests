@@ -8,6 +8,7 @@ pub data Thing {
   parent: Int?,
   opens_in_place: Bool = false,
   count: Int = 1,
+  note: Text = "",
 }
 
 pub data Tie { verb: Text, from: Int, to: Int }
@@ -27,6 +28,7 @@ pub fn Rig.notes(self) -> Text {
 
     if not thing.is_screw() and thing.parent is some(parent) { text.add("in {name_of(parent)}\n") }
     if thing.opens_in_place { text.add("opens in place\n") }
+    if not thing.note.is_empty() { text.add("note {thing.note}\n") }
     for verb in ["holds", "covers"] {
       names = @tied_to(id, verb).map(other => name_of(other))
       if id % 2 == 0 {
@@ -55,7 +57,7 @@ pub fn Rig.outward(self, thing: Int) -> List<Int> {
 }
 
 // The loose piece that a thing is on, or none for the body.
-fn Rig.piece(self, off: [Int], thing: Int) -> Int? {
+pub fn Rig.piece(self, off: [Int], thing: Int) -> Int? {
   @outward(thing).first_where(outer => off.has(outer))
 }
 

@@ -73,6 +73,11 @@ pub fn assorted(count: Size) -> List<Rig> {
 
 fn pick<T: Copy>(edit rng: Rng, choices: [T]) -> T { choices[rng.below(choices.size)] }
 
+// Some notes are long enough to wrap in the chart.
+fn note_for(id: Int) -> Text {
+  if id % 3 == 0 { "" } else { "Mind no. {id}{", and go gently".repeat(id % 10)}." }
+}
+
 fn Rig.add_part(edit self, edit rng: Rng, kind: Str, parent: Int?, choices: [Text]) {
   inherited: Text? = if parent is some(outer) and rng.chance(0.4) {
     @things[outer].side
@@ -87,6 +92,7 @@ fn Rig.add_part(edit self, edit rng: Rng, kind: Str, parent: Int?, choices: [Tex
     parent,
     opens_in_place: kind == "assembly" and rng.chance(0.6),
     count: if kind == "small" { rng.between(1, 3) } else { 1 },
+    note: note_for(@things.size),
   })
 }
 
@@ -103,6 +109,7 @@ fn Rig.add_screws(edit self, edit rng: Rng, held: [Int], choices: [Text]) {
     inherits_side,
     parent,
     count: if is_set { rng.between(1, 8) } else { 1 },
+    note: note_for(@things.size),
   })
 }
 

@@ -1,0 +1,145 @@
+// What a repairer should be told at each step, worked out from the model alone. The tests of the
+// checklist and of the chart read these back from what's printed and drawn.
+import ./camera { Job }
+import ./helpers { camera_of }
+import ./model { Rig, name_of }
+import ./needs { Deadlock }
+import ./plan as plans { Plan }
+import ./rigs
+
+// What to do with the work before a step.
+pub data Handling { is_turn: Bool, piece: Text, side: Text }
+
+// Arriving at the target has no number.
+pub data Instruction {
+  handling: Handling?,
+  number: Int?,
+  label: Text,
+  tray: Int? = none,
+  remarks: Text = "",
+}
+
+pub fn random_jobs() -> List<(Rig, Plan)> {
+  var jobs = List<(Rig, Plan)>()
+  for rig in rigs.assorted(800) {
+    job = Job { target: rig.target, removes_target: rig.removes_target }
+    plan = plans.make(camera_of(rig.notes()), job) catch Deadlock(_) { continue }
+    jobs.push((rig, plan))
+  }
+
+  expect jobs.size >= 500
+  jobs
+}
+
+pub fn Handling.read(sentence: Str) -> Handling {
+  (action, some(rest)) = sentence.cut_text(" the ") else panic("no piece in {sentence}")
+  (piece, some(side)) = rest.cut_text(" so that its ") else panic("no side in {sentence}")
+  expect action is "Turn" | "Set down"
+  Handling { is_turn: action == "Turn", piece, side: side.trim_suffix(" faces up") }
+}
+
+pub fn Instruction.add_remark(edit self, remark: Str) { @remarks = "{@remarks} {remark}".trim() }
+
+// The things that the numbered steps name.
+pub fn order_in(steps: [Instruction]) -> List<Int> {
+  steps.filter(step => step.number is not none).map(step => {
+    step.label.cut_last('t').1?.to_int() else panic("no thing in {step.label}")
+  })
+}
+
+pub fn totals(rig: Rig, order: [Int]) -> Text {
+  turns = rig.turns_for(order) else panic("{order} can't be followed")
+  screws = order.sum(id => if rig.things[id].is_screw() { rig.things[id].count } else { 0 })
+  "{Int(order.size).with_noun("step", "steps")}, {screws.with_noun("screw", "screws")}, "
+    + turns.with_noun("turn", "turns")
+}
+
+pub fn taking_apart(rig: Rig, order: [Int]) -> List<Instruction> {
+  var steps = List<Instruction>(), lying: Handling? = none
+  for at, thing in order {
+    var step = step_at(rig, order, at, edit lying)
+    step.remarks = (warnings(rig, order, thing) + [rig.things[thing].note]).join(" ").trim()
+    steps.push(step)
+  }
+
+  // A target that came off is already in her hand.
+  verb = if rig.removes_target { "Removed" } else { "Reached" }
+  steps.push(Instruction {
+    handling: if rig.removes_target { none } else { handle(rig, order, rig.target, edit lying) },
+    number: none,
+    label: "{verb}: {label_of(rig, rig.target)}",
+    remarks: if rig.removes_target { "" } else { rig.things[rig.target].note },
+  })
+
+  steps
+}
+
+pub fn putting_back(rig: Rig, order: [Int]) -> List<Instruction> {
+  var steps = List<Instruction>(), lying: Handling? = none
+  for at in reverse 0..order.size { steps.push(step_at(rig, order, at, edit lying)) }
+  steps
+}
+
+fn step_at(rig: Rig, order: [Int], at: Size, edit lying: Handling?) -> Instruction {
+  thing = order[at]
+  filled = order[..at].count(earlier => is_tiny(rig, earlier))
+  Instruction {
+    handling: handle(rig, order[..at], thing, edit lying),
+    number: at + 1,
+    label: label_of(rig, thing),
+    tray: if is_tiny(rig, thing) { filled + 1 } else { none },
+    remarks: rig.things[thing].note,
+  }
+}
+
+fn is_tiny(rig: Rig, thing: Int) -> Bool { rig.things[thing].kind is "screw" | "screws" | "small" }
+
+fn label_of(rig: Rig, thing: Int) -> Text {
+  count = rig.things[thing].count
+  if count > 1 { "{count} × {name_of(thing)}" } else { name_of(thing) }
+}
+
+// `lying` is how the work was last handled.
+fn handle(rig: Rig, off: [Int], thing: Int, edit lying: Handling?) -> Handling? {
+  piece = rig.piece(off, thing).map(outer => name_of(outer)) else "body"
+  side = rig.things[thing].side
+  if lying?.piece == piece and lying?.side == side { return none }
+  lying = Handling { is_turn: lying?.piece == piece, piece, side }
+  lying
+}
+
+pub fn is_lifted_whole(rig: Rig, order: [Int], thing: Int) -> Bool {
+  rig.things[thing].kind == "assembly" and not rig.opened_by(order + [rig.target]).has(thing)
+}
+
+fn warnings(rig: Rig, order: [Int], thing: Int) -> List<Text> {
+  held = Set.of(rig.tied_to(thing, "holds")).keys()
+  loose = held.filter(other => {
+    not order.has(other)
+      and not rig.ties.any(
+        tie => tie.verb == "holds" and tie.to == other and not order.has(tie.from)
+      )
+  })
+
+  var sentences = List<Text>()
+  if not held.is_empty() { sentences.push("Holding: {names(held)}.") }
+  if not loose.is_empty() {
+    sentences.push("Stays on, but will be loose: {names(loose)}.")
+  }
+
+  if is_lifted_whole(rig, order, thing) {
+    contents = List.filled_by(rig.things.size, id => Int(id)).filter(id => {
+      rig.things[id].parent == thing and not rig.things[id].is_screw()
+    })
+
+    sentences.push("Lift out whole{if contents.is_empty() { "" } else { ": " }}{names(contents)}.")
+  } else if rig.things[thing].opens_in_place {
+    sentences.push("Lift out what's left of it.")
+  } else if rig.things[thing].kind == "assembly" {
+    sentences.push("Lift out, to open on the bench.")
+  }
+
+  sentences
+}
+
+fn names(things: [Int]) -> Text { things.map(thing => name_of(thing)).join(", ") }
