@@ -1,5 +1,8 @@
 import ./helpers { camera_of, reach }
+import ./instructions { Instruction }
+import ./model { Rig, name_of }
 import ./plan as plans
+import ./sheet { Row, Sheet }
 
 fn chart_for(text: Str, target: Str) -> Text {
   parsed = camera_of(text)
@@ -76,4 +79,46 @@ test "the reassembly list has each step once, last first" {
     == ["Step 3: lens", "Step 2: shutter", "Step 1: 2 × mount screws, from tray 1"]
   expect list.count("class='tick'") == 3
   expect not chart_for(folder, "strap").contains("Putting it back")
+}
+
+test "a repairer can follow the chart for a random camera, there and back" {
+  set_time_limit(120s)
+  var returns_to_a_spine = 0
+  for (rig, plan) in instructions.random_jobs() {
+    chart = draw(plan)
+    drawn = Sheet(chart)
+    rows = drawn.rows()
+    apart = rows.map(row => row.instruction)
+    order = instructions.order_in(apart)
+
+    expect chart.contains(">{instructions.totals(rig, order)} (") and drawn.holds_everything()
+    expect apart == instructions.taking_apart(rig, order)
+    expect drawn.count("compartment") == apart.count(step => step.tray is not none)
+    expect drawn.count("tick") == order.size
+    expect drawn.reassembly()
+      == instructions.putting_back(rig, order).map(step => Instruction { ..step, remarks: "" })
+
+    for at, thing in order { check_step(rig, order, thing, rows[at]) }
+    expect rows[order.size].forks == forks_to(rig, rig.target)
+    if rows.any(row => row.forks.size > rows[order.size].forks.size) { returns_to_a_spine += 1 }
+  }
+
+  expect returns_to_a_spine >= 50
+}
+
+fn check_step(rig: Rig, order: [Int], thing: Int, row: Row) {
+  expect row.forks == forks_to(rig, thing)
+  expect row.has_card == instructions.is_lifted_whole(rig, order, thing)
+
+  count = rig.things[thing].count
+  picture = if rig.things[thing].is_screw() { "thread" } else { "hole" }
+  shown = if row.instruction.tray is none { 0 } else if count > 6 { 5 } else { count }
+  expect row.pictures.size == shown and row.pictures.all(each => each == picture)
+}
+
+fn forks_to(rig: Rig, thing: Int) -> List<Text> {
+  rig.outward(thing)[1..].map(outer => {
+    place = if rig.things[outer].opens_in_place { "in place" } else { "on the bench" }
+    "Inside the {name_of(outer)}, opened {place}"
+  })
 }

@@ -20,15 +20,25 @@ pub data Instruction {
 }
 
 pub fn random_jobs() -> List<(Rig, Plan)> {
-  var jobs = List<(Rig, Plan)>()
-  for rig in rigs.assorted(800) {
-    job = Job { target: rig.target, removes_target: rig.removes_target }
-    plan = plans.make(camera_of(rig.notes()), job) catch Deadlock(_) { continue }
-    jobs.push((rig, plan))
+  var jobs = rigs.assorted(800).filter_map(rig => job_for(rig))
+  expect jobs.size >= 500
+
+  // Few jobs open an assembly that the target isn't in, so those have to be searched for.
+  for seed in 800..8000 {
+    (rig, plan) = job_for(rigs.small(seed)) else continue
+    opened = rig.opened_by(plan.steps.map(step => Int(step.item)))
+    if opened.any(assembly => not rig.outward(rig.target)[1..].has(assembly)) {
+      jobs.push((rig, plan))
+    }
   }
 
-  expect jobs.size >= 500
   jobs
+}
+
+fn job_for(rig: Rig) -> (Rig, Plan)? {
+  job = Job { target: rig.target, removes_target: rig.removes_target }
+  plan = plans.make(camera_of(rig.notes()), job) catch Deadlock(_) { return none }
+  (rig, plan)
 }
 
 pub fn Handling.read(sentence: Str) -> Handling {
