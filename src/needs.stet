@@ -1,5 +1,6 @@
 // Works out what each removal has to wait for.
 import ./camera { Camera, Id, Job, Link }
+import ./safety { can_come_off, is_exposed, is_part_of, is_parted_by, is_safe }
 
 // Removing any one of these items meets the need. The first is the item that's in the way, and any
 // others are assemblies that would take it with them, innermost first. There's no link if the need
@@ -9,16 +10,81 @@ pub data Need { any_of: List<Id>, link: Link? = none }
 // The needs of each item, by its Id, and then those of the job as a whole, which is the goal.
 pub type Needs { pub readonly lists: List<List<Need>> }
 
+// The need isn't made up: the notes give a reason for it, and it lists every way to meet it.
+pub spec fn is_real(camera: Camera, job: Job, owner: Int, need: Need) -> Bool {
+  if owner < camera.items.size {
+    owner >= 0 and (is_to_see(camera, owner, need) or is_to_lift(camera, owner, need))
+  } else if job.removes_target {
+    need.any_of.has(job.target)
+  } else {
+    is_to_see(camera, job.target, need)
+  }
+}
+
+spec fn is_to_see(camera: Camera, item: Id, need: Need) -> Bool {
+  match need.link {
+    some(link) => {
+      link.relation is :covers
+        and is_part_of(camera, item, link.blocked)
+        and is_for(camera, link, need)
+    }
+    none => any assembly in need.any_of {
+      camera.items.get(item) is some(found)
+        and found.within.has(assembly)
+        and camera.items.get(assembly) is some(outer)
+        and not outer.opens_in_place
+    }
+  }
+}
+
+spec fn is_to_lift(camera: Camera, item: Id, need: Need) -> Bool {
+  need.link is some(link)
+    and is_parted_by(camera, item, link.blocked, link.blocker)
+    and is_for(camera, link, need)
+}
+
+spec fn is_for(camera: Camera, link: Link, need: Need) -> Bool {
+  camera.links.has(link) and every id: Id {
+    if is_parted_by(camera, id, link.blocker, link.blocked) { need.any_of.has(id) }
+  }
+}
+
+// No safe order gets around a real need.
+pub proof fn is_met_before(camera: Camera, job: Job, off: [Id], item: Id, need: Need) {
+  require can_come_off(camera, off, item), is_real(camera, job, item, need)
+  claim any id in off { need.any_of.has(id) }
+}
+
+pub proof fn is_met_in_the_end(camera: Camera, job: Job, order: [Id], need: Need) {
+  require is_safe(camera, job, order), is_real(camera, job, camera.items.size, need)
+  claim any id in order { need.any_of.has(id) }
+}
+
 pub fn Needs.new(camera: Camera, job: Job) -> Needs {
+  claim result.lists.size == camera.items.size + 1
+  claim every owner, list in result.lists {
+    every need in list { is_real(camera, job, owner, need) }
+  }
+
   var lists = camera.items.map(item => {
     to_lift = item.within.filter(assembly => not camera.items[assembly].opens_in_place)
     to_lift.map(assembly => Need { any_of: [assembly] })
   })
 
   for link in camera.links {
+    invariant lists.size == camera.items.size
+    invariant every owner, list in lists {
+      every each in list { is_to_see(camera, owner, each) }
+    }
+
     if link.relation is :holds { continue }
     need = need_for(camera, link)
     for item in 0..camera.items.size {
+      invariant lists.size == camera.items.size
+      invariant every owner, list in lists {
+        every each in list { is_to_see(camera, owner, each) }
+      }
+
       if camera.carries(link.blocked, item) { lists[item].push(need) }
     }
   }
@@ -31,8 +97,18 @@ pub fn Needs.new(camera: Camera, job: Job) -> Needs {
   }
 
   for link in camera.links {
+    invariant lists.size == camera.items.size
+    invariant every owner, list in lists {
+      every each in list { is_real(camera, job, owner, each) }
+    }
+
     need = need_for(camera, link)
     for item in carriers(camera, link.blocked, without: link.blocker) {
+      invariant lists.size == camera.items.size
+      invariant every owner, list in lists {
+        every each in list { is_real(camera, job, owner, each) }
+      }
+
       if link.relation is :holds or item != link.blocked { lists[item].push(need) }
     }
   }
@@ -42,11 +118,15 @@ pub fn Needs.new(camera: Camera, job: Job) -> Needs {
 }
 
 fn need_for(camera: Camera, link: Link) -> Need {
+  claim result.link == link and if camera.links.has(link) { is_for(camera, link, result) }
+
   Need { any_of: carriers(camera, link.blocker, without: link.blocked), link }
 }
 
 // Returns the item, and each assembly around it that doesn't also have the other one inside.
 fn carriers(camera: Camera, item: Id, without: Id) -> List<Id> {
+  claim every id: Id { result.has(id) == is_parted_by(camera, id, item, without) }
+
   var found: List<Id> = [item]
   found.extend(camera.items[item].within)
   found.filter(carrier => not camera.carries(carrier, without))

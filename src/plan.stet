@@ -43,6 +43,11 @@ spec fn is_stored(camera: Camera, tray: [Id], step: Step) -> Bool {
 pub fn make(take camera: Camera, job: Job) -> Plan {
   claim if succeeds { result.camera == old camera and result.job == job }
 
+  // A job is only refused if it can't be done.
+  claim if fails {
+    every order: List<Id> { not is_safe(old camera, job, order) }
+  }
+
   tasks = selection.choose(camera, job)
   order = ordering.arrange(camera, tasks, ordering.search_width(tasks.size))
   if not safety.check(camera, job, order.removals) { panic("the planner chose an unsafe order") }

@@ -10,7 +10,7 @@ pub spec fn is_safe(camera: Camera, job: Job, removals: [Id]) -> Bool {
 }
 
 // An item takes its contents with it, so nothing outside it may still cover or hold any of them.
-spec fn can_come_off(camera: Camera, off: [Id], item: Id) -> Bool {
+pub spec fn can_come_off(camera: Camera, off: [Id], item: Id) -> Bool {
   not off.has(item) and is_exposed(camera, off, item) and every link in camera.links {
     if is_parted_by(camera, item, link.blocked, link.blocker) { is_gone(camera, off, link) }
   }
@@ -18,7 +18,7 @@ spec fn can_come_off(camera: Camera, off: [Id], item: Id) -> Bool {
 
 // Nothing covers the item or an assembly around it, and each of those assemblies is out on the
 // bench unless it opens in place.
-spec fn is_exposed(camera: Camera, off: [Id], item: Id) -> Bool {
+pub spec fn is_exposed(camera: Camera, off: [Id], item: Id) -> Bool {
   found = camera.items.get(item) else return false
   (every link in camera.links {
     if link.relation is :covers and is_part_of(camera, item, link.blocked) {
@@ -35,11 +35,11 @@ spec fn is_gone(camera: Camera, off: [Id], link: Link) -> Bool {
   any removed in off { is_parted_by(camera, removed, link.blocker, link.blocked) }
 }
 
-spec fn is_parted_by(camera: Camera, removed: Id, leaving: Id, staying: Id) -> Bool {
+pub spec fn is_parted_by(camera: Camera, removed: Id, leaving: Id, staying: Id) -> Bool {
   is_part_of(camera, leaving, removed) and not is_part_of(camera, staying, removed)
 }
 
-spec fn is_part_of(camera: Camera, item: Id, whole: Id) -> Bool {
+pub spec fn is_part_of(camera: Camera, item: Id, whole: Id) -> Bool {
   item == whole or (item < camera.items.size and camera.items[item].within.has(whole))
 }
 

@@ -2,8 +2,11 @@
 //
 // A part that's in the way can be removed by itself or inside an assembly, so there may be several
 // ways to do a job. This starts by allowing every removal, and then forbids whatever it can.
+part proofs/selection
+
 import ./camera { Camera, Id, Job }
-import ./needs { Needs }
+import ./needs { Need, Needs, is_met_before, is_met_in_the_end, is_real }
+import ./safety { is_safe }
 
 // `after` has the positions of the tasks that have to be done before this one.
 pub data Task { item: Id, after: List<Size> }
@@ -11,8 +14,12 @@ pub data Task { item: Id, after: List<Size> }
 // Returns a task for each removal, in the order of the notes, and then one for arriving at the
 // target, which depends on all the others.
 pub fn choose(camera: Camera, job: Job) -> List<Task> {
+  claim if fails {
+    every order: List<Id> { not is_safe(camera, job, order) }
+  }
+
   needs = Needs.new(camera, job)
-  var search = Search.new(needs)
+  var search = Search.new(camera, job, needs)
   is_free = search.find_free()
   if not is_free[needs.goal()] { fail needs.deadlock(is_free) }
 
@@ -57,14 +64,47 @@ type Search {
   need_counts: List<Int>,   // By item.
   meets: List<List<Size>>,  // By item, the needs that its removal meets.
   owners: List<Id>,         // By need, the item that has it.
+  camera: ProofOnly<Camera>,
+  job: ProofOnly<Job>,
 }
+  claim @is_allowed.size == @need_counts.size == @meets.size == @camera.items.size + 1
+  claim every item, count in @need_counts { count == @owners.count(owner => owner == item) }
+  claim are_real(@camera, @job, @meets, @owners)
 
-fn Search.new(needs: Needs) -> Search {
+fn Search.new(camera: Camera, job: Job, needs: Needs) -> Search {
+  proved require needs.lists.size == camera.items.size + 1
+  proved require every owner, list in needs.lists {
+    every need in list { is_real(camera, job, owner, need) }
+  }
+
+  claim result.camera == camera and result.job == job and result.is_allowed.all(each => each)
+
   var meets = needs.lists.map(_ => List<Size>()), owners = List<Id>()
+  spec var numbered = List<Need>()
   for owner, list in needs.lists {
-    for need in list {
-      for item in need.any_of { meets[item].push(owners.size) }
+    invariant meets.size == needs.lists.size and are_numbered(camera, job, numbered, meets, owners)
+    invariant every item in 0..needs.lists.size {
+      owners.count(each => each == item) == if item < owner { needs.lists[item].size } else { 0 }
+    }
+
+    for at, need in list {
+      invariant meets.size == needs.lists.size
+        and are_numbered(camera, job, numbered, meets, owners)
+      invariant every item in 0..needs.lists.size {
+        owners.count(each => each == item)
+          == if item < owner { needs.lists[item].size } else if item == owner { at } else { 0 }
+      }
+
+      for done, item in need.any_of {
+        invariant meets.size == needs.lists.size
+          and are_numbered(camera, job, numbered, meets, owners)
+        invariant every id in need.any_of[..done] { id < meets.size and meets[id].has(owners.size) }
+
+        meets[item].push(owners.size)
+      }
+
       owners.push(owner)
+      spec numbered = numbered + [need]
     }
   }
 
@@ -73,26 +113,70 @@ fn Search.new(needs: Needs) -> Search {
     need_counts: needs.lists.map(list => Int(list.size)),
     meets,
     owners,
+    camera: proof_only(camera),
+    job: proof_only(job),
   }
 }
 
 // Flags everything that can come off by allowed removals alone. The last flag is the goal's.
 fn Search.find_free(self) -> List<Bool> {
+  claim result.size == @is_allowed.size
+  claim every order: List<Id> {
+    if is_safe(@camera, @job, order) and uses_only(order, @is_allowed) { result.last() == true }
+  }
+
   var unmet = copy @need_counts, is_met = List.filled(@owners.size, false)
   var is_free = List.filled(unmet.size, false), ready = List<Id>()
   for item, count in unmet {
+    invariant every other in 0..item { unmet[other] != 0 or ready.has(other) }
+
     if count == 0 { ready.push(item) }
   }
 
   while ready.pop() is some(item) {
+    invariant is_free.size == unmet.size == @meets.size and is_met.size == @owners.size
+    invariant every other, count in unmet { count == unmet_count(@owners, is_met, other) }
+    invariant every other, count in unmet {
+      if count == 0 and @is_allowed[other] { is_free[other] or ready.has(other) }
+    }
+
+    invariant every other, list in @meets {
+      if is_free[other] {
+        every each in list { is_met.get(each) == true }
+      }
+    }
+
     if not @is_allowed[item] { continue }
     is_free[item] = true
-    for need in @meets[item] {
+    for at, need in @meets[item] {
+      invariant is_free.size == unmet.size == @meets.size and is_met.size == @owners.size
+      invariant every other, count in unmet { count == unmet_count(@owners, is_met, other) }
+      invariant every other, count in unmet {
+        if count == 0 and @is_allowed[other] { is_free[other] or ready.has(other) }
+      }
+
+      invariant every other, list in @meets {
+        if is_free[other] and other != item {
+          every each in list { is_met.get(each) == true }
+        }
+      }
+
+      invariant every each in @meets[item][..at] { is_met.get(each) == true }
+
+      spec before = is_met
       if replace(edit is_met[need], true) { continue }
+      proof one_more_is_met(@owners, before, need)
       owner = @owners[need]
       unmet[owner] -= 1
       if unmet[owner] == 0 { ready.push(owner) }
     }
+  }
+
+  prove is_closed(@meets, @owners, @is_allowed, is_free) by { all_met_leaves_none(@owners, is_met) }
+  prove every order: List<Id> {
+    if is_safe(@camera, @job, order) and uses_only(order, @is_allowed) { is_free.last() == true }
+  } by {
+    goal_is_free(self, is_free, order)
   }
 
   is_free

@@ -1,0 +1,99 @@
+// Why the search never misses a way to do the job.
+part of selection
+
+// The order only has removals that are flagged, and so does the goal, whose flag is the last.
+spec fn uses_only(order: [Id], flags: [Bool]) -> Bool {
+  flags.last() == true and every id in order { flags.get(id) == true }
+}
+
+spec fn stands_for(meets: [List<Size>], number: Int, need: Need) -> Bool {
+  every id in need.any_of {
+    id < meets.size and any each in meets[id] { each == number }
+  }
+}
+
+spec fn are_numbered(
+  camera: Camera,
+  job: Job,
+  numbered: [Need],
+  meets: [List<Size>],
+  owners: [Id],
+) -> Bool {
+  numbered.size == owners.size and every number, need in numbered {
+    is_real(camera, job, owners[number], need) and stands_for(meets, number, need)
+  }
+}
+
+spec fn are_real(camera: Camera, job: Job, meets: [List<Size>], owners: [Id]) -> Bool {
+  every number, owner in owners {
+    any need: Need {
+      is_real(camera, job, owner, need) and stands_for(meets, number, need)
+    }
+  }
+}
+
+spec fn unmet_count(owners: [Id], is_met: [Bool], item: Int) -> Int {
+  range_list(0, owners.size).count(need => owners.get(need) == item and is_met.get(need) != true)
+}
+
+proof fn one_more_is_met(owners: [Id], is_met: [Bool], need: Size) {
+  require need < is_met.size == owners.size, not is_met[need]
+  claim every item: Id {
+    unmet_count(owners, is_met.with_item_at(need, true), item)
+      == unmet_count(owners, is_met, item) - Int(owners[need] == item)
+  }
+}
+
+proof fn all_met_leaves_none(owners: [Id], is_met: [Bool]) {
+  require is_met.size == owners.size
+  claim every item: Id {
+    unmet_count(owners, is_met, item) == 0
+      or any need, owner in owners { owner == item and not is_met[need] }
+  }
+}
+
+// Whatever is allowed and isn't free has a need that nothing free meets.
+spec fn is_closed(meets: [List<Size>], owners: [Id], is_allowed: [Bool], is_free: [Bool]) -> Bool {
+  meets.size == is_allowed.size == is_free.size and every item in 0..meets.size {
+    if is_allowed[item] and not is_free[item] {
+      any need, owner in owners {
+        owner == item and every other, list in meets { not (is_free[other] and list.has(need)) }
+      }
+    }
+  }
+}
+
+// Each removal of a safe order is free, since those before it are.
+proof fn steps_are_free(search: Search, is_free: [Bool], order: [Id], count: Size) {
+  require is_closed(search.meets, search.owners, search.is_allowed, is_free), count <= order.size
+  require is_safe(search.camera, search.job, order), uses_only(order, search.is_allowed)
+  claim every id in order[..count] { is_free.get(id) == true }
+
+  if count > 0 {
+    steps_are_free(search, is_free, order, count - 1)
+    off = order[..count - 1]
+    item = order[count - 1]
+    prove every need: Need {
+      if is_real(search.camera, search.job, item, need) {
+        any id in off { need.any_of.has(id) }
+      }
+    } by {
+      is_met_before(search.camera, search.job, off, item, need)
+    }
+  }
+}
+
+proof fn goal_is_free(search: Search, is_free: [Bool], order: [Id]) {
+  require is_closed(search.meets, search.owners, search.is_allowed, is_free)
+  require is_safe(search.camera, search.job, order), uses_only(order, search.is_allowed)
+  claim is_free.last() == true
+
+  steps_are_free(search, is_free, order, order.size)
+  prove every need: Need {
+    if is_real(search.camera, search.job, search.camera.items.size, need) {
+      any id in order { need.any_of.has(id) }
+    }
+  } by {
+    is_met_in_the_end(search.camera, search.job, order, need)
+  }
+}
