@@ -4,7 +4,8 @@
 // is which pose comes next, and a breadth-first search tries each. The search runs backward from
 // the target, which leaves each screw in for as long as it can.
 import ./camera { Camera, Id, Pose }
-import ./selection { Task }
+import ./necessity { is_among }
+import ./selection { Task, removals_in }
 
 // `has_fewest_turns` is false if the search had to skip some orders, one of which may be better.
 pub data Order { removals: List<Id>, has_fewest_turns: Bool }
@@ -24,6 +25,7 @@ pub fn search_width(task_count: Size) -> Size {
 
 pub fn arrange(camera: Camera, tasks: [Task], width: Size) -> Order {
   require not tasks.is_empty(), width >= 1
+  claim is_among(result.removals, removals_in(tasks))
 
   poses = tasks.map(task => camera.pose_for(task.item))
   var endings: List<Ending> = [Ending.new(tasks)], has_fewest_turns = true
@@ -77,7 +79,9 @@ fn Ending.with_run(self, tasks: [Task], poses: [Pose], pose: Pose) -> Ending {
   next
 }
 
-// The first task that was placed is arriving at the target, which isn't a removal.
+// The last task is arriving at the target, which isn't a removal.
 fn Ending.removals(self, tasks: [Task]) -> List<Id> {
-  @placed[1..].reversed().map(task => tasks[task].item)
+  claim is_among(result, removals_in(tasks))
+
+  @placed.reversed().filter(task => task != tasks.size - 1).map(task => tasks[task].item)
 }

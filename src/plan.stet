@@ -1,5 +1,6 @@
 // Puts a whole job together: the removals, the tray and the way back.
 import ./camera { Camera, Id, Job, is_turn }
+import ./necessity { has_no_spare_opening, has_no_spare_removal, same_removals_do_as_well }
 import ./ordering
 import ./safety { is_safe }
 import ./selection
@@ -16,6 +17,8 @@ pub type Plan {
   pub readonly has_fewest_turns: Bool,
 }
   claim is_safe(@camera, @job, @steps.map(step => step.item))
+  claim has_no_spare_opening(@camera, @job, @steps.map(step => step.item))
+  claim has_no_spare_removal(@camera, @job, @steps.map(step => step.item))
   claim every step in @steps { is_stored(@camera, @tray, step) }
   claim @reassembly == @steps.reversed()
 
@@ -51,8 +54,10 @@ pub fn make(take camera: Camera, job: Job) -> Plan {
   tasks = selection.choose(camera, job)
   order = ordering.arrange(camera, tasks, ordering.search_width(tasks.size))
   if not safety.check(camera, job, order.removals) { panic("the planner chose an unsafe order") }
+  proof same_removals_do_as_well(camera, job, selection.removals_in(tasks), order.removals)
 
   (steps, tray) = fill_tray(camera, order.removals)
+  proof each_counts_once(camera, job, order.removals, steps, tray)
   Plan {
     camera,
     job,
@@ -79,6 +84,20 @@ fn fill_tray(camera: Camera, removals: [Id]) -> (List<Step>, List<Id>) {
   }
 
   (steps, tray)
+}
+
+// Nothing comes off twice, so nothing is in the tray or the reassembly list twice.
+proof fn each_counts_once(camera: Camera, job: Job, removals: [Id], steps: [Step], tray: [Id]) {
+  require is_safe(camera, job, removals), steps.map(step => step.item) == removals
+  require tray == removals.filter(item => is_loose(camera, item))
+  claim every step in steps {
+    tray.count(item => item == step.item) == if is_loose(camera, step.item) { 1 } else { 0 }
+  }
+
+  claim every step in steps { steps.reversed().count(back => back.item == step.item) == 1 }
+
+  safety.nothing_comes_off_twice(camera, job, removals)
+  prove every id in removals { removals.count(item => item == id) == 1 }
 }
 
 // Includes the last turn, if it takes one to bring the target into view.

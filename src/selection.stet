@@ -5,11 +5,16 @@
 part proofs/selection
 
 import ./camera { Camera, Id, Job }
+import ./necessity { has_no_spare_opening, has_no_spare_removal, is_inside, opens, opens_no_more }
 import ./needs { Need, Needs, is_met_before, is_met_in_the_end, is_real }
 import ./safety { is_safe }
 
 // `after` has the positions of the tasks that have to be done before this one.
 pub data Task { item: Id, after: List<Size> }
+
+pub spec fn removals_in(tasks: [Task]) -> [Id] {
+  tasks.first_items(max(tasks.size - 1, 0)).map(task => task.item)
+}
 
 // Returns a task for each removal, in the order of the notes, and then one for arriving at the
 // target, which depends on all the others.
@@ -17,6 +22,12 @@ pub fn choose(camera: Camera, job: Job) -> List<Task> {
   claim if fails {
     every order: List<Id> { not is_safe(camera, job, order) }
   }
+
+  claim if succeeds {
+    result.size > 0 and has_no_spare_removal(camera, job, removals_in(result))
+  }
+
+  claim if succeeds { has_no_spare_opening(camera, job, removals_in(result)) }
 
   needs = Needs.new(camera, job)
   var search = Search.new(camera, job, needs)
@@ -26,20 +37,51 @@ pub fn choose(camera: Camera, job: Job) -> List<Task> {
   // Keeping an assembly whole matters more than the number of steps, so it's settled first.
   ids = List.filled_by(camera.items.size, id => Id(id))
   assemblies = ids.filter(id => camera.items[id].kind is :assembly)
-  for assembly in assemblies {
-    search.try_without(ids.filter(id => camera.items[id].within.has(assembly)))
+  for at, assembly in assemblies {
+    invariant search.is_for(camera, job) and only_keeps_whole(camera, search.is_allowed)
+    invariant every done in assemblies[..at] { is_settled(camera, job, search.is_allowed, done) }
+
+    spec before = search.is_allowed
+    contents = ids.filter(id => camera.items[id].within.has(assembly))
+    prove every id: Id { contents.has(id) == is_inside(camera, id, assembly) }
+    search.try_without(contents)
+    prove is_settled(camera, job, search.is_allowed, assembly)
+    prove every done in assemblies[..at] { is_settled(camera, job, search.is_allowed, done) }
   }
 
   // If an assembly has to be opened anyway, it's less work to leave the rest of it on the camera.
-  for assembly in assemblies { search.try_without([assembly]) }
-  for id in ids { search.try_without([id]) }
+  spec unopened = search.is_allowed
+  for assembly in assemblies {
+    invariant search.is_for(camera, job) and allows_no_more(search.is_allowed, unopened)
 
-  tasks_for(needs, ids.filter(id => search.is_allowed[id]), job)
+    search.try_without([assembly])
+  }
+
+  for at, id in ids {
+    invariant search.is_for(camera, job) and allows_no_more(search.is_allowed, unopened)
+    invariant every done in 0..at {
+      if search.is_allowed[done] { is_needed(camera, job, search.is_allowed, done) }
+    }
+
+    search.try_without([id])
+  }
+
+  chosen = ids.filter(id => search.is_allowed[id])
+  prove every id in 0..camera.items.size { chosen.has(id) == search.is_allowed[id] }
+  prove every assembly, item in camera.items {
+    if item.kind is :assembly { assemblies.has(assembly) }
+  }
+
+  proof no_removal_is_spare(camera, job, search.is_allowed, chosen)
+  proof no_opening_is_spare(camera, job, unopened, chosen)
+  tasks_for(needs, chosen, job)
 }
 
 // If a part and an assembly around it both come off, the part goes first, or it could have stayed
 // in. So a task only waits for the innermost item that meets each need.
 fn tasks_for(needs: Needs, chosen: [Id], job: Job) -> List<Task> {
+  claim result.size > 0 and removals_in(result) == chosen
+
   var positions = Map<Id, Size>()
   for position, id in chosen { positions[id] = position }
 
@@ -184,6 +226,17 @@ fn Search.find_free(self) -> List<Bool> {
 
 // Forbids all of these removals, unless the job can't be done without them.
 fn Search.try_without(edit self, items: [Id]) {
+  proved require @is_allowed.last() == true, every item in items { item < @camera.items.size }
+  claim @is_for(old @camera, old @job) and allows_no_more(@is_allowed, old @is_allowed)
+  claim every item in items { not @is_allowed[item] }
+    or (@is_allowed == old @is_allowed and every order: List<Id> {
+      if is_safe(@camera, @job, order) and uses_only(order, @is_allowed) {
+        any id in order { items.has(id) }
+      }
+    })
+
+  claim every id, flag in @is_allowed { items.has(id) or flag == (old @is_allowed)[id] }
+
   dropped = items.filter(item => @is_allowed[item])
   if dropped.is_empty() { return }
 

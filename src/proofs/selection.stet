@@ -1,4 +1,4 @@
-// Why the search never misses a way to do the job.
+// Why the search never misses a way to do the job, and so keeps nothing that could be left out.
 part of selection
 
 // The order only has removals that are flagged, and so does the goal, whose flag is the last.
@@ -95,5 +95,65 @@ proof fn goal_is_free(search: Search, is_free: [Bool], order: [Id]) {
     }
   } by {
     is_met_in_the_end(search.camera, search.job, order, need)
+  }
+}
+
+spec fn Search.is_for(self, camera: Camera, job: Job) -> Bool {
+  @camera == camera and @job == job and @is_allowed.last() == true
+}
+
+spec fn allows_no_more(flags: [Bool], than: [Bool]) -> Bool {
+  flags.size == than.size and every id, flag in flags { not flag or than[id] }
+}
+
+spec fn is_needed(camera: Camera, job: Job, is_allowed: [Bool], id: Id) -> Bool {
+  every order: List<Id> {
+    if is_safe(camera, job, order) and uses_only(order, is_allowed) { order.has(id) }
+  }
+}
+
+spec fn is_kept_whole(camera: Camera, is_allowed: [Bool], assembly: Id) -> Bool {
+  every id, flag in is_allowed { not (flag and is_inside(camera, id, assembly)) }
+}
+
+// Nothing is forbidden but the contents of assemblies that stay whole.
+spec fn only_keeps_whole(camera: Camera, is_allowed: [Bool]) -> Bool {
+  every id, flag in is_allowed {
+    flag or any assembly, item in camera.items {
+      item.kind is :assembly
+        and is_inside(camera, id, assembly)
+        and is_kept_whole(camera, is_allowed, assembly)
+    }
+  }
+}
+
+// The assembly stays whole, or else the job can't be done without opening it.
+spec fn is_settled(camera: Camera, job: Job, is_allowed: [Bool], assembly: Id) -> Bool {
+  is_kept_whole(camera, is_allowed, assembly) or every order: List<Id> {
+    if is_safe(camera, job, order) and uses_only(order, is_allowed) {
+      opens(camera, order, assembly)
+    }
+  }
+}
+
+proof fn no_removal_is_spare(camera: Camera, job: Job, is_allowed: [Bool], chosen: [Id]) {
+  require is_allowed.size == camera.items.size + 1, uses_only(chosen, is_allowed)
+  require every id in chosen { is_needed(camera, job, is_allowed, id) }
+  claim has_no_spare_removal(camera, job, chosen)
+}
+
+proof fn no_opening_is_spare(camera: Camera, job: Job, is_allowed: [Bool], chosen: [Id]) {
+  require is_allowed.size == camera.items.size + 1, uses_only(chosen, is_allowed)
+  require only_keeps_whole(camera, is_allowed)
+  require every assembly, item in camera.items {
+    if item.kind is :assembly { is_settled(camera, job, is_allowed, assembly) }
+  }
+
+  claim has_no_spare_opening(camera, job, chosen)
+
+  prove every other: List<Id> {
+    if is_safe(camera, job, other) and opens_no_more(camera, other, chosen) {
+      uses_only(other, is_allowed)
+    }
   }
 }

@@ -1,0 +1,77 @@
+// Says when a list of removals takes apart no more than the job needs. It compares them with every
+// other safe order, and knows nothing of how plans are found.
+import ./camera { Camera, Id, Job }
+import ./safety { is_safe }
+
+// No safe order, in any sequence, does the job with only some of these removals.
+pub spec fn has_no_spare_removal(camera: Camera, job: Job, removals: [Id]) -> Bool {
+  opaque
+  every other: List<Id> {
+    if is_safe(camera, job, other) and is_among(other, removals) { is_among(removals, other) }
+  }
+}
+
+// No safe order keeps another assembly whole, unless it opens one that these removals don't.
+pub spec fn has_no_spare_opening(camera: Camera, job: Job, removals: [Id]) -> Bool {
+  opaque
+  every other: List<Id> {
+    if is_safe(camera, job, other) and opens_no_more(camera, other, removals) {
+      opens_no_more(camera, removals, other)
+    }
+  }
+}
+
+pub spec fn is_among(some_removals: [Id], removals: [Id]) -> Bool {
+  every id in some_removals { removals.has(id) }
+}
+
+pub spec fn opens_no_more(camera: Camera, removals: [Id], than: [Id]) -> Bool {
+  every assembly, item in camera.items {
+    if item.kind is :assembly and opens(camera, removals, assembly) {
+      opens(camera, than, assembly)
+    }
+  }
+}
+
+// Something comes out of the assembly, from any depth.
+pub spec fn opens(camera: Camera, removals: [Id], assembly: Id) -> Bool {
+  any id in removals { is_inside(camera, id, assembly) }
+}
+
+pub spec fn is_inside(camera: Camera, id: Id, assembly: Id) -> Bool {
+  id < camera.items.size and camera.items[id].within.has(assembly)
+}
+
+// A safe order of the chosen removals has to have them all, so it has nothing to spare either.
+pub proof fn same_removals_do_as_well(camera: Camera, job: Job, chosen: [Id], order: List<Id>) {
+  require has_no_spare_removal(camera, job, chosen), has_no_spare_opening(camera, job, chosen)
+  require is_safe(camera, job, order), is_among(order, chosen)
+  claim has_no_spare_removal(camera, job, order) and has_no_spare_opening(camera, job, order)
+
+  prove is_among(chosen, order) by { unfold has_no_spare_removal(camera, job, chosen) }
+  prove every assembly: Id {
+    opens(camera, order, assembly) == opens(camera, chosen, assembly)
+  }
+}
+
+// The harms: taking a camera apart to reach what was in plain view, and opening an assembly for a
+// job that could have left them all whole.
+pub proof fn plain_view_takes_no_steps(camera: Camera, job: Job, removals: [Id]) {
+  require has_no_spare_removal(camera, job, removals), is_safe(camera, job, [])
+  claim removals.is_empty()
+}
+
+pub proof fn all_stay_whole_if_they_can(camera: Camera, job: Job, removals: [Id], other: List<Id>) {
+  require has_no_spare_opening(camera, job, removals), is_safe(camera, job, other)
+  require every id in other {
+    id < camera.items.size and camera.items[id].within.is_empty()
+  }
+
+  claim every assembly, item in camera.items {
+    if item.kind is :assembly { not opens(camera, removals, assembly) }
+  }
+
+  prove every assembly: Id { not opens(camera, other, assembly) }
+  prove opens_no_more(camera, other, removals)
+  prove opens_no_more(camera, removals, other)
+}
