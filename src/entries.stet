@@ -1,4 +1,6 @@
 // Splits the notes into entries. Each line is a keyword and a value, and indentation means nothing.
+part proofs/entries
+
 import unicode
 import ./camera { Count, Kind, Side }
 
@@ -24,29 +26,104 @@ pub data Notes { title: Text? = none, entries: List<Entry> = [] }
 
 type Line { number: Int, keyword: Text, value: Text }
 
+// The entries share out the lines, in order. Only the camera's name may come before the first.
+pub spec fn is_read(text: [Str], listed: [Entry]) -> Bool {
+  (every line in lines_in(text, 0, listed.first().map(entry => entry.line - 1) else text.size) {
+    line.keyword == "camera"
+  })
+    and every at, entry in listed {
+      end = listed.get(at + 1).map(next => next.line - 1) else text.size
+      1 <= entry.line <= end <= text.size and is_made_of(entry, lines_in(text, entry.line - 1, end))
+    }
+}
+
+// The first line starts the entry, and the others give it all of its links and its assembly.
+spec fn is_made_of(entry: Entry, lines: [Line]) -> Bool {
+  opaque
+  first = lines.first() else return false
+  kind_of(first) == entry.kind
+    and first.value == entry.name
+    and (every line in lines[1..] { kind_of(line) is none })
+    and entry.covers == lines.flat_map(line => mentions_after("covers", line))
+    and entry.holds == lines.flat_map(line => mentions_after("holds", line))
+    and (entry.inside is none) == (every line in lines { line.keyword != "in" })
+    and (every line in lines {
+      line.keyword != "in" or entry.inside is some(outer) and outer.name == line.value
+    })
+    and entry.opens_in_place == any line in lines { line.keyword == "opens" }
+}
+
+spec fn kind_of(line: Line) -> Kind? {
+  match line.keyword {
+    "part" => :part
+    "assembly" => :assembly
+    "screw" | "screws" => :screws
+    "small" => :small
+    else => none
+  }
+}
+
+spec fn mentions_after(keyword: Str, line: Line) -> [Mention] {
+  if line.keyword == keyword and line.mentions() returns named { named } else { [] }
+}
+
+// The lines in this range of positions, without blanks and comments.
+spec fn lines_in(text: [Str], from: Int, to: Int) -> [Line] {
+  range_list(from, to).flat_map(at => line_at(text, at))
+}
+
+spec fn line_at(text: [Str], at: Int) -> [Line] {
+  opaque
+  if 0 <= at < text.size <= Size.max_items() and split_line(at + 1, text[at]) returns some(line) {
+    [line]
+  } else {
+    []
+  }
+}
+
 pub fn parse(text: Str) -> Notes {
+  claim if succeeds { is_read(text.lines(), result.entries) }
+
   var notes = Notes {}
-  for index, written in text.lines() {
-    line = split_line(index + 1, written) else continue
-    if line.keyword == "camera" {
-      if notes.title is not none { fail line.mistake("the camera already has a name") }
-      notes.title = line.value
-    } else if line.keyword == "screw" {
-      notes.entries.push(Entry { ..line.entry(:screws), count: 1 })
-    } else if Kind.from_name(line.keyword) is some(kind) {
-      notes.entries.push(line.entry(kind))
-    } else if notes.entries.is_empty() {
-      fail line.mistake("expected camera, part, assembly, screw, screws or small")
+  lines = text.lines()
+  for index, written in lines {
+    invariant is_read_to(lines, notes.entries, index)
+
+    spec before = notes.entries
+    if split_line(index + 1, written) is some(line) {
+      notes.add(line)
+      prove line_at(lines, index) == [line]
+      proof line_is_read(lines, before, notes.entries, index, line)
     } else {
-      notes.entries[notes.entries.size - 1].add_detail(line)
+      prove line_at(lines, index).is_empty()
+      proof blank_is_read(lines, before, index)
     }
   }
 
   notes
 }
 
+fn Notes.add(edit self, line: Line) {
+  claim if succeeds { is_added(old @entries, line, @entries) }
+
+  if line.keyword == "camera" {
+    if @title is not none { fail line.mistake("the camera already has a name") }
+    @title = line.value
+  } else if line.keyword == "screw" {
+    @entries.push(Entry { ..line.entry(:screws), count: 1 })
+  } else if Kind.from_name(line.keyword) is some(kind) {
+    @entries.push(line.entry(kind))
+  } else if @entries.is_empty() {
+    fail line.mistake("expected camera, part, assembly, screw, screws or small")
+  } else {
+    @entries[@entries.size - 1].add_detail(line)
+  }
+}
+
 // Returns none for a blank line or a comment.
 fn split_line(number: Int, written: Str) -> Line? {
+  claim if succeeds and result is some(found) { found.number == number }
+
   words = unicode.words(written)
   keyword = try words.first()
 
@@ -87,6 +164,8 @@ fn Line.mentions(self) -> List<Mention> {
 }
 
 fn Entry.add_detail(edit self, line: Line) {
+  claim if succeeds { gains(old self, line, self) }
+
   match line.keyword {
     "side" => {
       if @side is not none { fail line.mistake("\"{@name}\" already has a side") }
