@@ -7,6 +7,7 @@ import ./fidelity {
   has_all_held, has_inside, has_links_from, is_chain, is_faithful, is_item_for, is_mentioned,
   is_named, is_only_one_with, key_of, leads_out,
 }
+import ./safety { is_possible }
 
 type Index { entries: [Entry], ids: Map<Text, Id> }
   claim every key, id in @ids { is_only_one_with(@entries, key, id) }
@@ -16,12 +17,19 @@ pub fn parse(text: Str) -> Camera {
     entries.parse(text) returns written and is_faithful(written.entries, result)
   }
 
+  claim if succeeds {
+    every link in result.links { is_possible(result, link) }
+  }
+
   notes = entries.parse(text)
   build(notes.title, notes.entries)
 }
 
 fn build(title: Text?, listed: [Entry]) -> Camera {
   claim if succeeds { is_faithful(listed, result) }
+  claim if succeeds {
+    every link in result.links { is_possible(result, link) }
+  }
 
   index = Index.new(listed)
 
@@ -36,7 +44,7 @@ fn build(title: Text?, listed: [Entry]) -> Camera {
   var built = Camera { title, items, links: [] }
   for blocker in 0..listed.size {
     invariant built.items == all_items
-    invariant every link in built.links { is_mentioned(listed, link) }
+    invariant every link in built.links { is_mentioned(listed, link) and is_possible(built, link) }
     invariant every done in 0..blocker { has_links_from(listed, done, built.links) }
 
     more = index.links_from(built, blocker)
@@ -180,7 +188,7 @@ fn Index.side_of(self, id: Id) -> Side {
 fn Index.links_from(self, built: Camera, blocker: Id) -> List<Link> {
   claim if succeeds { has_links_from(@entries, blocker, result) }
   claim if succeeds {
-    every link in result { is_mentioned(@entries, link) }
+    every link in result { is_mentioned(@entries, link) and is_possible(built, link) }
   }
 
   entry = @entries[blocker]
@@ -190,6 +198,7 @@ fn Index.links_from(self, built: Camera, blocker: Id) -> List<Link> {
 }
 
 fn Index.link(self, built: Camera, blocker: Id, relation: Relation, mention: Mention) -> Link {
+  claim if succeeds { is_possible(built, result) }
   claim if succeeds {
     result.blocker == blocker
       and result.relation == relation
@@ -204,7 +213,8 @@ fn Index.link(self, built: Camera, blocker: Id, relation: Relation, mention: Men
   }
 
   // Otherwise the assembly could be lifted out whole while its fastener still held something.
-  if relation is :holds and item.within.first() is some(home) and not built.carries(home, blocked) {
+  if relation is :holds
+      and item.within.first_where(outer => not built.carries(outer, blocked)) is some(home) {
     assembly = built.items[home].name
     fail mistake_at(mention, "is outside \"{assembly}\", so nothing in there can hold it")
   }

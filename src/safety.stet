@@ -94,6 +94,32 @@ pub proof fn blockers_come_off_first(camera: Camera, job: Job, removals: [Id], l
   claim removals[..at].has(link.blocker)
 }
 
+// The two aren't one inside the other, and no assembly can carry a fastener away from what it
+// holds.
+pub spec fn is_possible(camera: Camera, link: Link) -> Bool {
+  not is_part_of(camera, link.blocker, link.blocked)
+    and not is_part_of(camera, link.blocked, link.blocker)
+    and (link.relation is :covers or every whole: Id {
+      whole == link.blocker or not is_parted_by(camera, whole, link.blocker, link.blocked)
+    })
+}
+
+// The same harm at any depth: the fastener itself is out before a step takes what it holds away
+// from it, even if that leaves inside an assembly.
+pub proof fn fasteners_come_out_first(
+  camera: Camera,
+  job: Job,
+  removals: [Id],
+  link: Link,
+  at: Id,
+) {
+  require is_safe(camera, job, removals), camera.links.has(link), is_possible(camera, link)
+  require link.relation is :holds, at < removals.size
+  require removals[at] == link.blocked
+    or is_parted_by(camera, removals[at], link.blocked, link.blocker)
+  claim removals[..at].has(link.blocker)
+}
+
 pub proof fn nothing_comes_off_twice(camera: Camera, job: Job, removals: [Id]) {
   require is_safe(camera, job, removals)
   claim every at in 0..removals.size { not removals[..at].has(removals[at]) }
