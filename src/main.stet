@@ -11,6 +11,22 @@ import ./entries { Mistake }
 import ./notes
 import ./plan
 
+// Nothing is ever saved over a file that was read, by any route.
+claim before io.save_or_print(output, _) {
+  every io.read_text(input, _) returned _ {
+    output is some(path) and io.is_same_file(path, input) returned false
+  }
+}
+
+claim never uses files except [files.read, io.save_or_print]
+
+// The plan is for the camera that the notes describe, with nothing changed on the way.
+claim before plan.make(camera, _) {
+  any io.read_text(_, _) returned text {
+    any notes.parse(parsed) returned built { parsed == text and built == camera }
+  }
+}
+
 // Works out what must come off a camera to reach one part.
 data Options {
   notes: cli.File,         // what covers what, which screws hold what, and what lifts out whole
