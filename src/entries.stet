@@ -123,6 +123,15 @@ fn Notes.add(edit self, line: Line) {
 // Returns none for a blank line or a comment.
 fn split_line(number: Int, written: Str) -> Line? {
   claim if succeeds and result is some(found) { found.number == number }
+  claim if succeeds {
+    all_words = unicode.words(written)
+    match result {
+      some(found) => all_words.size > 1
+        and found.keyword == all_words[0].lower_ascii()
+        and found.value == all_words[1..].join(" ")
+      none => all_words.is_empty() or all_words[0].starts_with("#")
+    }
+  }
 
   words = unicode.words(written)
   keyword = try words.first()
@@ -158,6 +167,11 @@ fn Line.entry(self, kind: Kind) -> Entry {
 }
 
 fn Line.mentions(self) -> List<Mention> {
+  claim if succeeds {
+    result.size == @value.parts(',').size
+      and every at, written in @value.parts(',') { result[at].name == written.trim() }
+  }
+
   names = @value.split(',').map(name => name.trim())
   if names.any(name => name.is_empty()) { fail @mistake("a name is missing beside a comma") }
   names.map(name => Mention { name, line: @number })

@@ -43,6 +43,14 @@ Options is cli.Cli {
 type Failure = cannot_plan(Text) | bad_input(Text) | write_failed(Text)
 
 fn run(options: Options) {
+  // The job is the one that she asked for.
+  claim before plan.make(planned, asked) {
+    asked.removes_target == options.remove
+      and options.part is some(name)
+      and planned.items.get(asked.target) is some(item)
+      and name_key(item.name) == name_key(name)
+  }
+
   text = io.read_text(options.notes.path()) catch e { fail Failure.bad_input("{e}") }
   camera = notes.parse(text) catch Mistake(mistake) {
     fail Failure.cannot_plan("line {mistake.line}: {mistake.message}")
