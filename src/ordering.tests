@@ -1,4 +1,6 @@
 import ./helpers { camera_of, reach }
+import ./model { Rig, name_of }
+import ./rigs
 import ./selection
 
 fn order_for(parsed: Camera, width: Size) -> Order {
@@ -65,4 +67,48 @@ test "the side with the most to do isn't always the best one" {
 test "a search that skips orders says so, and still places everything" {
   order = order_for(camera_of(tempting), 1)
   expect not order.has_fewest_turns and order.removals.sorted() == [1, 2, 3, 4, 5]
+}
+
+// Tries every order of a tangle's parts. A set of parts that are off is a number with a bit for
+// each.
+fn fewest_turns(rig: Rig) -> Int {
+  size = rig.things.size
+  var blockers = List.filled(size, 0)
+  for tie in rig.ties { blockers[tie.to] |= 1 << tie.from }
+
+  // By the set that's off, the fewest turns that end with each part.
+  var best = List.filled(1 << size, List<(Int, Int)>())
+  for off in 0..best.size {
+    if off != 0 and best[off].is_empty() { continue }
+    for part in 0..size {
+      if (off & (1 << part)) != 0 or (blockers[part] & ~off) != 0 { continue }
+      turns = best[off].map(((last, so_far)) => {
+        if rig.things[last].side == rig.things[part].side { so_far } else { so_far + 1 }
+      })
+
+      best[off | (1 << part)].push((part, turns.min() else 0))
+    }
+  }
+
+  best[best.size - 1].map(((_, turns)) => turns).min() else panic("a tangle has no loops")
+}
+
+test "an order has the fewest turns, or says that it may not" {
+  set_time_limit(120s)
+  var worse_orders = 0
+  for seed in 0..300 {
+    rig = rigs.tangle(seed)
+    fewest = fewest_turns(rig)
+    parsed = camera_of(rig.notes())
+    tasks = selection.choose(parsed, reach(parsed, name_of(rig.target)))
+    for width in [1, 2, 3, 5, search_width(tasks.size)] {
+      order = arrange(parsed, tasks, width)
+      turns = rig.turns_for(order.removals.map(id => Int(id))) else panic("an unsafe order")
+      expect turns == fewest or (turns > fewest and not order.has_fewest_turns)
+      expect order.has_fewest_turns or width <= 5
+      if turns > fewest { worse_orders += 1 }
+    }
+  }
+
+  expect worse_orders >= 50
 }

@@ -66,6 +66,22 @@ pub fn large(seed: Int) -> Rig {
   rig.shuffled(edit rng)
 }
 
+// Has only plain parts, which all have to come off and can do so in many orders.
+pub fn tangle(seed: Int) -> Rig {
+  var rng = random.new(seed)
+  var rig = Rig { things: [], ties: [], target: 0, removes_target: false }
+  choices = sides[..rng.between(3, 6)]
+  for from in 0..15 {
+    rig.add_part(edit rng, "part", none, choices)
+    if from == 0 { continue }
+    for _ in 0..rng.between(1, 2) {
+      rig.ties.push(Tie { verb: "covers", from, to: rng.below(from) })
+    }
+  }
+
+  rig
+}
+
 // Small cameras have the oddest shapes, and large ones have the longest jobs.
 pub fn assorted(count: Size) -> List<Rig> {
   List.filled_by(count, seed => if seed % 4 == 0 { large(seed) } else { small(seed) })

@@ -32,6 +32,13 @@ assert all(position[first] < position[second] for first, second in must_precede)
 assert back == apart[::-1]
 assert [int(tray) for _, name, tray in apart if name[0] == "s"] == list(range(1, PART_COUNT))
 
+# No search could try every order of this job, and both summaries have to say so.
+turns = printed.split("PUT BACK")[0].count("\nTurn the body")
+summary = f"{len(apart)} steps, {2 * (PART_COUNT - 1)} screws, {turns} turns"
+summary += " (another order may have fewer)"
+assert summary in printed.splitlines()
+assert summary in [element.text for element in xml.parse("chart.svg").iter()]
+
 classes = [element.get("class") for element in xml.parse("chart.svg").iter()]
 assert classes.count("compartment") == PART_COUNT - 1
 assert classes.count("thread") == 2 * (PART_COUNT - 1)
