@@ -1,9 +1,32 @@
 // Writes a plan as plain text.
-import ./camera { Pose }
+import ./camera { Item, Pose }
 import ./plan { Plan }
 import ./wording
 
+// The text has a line for the step at this position, with its number and its compartment.
+spec fn has_step(text: [u8], plan: Plan, at: Size, arrow: Str) -> Bool {
+  step = plan.steps.get(at) else return false
+  item = plan.camera.items.get(step.item) else return false
+  text.contains(step_line(at + 1, item, step.compartment, arrow))
+}
+
+spec fn step_line(number: Int, item: Item, compartment: Size?, arrow: Str) -> [u8] {
+  marker = (signed_decimal(number) + ".").pad_start(5, ' ')
+  count: [u8] = if item.count == 1 { [] } else { signed_decimal(item.count) + " × " }
+  tray: [u8] = if compartment is some(n) {
+    " ".bytes + arrow + " tray " + signed_decimal(n)
+  } else {
+    []
+  }
+
+  marker + " " + count + item.name + tray + "\n"
+}
+
 pub fn write(plan: Plan) -> Text {
+  claim every at in 0..plan.steps.size {
+    has_step(result, plan, at, "->") and has_step(result, plan, at, "<-")
+  }
+
   var text = ""
   if plan.camera.title is some(title) { text.add("{title}\n") }
   text.add("{wording.title(plan)}\n{wording.summary(plan)}\n")
@@ -13,31 +36,48 @@ pub fn write(plan: Plan) -> Text {
 }
 
 fn taking_apart(plan: Plan) -> Text {
+  claim every at in 0..plan.steps.size { has_step(result, plan, at, "->") }
+
   var page = Page {}
   for at, step in plan.steps {
+    invariant every done in 0..at { has_step(page.text, plan, done, "->") }
+
     item = plan.camera.items[step.item]
     tray = if step.compartment is some(number) { " -> tray {number}" } else { "" }
     page.handle(plan, plan.camera.pose_for(step.item))
+    spec before = page.text
     page.add("{at + 1}.", "{wording.label(item)}{tray}")
-    for detail in wording.details(plan, step.item) { page.add("", detail) }
-    page.add("", item.remark)
+    prove page.text == before + step_line(at + 1, item, step.compartment, "->")
+    prove has_step(page.text, plan, at, "->")
+    for detail in wording.details(plan, step.item) { page.add_remark(detail) }
+    page.add_remark(item.remark)
   }
 
   page.handle(plan, plan.camera.pose_for(plan.job.target))
   page.add("*", wording.arrival(plan))
-  page.add("", wording.arrival_remark(plan))
+  page.add_remark(wording.arrival_remark(plan))
   page.text
 }
 
 // Each step keeps its number, so the list counts down.
 fn putting_back(plan: Plan) -> Text {
+  claim every at in 0..plan.steps.size { has_step(result, plan, at, "<-") }
+
   var page = Page {}
   for at, step in plan.reassembly {
+    invariant every done in plan.steps.size - at..plan.steps.size {
+      has_step(page.text, plan, done, "<-")
+    }
+
     item = plan.camera.items[step.item]
     tray = if step.compartment is some(number) { " <- tray {number}" } else { "" }
     page.handle(plan, plan.camera.pose_for(step.item))
+    spec before = page.text
     page.add("{plan.steps.size - at}.", "{wording.label(item)}{tray}")
-    page.add("", item.remark)
+    prove page.text == before + step_line(plan.steps.size - at, item, step.compartment, "<-")
+    prove step == plan.steps[plan.steps.size - 1 - at]
+    prove has_step(page.text, plan, plan.steps.size - 1 - at, "<-")
+    page.add_remark(item.remark)
   }
 
   page.text
@@ -50,6 +90,8 @@ fn Page.handle(edit self, plan: Plan, pose: Pose) {
   @pose = pose
 }
 
-fn Page.add(edit self, marker: Str, line: Str) {
-  if not line.is_empty() { @text.add("{marker.pad_start(5)} {line}\n") }
+fn Page.add(edit self, marker: Str, line: Str) { @text.add("{marker.pad_start(5)} {line}\n") }
+
+fn Page.add_remark(edit self, remark: Str) {
+  if not remark.is_empty() { @add("", remark) }
 }
