@@ -35,10 +35,33 @@ pub type Drawing {
   marks: List<Html> = [],
 }
 
+// The open side spines are those of the assemblies around the item, outermost first.
+spec fn Drawing.is_at(self, camera: Camera, item: Id) -> Bool {
+  camera.items.get(item) is some(found) and follows(@spines, found.within.reversed())
+}
+
+spec fn follows(spines: [Spine], path: [Id]) -> Bool {
+  spines.size == path.size + 1
+    and every at, assembly in path { spines[at + 1].assembly == assembly }
+}
+
 pub fn draw(plan: Plan, top: Int) -> Drawing {
+  // Each step is drawn with its own number, on its own assembly's spine.
+  claim before Drawing.add_step(sheet, _, number, drawn) {
+    plan.steps.get(number - 1) == drawn and sheet.is_at(plan.camera, drawn.item)
+  }
+
+  claim before Drawing.add_arrival(sheet, _) { sheet.is_at(plan.camera, plan.job.target) }
+  claim result.branch_ends.map(end => end.compartment)
+    == plan.steps.filter_map(step => step.compartment)
+
   var drawing = Drawing { y: top, spines: [Spine { assembly: none, tip: top + row_gap }] }
 
   for at, step in plan.steps {
+    invariant drawing.spines.size >= 1
+    invariant drawing.branch_ends.map(end => end.compartment)
+      == plan.steps[..at].filter_map(each => each.compartment)
+
     drawing.move_to(plan, step.item)
     drawing.add_step(plan, at + 1, step)
   }
@@ -70,10 +93,24 @@ fn Drawing.depth(self) -> Int { @spines.size - 1 }
 
 // Ends the side spines that this item isn't on, and starts those that it is.
 fn Drawing.move_to(edit self, plan: Plan, item: Id) {
+  proved require @spines.size >= 1
+  claim @is_at(plan.camera, item) and @branch_ends == old @branch_ends
+
   @take_pose(plan.camera, plan.camera.pose_for(item))
   path = plan.camera.items[item].within.reversed()
-  while @depth() > 0 and path.get(@depth() - 1) != @spines[@depth()].assembly { _ = @spines.pop() }
-  for assembly in path[@depth()..] { @fork(plan, assembly) }
+  var kept = 0
+  while kept < min(path.size, @depth()) and @spines[kept + 1].assembly == path[kept] {
+    invariant 0 <= kept <= min(path.size, @depth()) and follows(@spines[..kept + 1], path[..kept])
+
+    kept += 1
+  }
+
+  @spines.truncate(kept + 1)
+  for at in kept..path.size {
+    invariant follows(@spines, path[..at]) and @branch_ends == old @branch_ends
+
+    @fork(plan, path[at])
+  }
 }
 
 fn Drawing.take_pose(edit self, camera: Camera, pose: Pose) {
