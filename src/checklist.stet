@@ -48,7 +48,6 @@ fn taking_apart(plan: Plan) -> Text {
     spec before = page.text
     page.add("{at + 1}.", "{wording.label(item)}{tray}")
     prove page.text == before + step_line(at + 1, item, step.compartment, "->")
-    prove has_step(page.text, plan, at, "->")
     for detail in wording.details(plan, step.item) { page.add_remark(detail) }
     page.add_remark(item.remark)
   }

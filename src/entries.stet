@@ -87,15 +87,14 @@ pub fn parse(text: Str) -> Notes {
   var notes = Notes {}
   lines = text.lines()
   for index, written in lines {
+    // The entries so far share out the lines so far.
     invariant is_read_to(lines, notes.entries, index)
 
     spec before = notes.entries
     if split_line(index + 1, written) is some(line) {
       notes.add(line)
-      prove line_at(lines, index) == [line]
       proof line_is_read(lines, before, notes.entries, index, line)
     } else {
-      prove line_at(lines, index).is_empty()
       proof blank_is_read(lines, before, index)
     }
   }

@@ -70,8 +70,4 @@ pub proof fn all_stay_whole_if_they_can(camera: Camera, job: Job, removals: [Id]
   claim every assembly, item in camera.items {
     if item.kind is :assembly { not opens(camera, removals, assembly) }
   }
-
-  prove every assembly: Id { not opens(camera, other, assembly) }
-  prove opens_no_more(camera, other, removals)
-  prove opens_no_more(camera, removals, other)
 }

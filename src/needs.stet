@@ -1,6 +1,6 @@
 // Works out what each removal has to wait for.
 import ./camera { Camera, Id, Job, Link }
-import ./safety { can_come_off, is_exposed, is_part_of, is_parted_by, is_safe }
+import ./safety { can_come_off, is_exposed, is_part_of, is_parted_by }
 
 // Removing any one of these items meets the need. The first is the item that's in the way, and any
 // others are assemblies that would take it with them, innermost first. There's no link if the need
@@ -55,11 +55,6 @@ pub proof fn is_met_before(camera: Camera, job: Job, off: [Id], item: Id, need: 
   claim any id in off { need.any_of.has(id) }
 }
 
-pub proof fn is_met_in_the_end(camera: Camera, job: Job, order: [Id], need: Need) {
-  require is_safe(camera, job, order), is_real(camera, job, camera.items.size, need)
-  claim any id in order { need.any_of.has(id) }
-}
-
 pub fn Needs.new(camera: Camera, job: Job) -> Needs {
   claim result.lists.size == camera.items.size + 1
   claim every owner, list in result.lists {
@@ -72,15 +67,9 @@ pub fn Needs.new(camera: Camera, job: Job) -> Needs {
   })
 
   for link in camera.links {
-    invariant lists.size == camera.items.size
-    invariant every owner, list in lists {
-      every each in list { is_to_see(camera, owner, each) }
-    }
-
     if link.relation is :holds { continue }
     need = need_for(camera, link)
     for item in 0..camera.items.size {
-      invariant lists.size == camera.items.size
       invariant every owner, list in lists {
         every each in list { is_to_see(camera, owner, each) }
       }
@@ -98,17 +87,9 @@ pub fn Needs.new(camera: Camera, job: Job) -> Needs {
 
   for link in camera.links {
     invariant lists.size == camera.items.size
-    invariant every owner, list in lists {
-      every each in list { is_real(camera, job, owner, each) }
-    }
 
     need = need_for(camera, link)
     for item in carriers(camera, link.blocked, without: link.blocker) {
-      invariant lists.size == camera.items.size
-      invariant every owner, list in lists {
-        every each in list { is_real(camera, job, owner, each) }
-      }
-
       if link.relation is :holds or item != link.blocked { lists[item].push(need) }
     }
   }

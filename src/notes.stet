@@ -40,16 +40,11 @@ fn build(title: Text?, listed: [Entry]) -> Camera {
     items.push(index.item(id))
   }
 
-  spec all_items = items
   var built = Camera { title, items, links: [] }
   for blocker in 0..listed.size {
-    invariant built.items == all_items
-    invariant every link in built.links { is_mentioned(listed, link) and is_possible(built, link) }
     invariant every done in 0..blocker { has_links_from(listed, done, built.links) }
 
-    more = index.links_from(built, blocker)
-    proof links_add_up(listed, built.links, more)
-    built.links.append(more)
+    built.links.append(index.links_from(built, blocker))
   }
 
   built

@@ -97,7 +97,6 @@ proof fn each_counts_once(camera: Camera, job: Job, removals: [Id], steps: [Step
   claim every step in steps { steps.reversed().count(back => back.item == step.item) == 1 }
 
   safety.nothing_comes_off_twice(camera, job, removals)
-  prove every id in removals { removals.count(item => item == id) == 1 }
 }
 
 // Includes the last turn, if it takes one to bring the target into view.

@@ -6,7 +6,7 @@ part proofs/selection
 
 import ./camera { Camera, Id, Job }
 import ./necessity { has_no_spare_opening, has_no_spare_removal, is_inside, opens, opens_no_more }
-import ./needs { Need, Needs, is_met_before, is_met_in_the_end, is_real }
+import ./needs { Need, Needs, is_met_before, is_real }
 import ./safety { is_safe }
 
 // `after` has the positions of the tasks that have to be done before this one.
@@ -38,24 +38,19 @@ pub fn choose(camera: Camera, job: Job) -> List<Task> {
   ids = List.filled_by(camera.items.size, id => Id(id))
   assemblies = ids.filter(id => camera.items[id].kind is :assembly)
   for at, assembly in assemblies {
+    // Any order that opens no more than the plan does is still allowed after this loop.
     invariant search.is_for(camera, job) and only_keeps_whole(camera, search.is_allowed)
     invariant every done in assemblies[..at] { is_settled(camera, job, search.is_allowed, done) }
 
-    spec before = search.is_allowed
     contents = ids.filter(id => camera.items[id].within.has(assembly))
     prove every id: Id { contents.has(id) == is_inside(camera, id, assembly) }
     search.try_without(contents)
     prove is_settled(camera, job, search.is_allowed, assembly)
-    prove every done in assemblies[..at] { is_settled(camera, job, search.is_allowed, done) }
   }
 
   // If an assembly has to be opened anyway, it's less work to leave the rest of it on the camera.
   spec unopened = search.is_allowed
-  for assembly in assemblies {
-    invariant search.is_for(camera, job) and allows_no_more(search.is_allowed, unopened)
-
-    search.try_without([assembly])
-  }
+  for assembly in assemblies { search.try_without([assembly]) }
 
   for at, id in ids {
     invariant search.is_for(camera, job) and allows_no_more(search.is_allowed, unopened)
@@ -67,7 +62,6 @@ pub fn choose(camera: Camera, job: Job) -> List<Task> {
   }
 
   chosen = ids.filter(id => search.is_allowed[id])
-  prove every id in 0..camera.items.size { chosen.has(id) == search.is_allowed[id] }
   prove every assembly, item in camera.items {
     if item.kind is :assembly { assemblies.has(assembly) }
   }
@@ -124,11 +118,6 @@ fn Search.new(camera: Camera, job: Job, needs: Needs) -> Search {
   var meets = needs.lists.map(_ => List<Size>()), owners = List<Id>()
   spec var numbered = List<Need>()
   for owner, list in needs.lists {
-    invariant meets.size == needs.lists.size and are_numbered(camera, job, numbered, meets, owners)
-    invariant every item in 0..needs.lists.size {
-      owners.count(each => each == item) == if item < owner { needs.lists[item].size } else { 0 }
-    }
-
     for at, need in list {
       invariant meets.size == needs.lists.size
         and are_numbered(camera, job, numbered, meets, owners)
@@ -138,8 +127,6 @@ fn Search.new(camera: Camera, job: Job, needs: Needs) -> Search {
       }
 
       for done, item in need.any_of {
-        invariant meets.size == needs.lists.size
-          and are_numbered(camera, job, numbered, meets, owners)
         invariant every id in need.any_of[..done] { id < meets.size and meets[id].has(owners.size) }
 
         meets[item].push(owners.size)
@@ -191,12 +178,6 @@ fn Search.find_free(self) -> List<Bool> {
     if not @is_allowed[item] { continue }
     is_free[item] = true
     for at, need in @meets[item] {
-      invariant is_free.size == unmet.size == @meets.size and is_met.size == @owners.size
-      invariant every other, count in unmet { count == unmet_count(@owners, is_met, other) }
-      invariant every other, count in unmet {
-        if count == 0 and @is_allowed[other] { is_free[other] or ready.has(other) }
-      }
-
       invariant every other, list in @meets {
         if is_free[other] and other != item {
           every each in list { is_met.get(each) == true }

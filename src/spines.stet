@@ -58,7 +58,6 @@ pub fn draw(plan: Plan, top: Int) -> Drawing {
   var drawing = Drawing { y: top, spines: [Spine { assembly: none, tip: top + row_gap }] }
 
   for at, step in plan.steps {
-    invariant drawing.spines.size >= 1
     invariant drawing.branch_ends.map(end => end.compartment)
       == plan.steps[..at].filter_map(each => each.compartment)
 
@@ -99,11 +98,7 @@ fn Drawing.move_to(edit self, plan: Plan, item: Id) {
   @take_pose(plan.camera, plan.camera.pose_for(item))
   path = plan.camera.items[item].within.reversed()
   var kept = 0
-  while kept < min(path.size, @depth()) and @spines[kept + 1].assembly == path[kept] {
-    invariant 0 <= kept <= min(path.size, @depth()) and follows(@spines[..kept + 1], path[..kept])
-
-    kept += 1
-  }
+  while kept < min(path.size, @depth()) and @spines[kept + 1].assembly == path[kept] { kept += 1 }
 
   @spines.truncate(kept + 1)
   for at in kept..path.size {

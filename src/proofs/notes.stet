@@ -14,10 +14,6 @@ proof fn chain_is_unique(listed: [Entry], mention: Mention, id: Id, path: List<I
   } by {
     paths_agree(listed, id, path, other, min(path.size, other.size))
   }
-
-  prove every assembly: Id { path.has(assembly) == has_inside(listed, assembly, mention) } by {
-    unfold has_inside(listed, assembly, mention)
-  }
 }
 
 proof fn paths_agree(listed: [Entry], id: Id, path: [Id], other: [Id], count: Int) {
@@ -26,15 +22,4 @@ proof fn paths_agree(listed: [Entry], id: Id, path: [Id], other: [Id], count: In
   claim every at in 0..count { path[at] == other[at] }
 
   if count > 0 { paths_agree(listed, id, path, other, count - 1) }
-}
-
-proof fn links_add_up(listed: [Entry], links: [Link], more: [Link]) {
-  claim every id: Id {
-    if has_links_from(listed, id, links) or has_links_from(listed, id, more) {
-      has_links_from(listed, id, links + more)
-    }
-  }
-
-  prove every link in links { (links + more).has(link) }
-  prove every link in more { (links + more).has(link) }
 }

@@ -73,6 +73,8 @@ proof fn steps_are_free(search: Search, is_free: [Bool], order: [Id], count: Siz
     steps_are_free(search, is_free, order, count - 1)
     off = order[..count - 1]
     item = order[count - 1]
+
+    // Each of its needs was met by an earlier removal, which is free.
     prove every need: Need {
       if is_real(search.camera, search.job, item, need) {
         any id in off { need.any_of.has(id) }
@@ -89,13 +91,6 @@ proof fn goal_is_free(search: Search, is_free: [Bool], order: [Id]) {
   claim is_free.last() == true
 
   steps_are_free(search, is_free, order, order.size)
-  prove every need: Need {
-    if is_real(search.camera, search.job, search.camera.items.size, need) {
-      any id in order { need.any_of.has(id) }
-    }
-  } by {
-    is_met_in_the_end(search.camera, search.job, order, need)
-  }
 }
 
 spec fn Search.is_for(self, camera: Camera, job: Job) -> Bool {
@@ -150,10 +145,4 @@ proof fn no_opening_is_spare(camera: Camera, job: Job, is_allowed: [Bool], chose
   }
 
   claim has_no_spare_opening(camera, job, chosen)
-
-  prove every other: List<Id> {
-    if is_safe(camera, job, other) and opens_no_more(camera, other, chosen) {
-      uses_only(other, is_allowed)
-    }
-  }
 }
