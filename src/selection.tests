@@ -55,6 +55,14 @@ test "an assembly that hides its own screws is opened, and no further than it ha
   expect to_reach("{lens}; opens in place; {cap}", "blades") == "ring"
 }
 
+test "if one of two assemblies has to be opened, the first in the notes stays whole" {
+  meter = "assembly meter; side top; opens in place; part needle; in meter; covers gear"
+  finder = "assembly finder; side top; opens in place; part mask; in finder; covers pin"
+  gear = "part gear; side top; holds finder; screw pin; holds meter"
+  expect to_reach("{meter}; {finder}; {gear}", "gear") == "meter, mask, pin"
+  expect to_reach("{finder}; {meter}; {gear}", "gear") == "needle"
+}
+
 test "a deadlock is explained" {
   expect to_reach("{lens}; {cap}", "glass")
     == "these are in each other's way: \"mount screw\" holds \"lens\"; "
