@@ -49,14 +49,22 @@ Each line is a keyword and a value. Indentation and case don't matter, entries c
 
 ## What's proved, checked and tested
 
-**Proved,** of the plan that the checklist and the chart are made from:
-- Each set of screws or small parts that comes off is in exactly one tray compartment, which is the one that its step names. The tray has nothing else.
-- The reassembly list is the removals in reverse, and has each of them exactly once.
+A *safe order* takes nothing off twice or while something still covers or holds it, and ends with the job done. src/safety.stet states that exactly.
 
-It's also proved that the function that saves the chart first finds that its file isn't the notes.
+**Checked on every run:** the plan is a safe order. The check is proved to match the rule, and no plan can skip it. It's also proved that in a safe order each fastener is out before what it holds, even inside an assembly. If the check ever failed, the program would stop with no steps printed.
 
-**Checked on every run:** nothing comes off twice or while something still covers or holds it, and the part is exposed at the end. The check is proved to match that rule as src/safety.stet states it, and no plan can skip it. If it ever failed, the program would stop with no steps printed.
+**Proved:**
+- *The notes.* Each `covers`, `holds`, `in` and `opens in place` line reaches the camera as part of the entry above it, with every name that it lists. The camera has no other links or nesting, except that screws are in the assemblies that have all they hold. The plan is made for that camera and for the part that you asked for.
+- *Nothing comes off that could have stayed on.* No safe order does the job with only some of the plan's removals. A different choice of removals might still be shorter.
+- *An assembly stays whole unless the job needs something inside it.* No safe order keeps one more assembly whole, unless it opens one that the plan doesn't.
+- A job is only refused as a loop of parts in each other's way if it has no safe order.
+- *The tray.* Each set of screws or small parts that comes off is in exactly one compartment, which is the one that its step names. The tray has nothing else. The reassembly list is the removals in reverse, and has each of them exactly once.
+- *The checklist* has a line for each step, with its number, count and name. For screws and small parts it has one line to their compartment and one back from it, with the same numbers.
+- *The chart.* Whenever it draws a step, it's given that step's number, and the open side spines are those of the assemblies around it. The compartments that it sets out to draw are those of the steps, in order.
+- The program only writes a file after finding that it isn't the notes.
 
-**Only tested:**
-- That a plan is found whenever there is one, no step could be left out, no assembly is opened needlessly, and no order of the same steps has fewer turns. These are compared with trying every way, on 3,000 small random cameras. On a very tangled job the search can't try every order, and the summary then says "another order may have fewer".
-- Reading the notes, and turning a plan into text and SVG.
+**Only tested,** mostly against a model that shares no code with the program:
+- That good notes are accepted, which spellings count as the same name, and the `side`, `count` and `note` lines. 600 random cameras of up to 60 entries are written out and read back.
+- That the planner's order passes the check, and that the check agrees with the model.
+- That no order of the same steps has fewer turns. This is compared with trying every way, on 3,000 cameras of up to nine entries and 300 tangles of 15 parts. On a very tangled job the search can't try every order, and the summary then says "another order may have fewer".
+- The rest of the checklist and the chart: the order of the lines, the sides and turns, the warnings, where each shape lands, and the chart's reassembly list. For over 500 random jobs, both are read back as a repairer would read them, and followed in the model. The pictures of the camera are only compared with examples/kestrel.svg.
