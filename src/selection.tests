@@ -63,6 +63,21 @@ test "if one of two assemblies has to be opened, the first in the notes stays wh
   expect to_reach("{finder}; {meter}; {gear}", "gear") == "needle"
 }
 
+test "no other assembly is opened to spare the one that the target is in" {
+  shutter = """
+    assembly shutter; side front; opens in place
+    part blades; in shutter
+    part dial; in shutter; covers pin
+    """
+  meter = """
+    assembly meter; side front; opens in place
+    part needle; in meter; covers blades
+    screw pin; holds meter
+    """
+  expect to_reach("{shutter}; {meter}", "blades") == "dial, meter, pin"
+  expect to_reach("{meter}; {shutter}", "blades") == "meter, pin, dial"
+}
+
 test "a deadlock is explained" {
   expect to_reach("{lens}; {cap}", "glass")
     == "these are in each other's way: \"mount screw\" holds \"lens\"; "
