@@ -119,7 +119,7 @@ fn handle(rig: Rig, off: [Int], thing: Int, edit lying: Handling?) -> Handling? 
 }
 
 pub fn is_lifted_whole(rig: Rig, order: [Int], thing: Int) -> Bool {
-  rig.things[thing].kind == "assembly" and not rig.opened_by(order + [rig.target]).has(thing)
+  rig.things[thing].kind == "assembly" and not rig.opened_by(order).has(thing)
 }
 
 fn warnings(rig: Rig, order: [Int], thing: Int) -> List<Text> {

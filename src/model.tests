@@ -135,6 +135,7 @@ pub fn Rig.every_way(self) -> Map<List<Int>, Int> {
   ways
 }
 
+// The assemblies that she has to go into, for a removal or for the target.
 pub fn Rig.opened_by(self, off: [Int]) -> List<Int> {
-  Set.of(off.flat_map(thing => copy @outward(thing)[1..])).keys()
+  Set.of((off + [@target]).flat_map(thing => copy @outward(thing)[1..])).keys()
 }

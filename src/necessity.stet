@@ -15,8 +15,8 @@ pub spec fn has_no_spare_removal(camera: Camera, job: Job, removals: [Id]) -> Bo
 pub spec fn has_no_spare_opening(camera: Camera, job: Job, removals: [Id]) -> Bool {
   opaque
   every other: List<Id> {
-    if is_safe(camera, job, other) and opens_no_more(camera, other, removals) {
-      opens_no_more(camera, removals, other)
+    if is_safe(camera, job, other) and opens_no_more(camera, job, other, removals) {
+      opens_no_more(camera, job, removals, other)
     }
   }
 }
@@ -25,17 +25,17 @@ pub spec fn is_among(some_removals: [Id], removals: [Id]) -> Bool {
   every id in some_removals { removals.has(id) }
 }
 
-pub spec fn opens_no_more(camera: Camera, removals: [Id], than: [Id]) -> Bool {
+pub spec fn opens_no_more(camera: Camera, job: Job, removals: [Id], than: [Id]) -> Bool {
   every assembly, item in camera.items {
-    if item.kind is :assembly and opens(camera, removals, assembly) {
-      opens(camera, than, assembly)
+    if item.kind is :assembly and opens(camera, job, removals, assembly) {
+      opens(camera, job, than, assembly)
     }
   }
 }
 
-// Something comes out of the assembly, from any depth.
-pub spec fn opens(camera: Camera, removals: [Id], assembly: Id) -> Bool {
-  any id in removals { is_inside(camera, id, assembly) }
+// The target is in the assembly or something comes out of it, at any depth.
+pub spec fn opens(camera: Camera, job: Job, removals: [Id], assembly: Id) -> Bool {
+  is_inside(camera, job.target, assembly) or any id in removals { is_inside(camera, id, assembly) }
 }
 
 pub spec fn is_inside(camera: Camera, id: Id, assembly: Id) -> Bool {
@@ -50,12 +50,12 @@ pub proof fn same_removals_do_as_well(camera: Camera, job: Job, chosen: [Id], or
 
   prove is_among(chosen, order) by { unfold has_no_spare_removal(camera, job, chosen) }
   prove every assembly: Id {
-    opens(camera, order, assembly) == opens(camera, chosen, assembly)
+    opens(camera, job, order, assembly) == opens(camera, job, chosen, assembly)
   }
 }
 
-// The harms: taking a camera apart to reach what was in plain view, and opening an assembly for a
-// job that could have left them all whole.
+// The harms: taking a camera apart to reach what was in plain view, and opening an assembly that
+// the target isn't in, for a job that could have left all of those whole.
 pub proof fn plain_view_takes_no_steps(camera: Camera, job: Job, removals: [Id]) {
   require has_no_spare_removal(camera, job, removals), is_safe(camera, job, [])
   claim removals.is_empty()
@@ -64,10 +64,14 @@ pub proof fn plain_view_takes_no_steps(camera: Camera, job: Job, removals: [Id])
 pub proof fn all_stay_whole_if_they_can(camera: Camera, job: Job, removals: [Id], other: List<Id>) {
   require has_no_spare_opening(camera, job, removals), is_safe(camera, job, other)
   require every id in other {
-    id < camera.items.size and camera.items[id].within.is_empty()
+    every outer: Id {
+      if is_inside(camera, id, outer) { is_inside(camera, job.target, outer) }
+    }
   }
 
   claim every assembly, item in camera.items {
-    if item.kind is :assembly { not opens(camera, removals, assembly) }
+    if item.kind is :assembly and not is_inside(camera, job.target, assembly) {
+      every id in removals { not is_inside(camera, id, assembly) }
+    }
   }
 }

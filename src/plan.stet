@@ -1,6 +1,6 @@
 // Puts a whole job together: the removals, the tray and the way back.
 import ./camera { Camera, Id, Job, is_turn }
-import ./necessity { has_no_spare_opening, has_no_spare_removal, same_removals_do_as_well }
+import ./necessity { has_no_spare_opening, has_no_spare_removal, opens, same_removals_do_as_well }
 import ./ordering
 import ./safety { is_safe }
 import ./selection
@@ -114,6 +114,12 @@ pub fn Plan.turn_count(self) -> Int {
 
 // Whether this is an assembly that has neither the target nor any removal inside it.
 pub fn Plan.stays_whole(self, id: Id) -> Bool {
+  // What she's told is whole is just what the rule about openings counts as whole.
+  claim result
+    == (@camera.items.get(id) is some(item)
+      and item.kind is :assembly
+      and not opens(@camera, @job, @steps.map(step => step.item), id))
+
   @camera.items[id].kind is :assembly
     and not @camera.items[@job.target].within.has(id)
     and not @steps.any(step => @camera.items[step.item].within.has(id))

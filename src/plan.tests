@@ -44,8 +44,7 @@ test "screws inside an assembly that stays whole aren't in the tray" {
 
 // Plans a random job, and compares it with every other way of doing it. Returns what the job turned
 // out to involve.
-fn compare_with_model(seed: Int) -> List<Text> {
-  rig = rigs.small(seed)
+fn compare_with_model(rig: Rig) -> List<Text> {
   ways = rig.every_way()
   job = Job { target: rig.target, removes_target: rig.removes_target }
   plan = make(camera_of(rig.notes()), job) catch Deadlock(_) {
@@ -98,10 +97,20 @@ test "no other way removes less, opens less or turns less" {
   set_time_limit(120s)
   var seen = Map<Text, Int>()
   for seed in 0..3000 {
-    for feature in compare_with_model(seed) { seen.increment(feature) }
+    for feature in compare_with_model(rigs.small(seed)) { seen.increment(feature) }
   }
 
   expect seen.size == 14 and seen.all((_, count) => count >= 100)
+}
+
+test "no other way does better where there's a choice of assemblies" {
+  set_time_limit(120s)
+  var planned = 0
+  for seed in 0..1000 {
+    if compare_with_model(rigs.knot(seed)) != ["deadlock"] { planned += 1 }
+  }
+
+  expect planned >= 700
 }
 
 test "the model can follow the plan for a large camera" {

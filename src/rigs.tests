@@ -82,6 +82,37 @@ pub fn tangle(seed: Int) -> Rig {
   rig
 }
 
+// Has ten entries. Its assemblies hide their own and each other's screws, so that there's often a
+// choice of which to open and which to lift out.
+pub fn knot(seed: Int) -> Rig {
+  var rng = random.new(seed)
+  var rig = Rig { things: [], ties: [], target: 7, removes_target: rng.chance(0.2) }
+  for id in 0..3 {
+    rig.add_part(
+      edit rng,
+      "assembly",
+      if id > 0 and rng.chance(0.4) { id - 1 } else { none },
+      sides[..2],
+    )
+    rig.things[id].opens_in_place = rng.chance(0.95)
+  }
+
+  for _ in 3..7 { rig.add_part(edit rng, "part", rng.below(3), sides[..2]) }
+  rig.add_part(edit rng, "part", if rng.chance(0.5) { rng.below(3) } else { none }, sides[..2])
+  for _ in 0..rng.between(1, 2) { _ = rig.add_tie(edit rng, rng.below(7), rig.target) }
+
+  spared = rng.below(3)
+  for assembly in 0..3 {
+    if assembly == spared { continue }
+    rig.add_screws(edit rng, [assembly], sides[..2])
+    for _ in 0..rng.between(1, 2) {
+      _ = rig.add_tie(edit rng, rng.between(3, 6), rig.things.size - 1)
+    }
+  }
+
+  rig.shuffled(edit rng)
+}
+
 // Small cameras have the oddest shapes, and large ones have the longest jobs.
 pub fn assorted(count: Size) -> List<Rig> {
   List.filled_by(count, seed => if seed % 4 == 0 { large(seed) } else { small(seed) })

@@ -126,7 +126,7 @@ spec fn only_keeps_whole(camera: Camera, is_allowed: [Bool]) -> Bool {
 spec fn is_settled(camera: Camera, job: Job, is_allowed: [Bool], assembly: Id) -> Bool {
   is_kept_whole(camera, is_allowed, assembly) or every order: List<Id> {
     if is_safe(camera, job, order) and uses_only(order, is_allowed) {
-      opens(camera, order, assembly)
+      opens(camera, job, order, assembly)
     }
   }
 }
