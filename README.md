@@ -56,7 +56,7 @@ A *safe order* takes nothing off twice or while something still covers or holds 
 **Proved:**
 - *The notes.* Each `covers`, `holds`, `in` and `opens in place` line reaches the camera as part of the entry above it, with every name that it lists. The camera has no other links or nesting, except that screws are in the assemblies that have all they hold. The plan is made for that camera and for the part that you asked for.
 - *Nothing comes off that could have stayed on.* No safe order does the job with only some of the plan's removals. A different choice of removals might still be shorter.
-- *An assembly stays whole unless the job needs something inside it.* No safe order keeps one more assembly whole, unless it opens one that the plan doesn't.
+- *An assembly stays whole unless the job needs something inside it.* No safe order keeps one more assembly whole, unless it opens one that the plan doesn't. Those that the part is in always count as opened.
 - A job is only refused as a loop of parts in each other's way if it has no safe order.
 - *The tray.* Each set of screws or small parts that comes off is in exactly one compartment, which is the one that its step names. The tray has nothing else. The reassembly list is the removals in reverse, and has each of them exactly once.
 - *The checklist* has a line for each step, with its number, count and name. For screws and small parts it has one line to their compartment and one back from it, with the same numbers.

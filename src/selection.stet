@@ -34,17 +34,18 @@ pub fn choose(camera: Camera, job: Job) -> List<Task> {
   is_free = search.find_free()
   if not is_free[needs.goal()] { fail needs.deadlock(is_free) }
 
-  // Keeping an assembly whole matters more than the number of steps, so it's settled first.
+  // Keeping an assembly whole matters more than the number of steps, so it's settled first. Those
+  // that the target is in are opened whatever comes off, so nothing is given up for them.
   ids = List.filled_by(camera.items.size, id => Id(id))
   assemblies = ids.filter(id => camera.items[id].kind is :assembly)
   for at, assembly in assemblies {
     // Any order that opens no more than the plan does is still allowed after this loop.
-    invariant search.is_for(camera, job) and only_keeps_whole(camera, search.is_allowed)
+    invariant search.is_for(camera, job) and only_keeps_whole(camera, job, search.is_allowed)
     invariant every done in assemblies[..at] { is_settled(camera, job, search.is_allowed, done) }
 
     contents = ids.filter(id => camera.items[id].within.has(assembly))
     prove every id: Id { contents.has(id) == is_inside(camera, id, assembly) }
-    search.try_without(contents)
+    if not contents.has(job.target) { search.try_without(contents) }
     prove is_settled(camera, job, search.is_allowed, assembly)
   }
 

@@ -112,11 +112,12 @@ spec fn is_kept_whole(camera: Camera, is_allowed: [Bool], assembly: Id) -> Bool 
 }
 
 // Nothing is forbidden but the contents of assemblies that stay whole.
-spec fn only_keeps_whole(camera: Camera, is_allowed: [Bool]) -> Bool {
+spec fn only_keeps_whole(camera: Camera, job: Job, is_allowed: [Bool]) -> Bool {
   every id, flag in is_allowed {
     flag or any assembly, item in camera.items {
       item.kind is :assembly
         and is_inside(camera, id, assembly)
+        and not is_inside(camera, job.target, assembly)
         and is_kept_whole(camera, is_allowed, assembly)
     }
   }
@@ -139,7 +140,7 @@ proof fn no_removal_is_spare(camera: Camera, job: Job, is_allowed: [Bool], chose
 
 proof fn no_opening_is_spare(camera: Camera, job: Job, is_allowed: [Bool], chosen: [Id]) {
   require is_allowed.size == camera.items.size + 1, uses_only(chosen, is_allowed)
-  require only_keeps_whole(camera, is_allowed)
+  require only_keeps_whole(camera, job, is_allowed)
   require every assembly, item in camera.items {
     if item.kind is :assembly { is_settled(camera, job, is_allowed, assembly) }
   }
