@@ -78,6 +78,25 @@ test "no other assembly is opened to spare the one that the target is in" {
   expect to_reach("{meter}; {shutter}", "blades") == "meter, pin, dial"
 }
 
+const board = """
+  assembly board; side front; opens in place
+  part cap; in board; covers board screw
+  screw board screw; holds board
+  part gear; side front
+  """
+
+test "an opened assembly isn't lifted out in place of a whole one inside it" {
+  cell = "assembly cell; in board; covers gear"
+  expect to_reach(each("{board}; {cell}", "{cell}; {board}"), "gear") == "cell"
+}
+
+test "of two opened assemblies, the outer one stays on the camera" {
+  cell = "assembly cell; in board; opens in place; covers gear"
+  flap = "part flap; in cell; covers cell screw, board screw; screw cell screw; holds cell"
+  expect to_reach(each("{board}; {cell}; {flap}", "{cell}; {board}; {flap}"), "gear")
+    == "cell, flap, cell screw"
+}
+
 test "a deadlock is explained" {
   expect to_reach("{lens}; {cap}", "glass")
     == "these are in each other's way: \"mount screw\" holds \"lens\"; "
