@@ -60,6 +60,9 @@ fn compare_with_model(rig: Rig) -> List<Text> {
   for other, _ in ways {
     expect not is_strict_subset(other, off)
     expect not is_strict_subset(rig.opened_by(other), opened)
+    if Set.of(rig.opened_by(other)) == Set.of(opened) {
+      expect not leaves_more_in_place(rig, other, off)
+    }
   }
 
   var features = order.flat_map(thing => features_of(rig, thing))
@@ -75,6 +78,16 @@ fn compare_with_model(rig: Rig) -> List<Text> {
     }
   )
   Set.of(features).keys()
+}
+
+// Whether this way lifts out only some of the opened assemblies that the other does, down to any
+// depth.
+fn leaves_more_in_place(rig: Rig, way: [Int], than: [Int]) -> Bool {
+  opened = rig.opened_by(than)
+  opened.any(deepest => {
+    outer = opened.filter(assembly => rig.outward(assembly).size <= rig.outward(deepest).size)
+    is_strict_subset(way.filter(id => outer.has(id)), than.filter(id => outer.has(id)))
+  })
 }
 
 fn features_of(rig: Rig, removed: Int) -> List<Text> {
