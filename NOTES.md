@@ -16,7 +16,7 @@
 
 ## Other rules that a user would notice
 - Whatever covers an assembly covers all that's in it, and whatever blocks a part from outside its assembly keeps that assembly from lifting out.
-- Where there's a choice of what to remove, no step of the plan can be left out, but a different choice might be shorter. An assembly that has to be opened anyway stays on the camera if it can.
+- Where there's a choice of what to remove, no step of the plan can be left out, but a different choice might be shorter. An assembly that has to be opened anyway is left in place if it can be, and an outer one before an inner one.
 - If one of two assemblies has to be opened and either would do, the one that's first in the notes stays whole.
 - Turning an assembly on the bench counts as a turn, and so does a last turn to face the target. First setting down the body or an assembly doesn't.
 - A screw stays in as late as the chosen turns allow.

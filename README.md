@@ -66,5 +66,5 @@ A *safe order* takes nothing off twice or while something still covers or holds 
 **Only tested,** mostly against a model that shares no code with the program:
 - That good notes are accepted, which spellings count as the same name, and the `side`, `count` and `note` lines. 600 random cameras of up to 60 entries are written out and read back.
 - That the planner's order passes the check, and that the check agrees with the model.
-- That no order of the same steps has fewer turns. This is compared with trying every way, on 3,000 cameras of up to nine entries and 300 tangles of 15 parts. On a very tangled job the search can't try every order, and the summary then says "another order may have fewer".
+- That an opened assembly is left in place if it can be, and that no order of the same steps has fewer turns. These are compared with trying every way, on 4,000 cameras of up to ten entries, and the turns on 300 tangles of 15 parts too. On a very tangled job the search can't try every order, and the summary then says "another order may have fewer".
 - The rest of the checklist and the chart: the order of the lines, the sides and turns, the warnings, where each shape lands, and the chart's reassembly list. For over 500 random jobs, both are read back as a repairer would read them, and followed in the model. The pictures of the camera are only compared with examples/kestrel.svg.

@@ -49,9 +49,16 @@ pub fn choose(camera: Camera, job: Job) -> List<Task> {
     prove is_settled(camera, job, search.is_allowed, assembly)
   }
 
-  // If an assembly has to be opened anyway, it's less work to leave the rest of it on the camera.
+  // An assembly that has to be opened anyway stays where it is if it can. Outer ones go first, as
+  // lifting one out takes the inner ones with it.
   spec unopened = search.is_allowed
-  for assembly in assemblies { search.try_without([assembly]) }
+  opened = assemblies.filter(assembly => {
+    ids.any(id => search.is_allowed[id] and camera.items[id].within.has(assembly))
+  })
+
+  for assembly in opened.sorted_by(id => camera.items[id].within.size) {
+    search.try_without([assembly])
+  }
 
   for at, id in ids {
     invariant search.is_for(camera, job) and allows_no_more(search.is_allowed, unopened)
