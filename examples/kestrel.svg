@@ -39,7 +39,7 @@ text { font-family: Helvetica, Arial, "Liberation Sans", sans-serif; fill: #2327
 <rect class='paper' width='948' height='2470'/>
 <text class='plain' x='28' y='41'>Kestrel 35 rangefinder</text>
 <text class='title' x='28' y='73'>Reaching the shutter blades</text>
-<text class='plain' x='28' y='92'>25 steps, 18 screws, 4 turns (no order has fewer)</text>
+<text class='plain' x='28' y='92'>25 steps, 18 screws, 4 turns (no order of these steps has fewer)</text>
 <rect class='shaded' y='120' width='948' height='291'/>
 <g class='picture' transform='translate(28 132)'><path d='M9 8V4h9v4M52 8V3h10v5'/><rect x='1' y='8' width='68' height='35' rx='5'/><rect x='7' y='21' width='56' height='17' rx='2'/><rect class='glass' x='8' y='12' width='9' height='6'/></g>
 <text class='name' x='28' y='197'>back faces up</text>

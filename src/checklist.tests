@@ -16,7 +16,7 @@ test "a checklist has every step, there and back" {
   expect write(plans.make(parsed, reach(parsed, "blades"))) == """
     Folder
     Reaching the blades
-    3 steps, 2 screws, 2 turns (no order has fewer)
+    3 steps, 2 screws, 2 turns (no order of these steps has fewer)
 
     TAKE APART
     Set down the body so that its back faces up.
@@ -49,7 +49,7 @@ test "there's nothing to put back if nothing came off" {
   parsed = camera_of("part knob; side top")
   expect write(plans.make(parsed, reach(parsed, "knob"))) == """
     Reaching the knob
-    0 steps, 0 screws, 0 turns (no order has fewer)
+    0 steps, 0 screws, 0 turns (no order of these steps has fewer)
 
     TAKE APART
     Set down the body so that its top faces up.

@@ -15,7 +15,7 @@ pub fn summary(plan: Plan) -> Text {
   }
 
   verdict = if plan.has_fewest_turns {
-    "no order has fewer"
+    "no order of these steps has fewer"
   } else {
     "another order may have fewer"
   }

@@ -26,7 +26,7 @@ expect_text out 'shutter blades'
 
 # The README shows this chart. After a change to the drawing, look at the new one and save it there.
 expect_exit 0 "$PROGRAM" notes 'shutter blades' --chart chart.svg
-expect_text out '25 steps, 18 screws, 4 turns (no order has fewer)'
+expect_text out '25 steps, 18 screws, 4 turns (no order of these steps has fewer)'
 cmp chart.svg "$examples/kestrel.svg"
 
 ln -s notes link.svg
