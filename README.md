@@ -59,7 +59,7 @@ A *safe order* takes nothing off twice or while something still covers or holds 
 - *An assembly stays whole unless the job needs something inside it.* No safe order keeps one more assembly whole, unless it opens one that the plan doesn't. Those that the part is in always count as opened.
 - A job is only refused as a loop of parts in each other's way if it has no safe order.
 - *The tray.* Each set of screws or small parts that comes off is in exactly one compartment, which is the one that its step names. The tray has nothing else. The reassembly list is the removals in reverse, and has each of them exactly once.
-- *The checklist* has a line for each step, with its number, count and name. For screws and small parts it has one line to their compartment and one back from it, with the same numbers.
+- *The checklist* has a line for each step, with its number, count and name. For screws and small parts it has a line to their compartment and a line back from it, with the same numbers.
 - *The chart.* Whenever it draws a step, it's given that step's number, and the open side spines are those of the assemblies around it. The compartments that it sets out to draw are those of the steps, in order.
 - The program only writes a file after finding that it isn't the notes.
 
@@ -67,4 +67,4 @@ A *safe order* takes nothing off twice or while something still covers or holds 
 - That good notes are accepted, which spellings count as the same name, and the `side`, `count` and `note` lines. 600 random cameras of up to 60 entries are written out and read back.
 - That the planner's order passes the check, and that the check agrees with the model.
 - That an opened assembly is left in place if it can be, and that no order of the same steps has fewer turns. These are compared with trying every way, on 4,000 cameras of up to ten entries, and the turns on 300 tangles of 15 parts too. On a very tangled job the search can't try every order, and the summary then says "another order may have fewer".
-- The rest of the checklist and the chart: the order of the lines, the sides and turns, the warnings, where each shape lands, and the chart's reassembly list. For over 500 random jobs, both are read back as a repairer would read them, and followed in the model. The pictures of the camera are only compared with examples/kestrel.svg.
+- The rest of the checklist and the chart: that no line is repeated, the order of the lines, the sides and turns, the warnings, where each shape lands, and the chart's reassembly list. For over 500 random jobs, both are read back as a repairer would read them, and followed in the model. The pictures of the camera are only compared with examples/kestrel.svg.
