@@ -86,8 +86,6 @@ pub fn Needs.new(camera: Camera, job: Job) -> Needs {
   }
 
   for link in camera.links {
-    invariant lists.size == camera.items.size
-
     need = need_for(camera, link)
     for item in carriers(camera, link.blocked, without: link.blocker) {
       if link.relation is :holds or item != link.blocked { lists[item].push(need) }

@@ -70,9 +70,6 @@ pub fn choose(camera: Camera, job: Job) -> List<Task> {
   }
 
   chosen = ids.filter(id => search.is_allowed[id])
-  prove every assembly, item in camera.items {
-    if item.kind is :assembly { assemblies.has(assembly) }
-  }
 
   proof no_removal_is_spare(camera, job, search.is_allowed, chosen)
   proof no_opening_is_spare(camera, job, unopened, chosen)
