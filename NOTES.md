@@ -1,12 +1,7 @@
 # Notes
 
 ## Open questions about the spec
-- **Does the part that she wants come off too?** The spec says "reach", so the part is uncovered and keeps its own screws. `--remove` takes it off as well.
-- **Is an assembly lifted out before it's opened?** Yes, unless its entry says `opens in place`. Guessing the other way could send her after a part that only shows from behind.
-- **What if keeping an assembly whole takes more steps than opening it?** It stays whole, as the spec says.
-- **What if an assembly has to be opened anyway, and lifting it out would be quicker?** It's left in place if it can be, and an outer one before an inner one. That can cost a lot. Where six screwed-down levers in a board hide a gear, they all come out in 12 steps, though taking off a cap, unscrewing the board and lifting it would take 3. The alternative is to take the fewest steps, and disturb the board's mounting.
-- **Which assembly stays whole, if one or another has to be opened?** The one that's first in the notes, even if four others are opened to spare it. The alternative is to open as few as possible.
-- **How much goes in one tray compartment?** One entry of the notes, which is one step. Screws that look alike but were listed apart are never mixed.
+None.
 
 ## Rules that must always hold
 1. No part comes off while something still blocks or fastens it.
@@ -15,11 +10,26 @@
 4. Every removed screw belongs to exactly one tray compartment, and returns once in the reassembly list.
 5. I don't turn the camera more often than those removals need, or else I'm told that there may be a better order.
 6. The chart is never saved over my notes.
+7. Every part that I name gets exactly one stop, at a moment when I can really get at it.
+8. The order in which I name the parts changes nothing in the checklist or the chart.
 
 ## Other rules that a user would notice
+- A part that's reached is uncovered and keeps its own screws, unless it or they have to come off for another part's sake.
+- A part that's named twice counts once, and is taken off if either naming says so. One unknown name or one blocked part refuses the whole job.
+- The rules on what comes off hold for the job as a whole. An assembly with any named part inside counts as opened.
+- An assembly is lifted out before it's opened, unless its entry says `opens in place`. Nothing is done in one that opens in place once it has been lifted out.
+- An assembly stays whole even if that takes more steps than opening it. If one or another has to be opened, the first in the notes stays whole, however many others are opened to spare it.
+- An assembly that has to be opened anyway is left in place if it can be, and an outer one before an inner one, even if lifting it out would be quicker.
+- A tray compartment holds one entry of the notes. Screws that look alike but were listed apart are never mixed.
+- Stops have no step number. `Removed` directly follows the part's own step. `Reached` comes while the part is uncovered, has its side up and hasn't itself come off.
+- `Reached` stops with no step, turn or setting down between them are in the order of the notes.
+- All steps and stops on the body come first. Then each assembly that's opened on the bench is set down once and finished. Of those waiting, the one lifted out last goes first.
+- The title lists the parts to reach and then the parts to remove, each in the order of the notes.
+- In a job of two or more parts, the reassembly step that first covers named parts, or refits the bench assembly that they're in, says `Check first, as this hides: a, b.` That includes parts that were taken off, but not one that can be reached on the whole camera.
+- In the chart for two or more parts, the side spine of an assembly that's opened on the bench names the step that lifted it out.
 - Whatever covers an assembly covers all that's in it, and whatever blocks a part from outside its assembly keeps that assembly from lifting out.
 - Where there's a choice of what to remove, no step of the plan can be left out, but a different choice might be shorter.
-- Turning an assembly on the bench counts as a turn, and so does a last turn to face the target. First setting down the body or an assembly doesn't.
+- Turning an assembly on the bench counts as a turn, and so does a turn to face a stop. First setting down the body or an assembly doesn't.
 - A screw stays in through a turn if it can wait until its side comes up again.
 - A part that stays on but loses all of its fasteners gets a warning.
 - Parts that are in each other's way only stop the jobs that need one of them off, and the message lists the loop.
