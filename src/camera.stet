@@ -56,6 +56,12 @@ pub fn Camera.held_by(self, fastener: Id) -> List<Id> {
 // The target is uncovered, and only comes off itself if `removes_target` is set.
 pub data Job { target: Id, removes_target: Bool = false }
 
+// A part that she named. It's uncovered, and if `is_taken` is set, it's taken off too.
+pub data Target { item: Id, is_taken: Bool }
+
+// The moment at which she gets at a target.
+pub data Stop { target: Target, steps_done: Size }
+
 // How the work lies on the bench. `piece` is an assembly that's been lifted out, or none for the
 // body.
 pub data Pose { piece: Id?, side: Side }

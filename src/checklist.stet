@@ -44,6 +44,7 @@ fn taking_apart(plan: Plan) -> Text {
 
     item = plan.camera.items[step.item]
     tray = if step.compartment is some(number) { " -> tray {number}" } else { "" }
+    page.add_stops(plan, steps_done: at)
     page.handle(plan, plan.camera.pose_for(step.item))
     spec before = page.text
     page.add("{at + 1}.", "{wording.label(item)}{tray}")
@@ -52,9 +53,7 @@ fn taking_apart(plan: Plan) -> Text {
     page.add_remark(item.remark)
   }
 
-  page.handle(plan, plan.camera.pose_for(plan.job.target))
-  page.add("*", wording.arrival(plan))
-  page.add_remark(wording.arrival_remark(plan))
+  page.add_stops(plan, steps_done: plan.steps.size)
   page.text
 }
 
@@ -87,6 +86,14 @@ type Page { text: Text = "", pose: Pose? = none }
 fn Page.handle(edit self, plan: Plan, pose: Pose) {
   if wording.handling(plan.camera, @pose, pose) is some(heading) { @text.add("{heading}.\n") }
   @pose = pose
+}
+
+fn Page.add_stops(edit self, plan: Plan, steps_done: Size) {
+  for stop in plan.stops_after(steps_done) {
+    @handle(plan, plan.camera.pose_for(stop.target.item))
+    @add("*", wording.arrival(plan.camera, stop.target))
+    @add_remark(wording.arrival_remark(plan.camera, stop.target))
+  }
 }
 
 fn Page.add(edit self, marker: Str, line: Str) { @text.add("{marker.pad_start(5)} {line}\n") }

@@ -1,5 +1,5 @@
 // Puts a whole job together: the removals, the tray and the way back.
-import ./camera { Camera, Id, Job, is_turn }
+import ./camera { Camera, Id, Job, Pose, Stop, Target, is_turn }
 import ./necessity { has_no_spare_opening, has_no_spare_removal, opens, same_removals_do_as_well }
 import ./ordering
 import ./safety { is_safe }
@@ -12,6 +12,7 @@ pub type Plan {
   pub readonly camera: Camera,
   pub readonly job: Job,
   pub readonly steps: List<Step>,
+  pub readonly stops: List<Stop>,
   pub readonly tray: List<Id>,  // What's in each compartment.
   pub readonly reassembly: List<Step>,
   pub readonly has_fewest_turns: Bool,
@@ -58,10 +59,12 @@ pub fn make(take camera: Camera, job: Job) -> Plan {
 
   (steps, tray) = fill_tray(camera, order.removals)
   proof each_counts_once(camera, job, order.removals, steps, tray)
+  target = Target { item: job.target, is_taken: job.removes_target }
   Plan {
     camera,
     job,
     steps,
+    stops: [Stop { target, steps_done: order.removals.size }],
     tray,
     reassembly: steps.reversed(),
     has_fewest_turns: order.has_fewest_turns,
@@ -99,10 +102,18 @@ proof fn each_counts_once(camera: Camera, job: Job, removals: [Id], steps: [Step
   safety.nothing_comes_off_twice(camera, job, removals)
 }
 
-// Includes the last turn, if it takes one to bring the target into view.
+// The stops that come after just this many steps, in order.
+pub fn Plan.stops_after(self, steps_done: Int) -> List<Stop> {
+  @stops.filter(stop => stop.steps_done == steps_done)
+}
+
+// Includes the turns that only bring a target into view.
 pub fn Plan.turn_count(self) -> Int {
-  var poses = @steps.map(step => @camera.pose_for(step.item))
-  poses.push(@camera.pose_for(@job.target))
+  var poses = List<Pose>()
+  for done in 0..=@steps.size {
+    for stop in @stops_after(done) { poses.push(@camera.pose_for(stop.target.item)) }
+    if @steps.get(done) is some(step) { poses.push(@camera.pose_for(step.item)) }
+  }
 
   var turns = 0
   for at in 1..poses.size {

@@ -2,7 +2,7 @@
 // side spine one lane to the right of its parent's. Everything else branches off to the right, and
 // a side spine ends before its parent has another row, so no lines cross.
 import markup
-import ./camera { Camera, Id, Pose }
+import ./camera { Camera, Id, Pose, Target }
 import ./plan { Plan, Step }
 import ./poses { Band }
 import ./svg { Column }
@@ -51,7 +51,7 @@ pub fn draw(plan: Plan, top: Int) -> Drawing {
     plan.steps.get(number - 1) == drawn and sheet.is_at(plan.camera, drawn.item)
   }
 
-  claim before Drawing.add_arrival(sheet, _) { sheet.is_at(plan.camera, plan.job.target) }
+  claim before Drawing.add_arrival(sheet, _, target) { sheet.is_at(plan.camera, target.item) }
   claim result.branch_ends.map(end => end.compartment)
     == plan.steps.filter_map(step => step.compartment)
 
@@ -61,20 +61,20 @@ pub fn draw(plan: Plan, top: Int) -> Drawing {
     invariant drawing.branch_ends.map(end => end.compartment)
       == plan.steps[..at].filter_map(each => each.compartment)
 
+    drawing.add_stops(plan, steps_done: at)
     drawing.move_to(plan, step.item)
     drawing.add_step(plan, at + 1, step)
   }
 
-  drawing.move_to(plan, plan.job.target)
-  drawing.add_arrival(plan)
+  drawing.add_stops(plan, steps_done: plan.steps.size)
   drawing.end_band()
   drawing
 }
 
 pub fn width_for(plan: Plan) -> Int {
-  var deepest = plan.camera.items[plan.job.target].within.size
-  for step in plan.steps {
-    deepest = max(deepest, plan.camera.items[step.item].within.size)
+  var deepest = 0
+  for item in plan.steps.map(step => step.item) + plan.stops.map(stop => stop.target.item) {
+    deepest = max(deepest, plan.camera.items[item].within.size)
   }
 
   lane_x(deepest) + branch_length + label_width + 40
@@ -204,7 +204,14 @@ fn Drawing.add_card(edit self, x: Int, y: Int, label: Column) {
   }
 }
 
-fn Drawing.add_arrival(edit self, plan: Plan) {
+fn Drawing.add_stops(edit self, plan: Plan, steps_done: Size) {
+  for stop in plan.stops_after(steps_done) {
+    @move_to(plan, stop.target.item)
+    @add_arrival(plan.camera, stop.target)
+  }
+}
+
+fn Drawing.add_arrival(edit self, camera: Camera, target: Target) {
   x = lane_x(@depth())
   y = @y + 20
   @extend_spine(y)
@@ -215,8 +222,8 @@ fn Drawing.add_arrival(edit self, plan: Plan) {
     """)
 
   var label = Column.new(x + 28, y - 10, label_width)
-  label.add(:name, wording.arrival(plan))
-  label.add(:remark, wording.arrival_remark(plan))
+  label.add(:name, wording.arrival(camera, target))
+  label.add(:remark, wording.arrival_remark(camera, target))
   @end_row(label, 12)
 }
 

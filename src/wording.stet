@@ -1,5 +1,5 @@
 // The phrases that the checklist and the chart share.
-import ./camera { Camera, Id, Item, Pose, is_turn }
+import ./camera { Camera, Id, Item, Pose, Target, is_turn }
 import ./plan { Plan }
 
 pub fn title(plan: Plan) -> Text {
@@ -74,12 +74,12 @@ pub fn details(plan: Plan, id: Id) -> List<Text> {
 
 fn names_of(camera: Camera, ids: [Id]) -> Text { ids.map(id => camera.items[id].name).join(", ") }
 
-pub fn arrival(plan: Plan) -> Text {
-  verb = if plan.job.removes_target { "Removed" } else { "Reached" }
-  "{verb}: {label(plan.camera.items[plan.job.target])}"
+pub fn arrival(camera: Camera, target: Target) -> Text {
+  verb = if target.is_taken { "Removed" } else { "Reached" }
+  "{verb}: {label(camera.items[target.item])}"
 }
 
 // A target that came off has had its remark shown already, at its own step.
-pub fn arrival_remark(plan: Plan) -> Text {
-  if plan.job.removes_target { "" } else { plan.camera.items[plan.job.target].remark }
+pub fn arrival_remark(camera: Camera, target: Target) -> Text {
+  if target.is_taken { "" } else { camera.items[target.item].remark }
 }
