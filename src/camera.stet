@@ -53,11 +53,23 @@ pub fn Camera.held_by(self, fastener: Id) -> List<Id> {
   Set.of(links.map(link => link.blocked)).keys()
 }
 
-// The target is uncovered, and only comes off itself if `removes_target` is set.
-pub data Job { target: Id, removes_target: Bool = false }
-
 // A part that she named. It's uncovered, and if `is_taken` is set, it's taken off too.
 pub data Target { item: Id, is_taken: Bool }
+
+// Each target is here once, in the order of the notes.
+pub data Job { targets: List<Target> }
+
+pub fn Job.new(camera: Camera, to_reach: [Id], to_take: [Id]) -> Job {
+  ids = List.filled_by(camera.items.size, id => Id(id))
+  named = ids.filter(id => to_reach.has(id) or to_take.has(id))
+  Job { targets: named.map(item => Target { item, is_taken: to_take.has(item) }) }
+}
+
+pub fn Job.takes(self, item: Id) -> Bool { @targets.has(Target { item, is_taken: true }) }
+
+pub fn Job.has_target_in(self, camera: Camera, assembly: Id) -> Bool {
+  @targets.any(target => camera.items[target.item].within.has(assembly))
+}
 
 // The moment at which she gets at a target.
 pub data Stop { target: Target, steps_done: Size }

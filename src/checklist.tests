@@ -1,4 +1,4 @@
-import ./helpers { camera_of, reach, remove }
+import ./helpers { camera_of, job_of, reach, remove }
 import ./instructions { Handling, Instruction }
 import ./plan as plans
 
@@ -43,6 +43,17 @@ test "a checklist has every step, there and back" {
           Brass.
 
     """
+}
+
+test "the title lists each part once, in the order of the notes" {
+  parsed = camera_of("part a; side top; part b; side top; part c; side top")
+  (to_reach, to_take, title) = each(
+    ("b, a, b", "", "Reaching the a and the b"),
+    ("", "c, b, a", "Removing the a, the b and the c"),
+    ("c, b, a", "c", "Reaching the a and the b; removing the c"),
+    ("b", "c, a", "Reaching the b; removing the a and the c"),
+  )
+  expect write(plans.make(parsed, job_of(parsed, to_reach, to_take))).lines()[0] == title
 }
 
 test "there's nothing to put back if nothing came off" {

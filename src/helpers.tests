@@ -1,4 +1,4 @@
-import ./camera { Camera, Id, Job }
+import ./camera { Camera, Id, Job, Target }
 import ./notes
 
 // Reads notes whose lines may also be separated by semicolons, to keep the tests short.
@@ -11,8 +11,12 @@ pub fn ids_of(camera: Camera, names: Str) -> List<Id> {
   if names.is_empty() { [] } else { names.split(',').map(name => id_of(camera, name)) }
 }
 
-pub fn reach(camera: Camera, name: Str) -> Job { Job { target: id_of(camera, name) } }
-
-pub fn remove(camera: Camera, name: Str) -> Job {
-  Job { target: id_of(camera, name), removes_target: true }
+pub fn job_of(camera: Camera, to_reach: Str, to_take: Str) -> Job {
+  Job(camera, ids_of(camera, to_reach), ids_of(camera, to_take))
 }
+
+pub fn reach(camera: Camera, names: Str) -> Job { job_of(camera, names, "") }
+
+pub fn remove(camera: Camera, names: Str) -> Job { job_of(camera, "", names) }
+
+pub fn job_of_one(item: Id, is_taken: Bool) -> Job { Job { targets: [Target { item, is_taken }] } }

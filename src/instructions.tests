@@ -1,7 +1,6 @@
 // What a repairer should be told at each step, worked out from the model alone. The tests of the
 // checklist and of the chart read these back from what's printed and drawn.
-import ./camera { Job }
-import ./helpers { camera_of }
+import ./helpers { camera_of, job_of_one }
 import ./model { Rig, name_of }
 import ./needs { Deadlock }
 import ./plan as plans { Plan }
@@ -36,7 +35,7 @@ pub fn random_jobs() -> List<(Rig, Plan)> {
 }
 
 fn job_for(rig: Rig) -> (Rig, Plan)? {
-  job = Job { target: rig.target, removes_target: rig.removes_target }
+  job = job_of_one(rig.target, rig.removes_target)
   plan = plans.make(camera_of(rig.notes()), job) catch Deadlock(_) { return none }
   (rig, plan)
 }

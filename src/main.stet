@@ -45,9 +45,10 @@ type Failure = cannot_plan(Text) | bad_input(Text) | write_failed(Text)
 fn run(options: Options) {
   // The job is the one that she asked for.
   claim before plan.make(planned, asked) {
-    asked.removes_target == options.remove
+    asked.targets is [target]
+      and target.is_taken == options.remove
       and options.part is some(name)
-      and planned.items.get(asked.target) is some(item)
+      and planned.items.get(target.item) is some(item)
       and name_key(item.name) == name_key(name)
   }
 
@@ -57,7 +58,8 @@ fn run(options: Options) {
   }
 
   part = options.part else return print(camera.items.map(item => "{item.name}\n").join(""))
-  job = Job { target: find_part(camera, part), removes_target: options.remove }
+  named = [find_part(camera, part)]
+  job = if options.remove { Job(camera, [], named) } else { Job(camera, named, []) }
   teardown = plan.make(camera, job) catch deadlock {
     fail Failure.cannot_plan(deadlock.explain(camera))
   }

@@ -1,5 +1,6 @@
 // These tests run the real main on a simulated machine.
 import server/scenarios { CommandResult, run_command, start_command }
+import ./helpers { job_of_one }
 import ./needs { Deadlock }
 
 const box_camera = """
@@ -106,7 +107,7 @@ test "damaged notes are refused or planned, and never cause a panic" (
 
   damaged = notes.parse(input.utf8_lossy()) catch Mistake(_) { return }
   if damaged.items.is_empty() { return }
-  job = Job { target: Int(target) % damaged.items.size, removes_target }
+  job = job_of_one(Int(target) % damaged.items.size, removes_target)
   teardown = plan.make(damaged, job) catch Deadlock(_) { return }
   expect checklist.write(teardown).contains("TAKE APART")
   expect chart.draw(teardown).ends_with("</svg>\n")

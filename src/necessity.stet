@@ -33,9 +33,13 @@ pub spec fn opens_no_more(camera: Camera, job: Job, removals: [Id], than: [Id]) 
   }
 }
 
-// The target is in the assembly or something comes out of it, at any depth.
+// A target is in the assembly or something comes out of it, at any depth.
 pub spec fn opens(camera: Camera, job: Job, removals: [Id], assembly: Id) -> Bool {
-  is_inside(camera, job.target, assembly) or any id in removals { is_inside(camera, id, assembly) }
+  has_target(camera, job, assembly) or any id in removals { is_inside(camera, id, assembly) }
+}
+
+pub spec fn has_target(camera: Camera, job: Job, assembly: Id) -> Bool {
+  any target in job.targets { is_inside(camera, target.item, assembly) }
 }
 
 pub spec fn is_inside(camera: Camera, id: Id, assembly: Id) -> Bool {
@@ -55,7 +59,7 @@ pub proof fn same_removals_do_as_well(camera: Camera, job: Job, chosen: [Id], or
 }
 
 // The harms: taking a camera apart to reach what was in plain view, and opening an assembly that
-// the target isn't in, for a job that could have left all of those whole.
+// no target is in, for a job that could have left all of those whole.
 pub proof fn plain_view_takes_no_steps(camera: Camera, job: Job, removals: [Id]) {
   require has_no_spare_removal(camera, job, removals), is_safe(camera, job, [])
   claim removals.is_empty()
@@ -65,12 +69,12 @@ pub proof fn all_stay_whole_if_they_can(camera: Camera, job: Job, removals: [Id]
   require has_no_spare_opening(camera, job, removals), is_safe(camera, job, other)
   require every id in other {
     every outer: Id {
-      if is_inside(camera, id, outer) { is_inside(camera, job.target, outer) }
+      if is_inside(camera, id, outer) { has_target(camera, job, outer) }
     }
   }
 
   claim every assembly, item in camera.items {
-    if item.kind is :assembly and not is_inside(camera, job.target, assembly) {
+    if item.kind is :assembly and not has_target(camera, job, assembly) {
       every id in removals { not is_inside(camera, id, assembly) }
     }
   }

@@ -1,24 +1,29 @@
 // Works out what each removal has to wait for.
-import ./camera { Camera, Id, Job, Link }
+import ./camera { Camera, Id, Job, Link, Target }
 import ./safety { can_come_off, is_exposed, is_part_of, is_parted_by }
 
 // Removing any one of these items meets the need. The first is the item that's in the way, and any
 // others are assemblies that would take it with them, innermost first. There's no link if the need
-// is for the item itself: an assembly that's opened on the bench, or the job's target.
+// is for the item itself: an assembly that's opened on the bench, or a target that's taken.
 pub data Need { any_of: List<Id>, link: Link? = none }
 
 // The needs of each item, by its Id, and then those of the job as a whole, which is the goal.
-pub type Needs { pub readonly lists: List<List<Need>> }
+pub type Needs {
+  pub readonly lists: List<List<Need>>,
+  pub readonly by_target: List<List<Need>>,  // The goal's needs, for each of the job's targets.
+}
 
 // The need isn't made up: the notes give a reason for it, and it lists every way to meet it.
 pub spec fn is_real(camera: Camera, job: Job, owner: Int, need: Need) -> Bool {
   if owner < camera.items.size {
     owner >= 0 and (is_to_see(camera, owner, need) or is_to_lift(camera, owner, need))
-  } else if job.removes_target {
-    need.any_of.has(job.target)
   } else {
-    is_to_see(camera, job.target, need)
+    any target in job.targets { is_for_target(camera, target, need) }
   }
+}
+
+spec fn is_for_target(camera: Camera, target: Target, need: Need) -> Bool {
+  if target.is_taken { need.any_of.has(target.item) } else { is_to_see(camera, target.item, need) }
 }
 
 spec fn is_to_see(camera: Camera, item: Id, need: Need) -> Bool {
@@ -79,11 +84,9 @@ pub fn Needs.new(camera: Camera, job: Job) -> Needs {
   }
 
   // So far the lists say what it takes to see an item, which is all that reaching it means.
-  goal: List<Need> = if job.removes_target {
-    [Need { any_of: [job.target] }]
-  } else {
-    lists[job.target]
-  }
+  by_target: List<List<Need>> = job.targets.map(target => {
+    if target.is_taken { [Need { any_of: [target.item] }] } else { lists[target.item] }
+  })
 
   for link in camera.links {
     need = need_for(camera, link)
@@ -92,8 +95,8 @@ pub fn Needs.new(camera: Camera, job: Job) -> Needs {
     }
   }
 
-  lists.push(goal)
-  Needs { lists }
+  lists.push(by_target.flatten())
+  Needs { lists, by_target }
 }
 
 fn need_for(camera: Camera, link: Link) -> Need {

@@ -2,13 +2,13 @@
 //
 // It never costs a turn to do all that can be done in one pose before moving on, so the only choice
 // is which pose comes next, and a breadth-first search tries each. The search runs backward from
-// the target, which leaves each screw in for as long as it can.
-import ./camera { Camera, Id, Pose }
+// the end, which leaves each screw in for as long as it can.
+import ./camera { Camera, Id, Job, Pose, Stop, Target }
 import ./necessity { is_among }
 import ./selection { Task, removals_in }
 
 // `has_fewest_turns` is false if the search had to skip some orders, one of which may be better.
-pub data Order { removals: List<Id>, has_fewest_turns: Bool }
+pub data Order { removals: List<Id>, stops: List<Stop>, has_fewest_turns: Bool }
 
 // The end of an order. Its numbers are positions in the list of tasks.
 type Ending {
@@ -18,15 +18,42 @@ type Ending {
 }
 
 // The problem is NP-hard, so the search keeps only this many endings at each turn. That holds it
-// to a few seconds, as an ending's size and the number of turns both grow with the tasks.
-pub fn search_width(task_count: Size) -> Size {
-  (400_000_000 / max(task_count * task_count, 1)).clamp(4, 10_000)
+// to a few seconds, as an ending's size and the number of turns both grow with the steps and stops.
+pub fn search_width(job: Job, tasks: [Task]) -> Size {
+  count = tasks.count(task => not task.is_stop) + job.targets.size
+  (400_000_000 / max(count * count, 1)).clamp(4, 10_000)
 }
 
-pub fn arrange(camera: Camera, tasks: [Task], width: Size) -> Order {
+pub fn arrange(camera: Camera, job: Job, tasks: [Task], width: Size) -> Order {
   require not tasks.is_empty(), width >= 1
   claim is_among(result.removals, removals_in(tasks))
 
+  (found, has_fewest_turns) = search(camera, tasks, width)
+  var removals = List<Id>(), stops = List<Stop>()
+  for position in with_stops_sorted(camera, tasks, found) {
+    task = tasks[position]
+    if not task.is_stop { removals.push(task.item) }
+    if task.is_stop or job.takes(task.item) {
+      target = Target { item: task.item, is_taken: not task.is_stop }
+      stops.push(Stop { target, steps_done: removals.size })
+    }
+  }
+
+  Order { removals, stops, has_fewest_turns }
+}
+
+// Stops with nothing to do between them go in the order of the notes.
+fn with_stops_sorted(camera: Camera, tasks: [Task], order: [Size]) -> List<Size> {
+  runs = order.chunks_by(at => (tasks[at].is_stop, camera.pose_for(tasks[at].item)))
+  runs.flat_map(run => if tasks[run[0]].is_stop {
+    run.sorted_by(at => tasks[at].item)
+  } else {
+    copy run
+  })
+}
+
+// Returns the tasks' positions in the best order found, and whether it's sure to be the best.
+fn search(camera: Camera, tasks: [Task], width: Size) -> (List<Size>, Bool) {
   poses = tasks.map(task => camera.pose_for(task.item))
   var endings: List<Ending> = [Ending.new(tasks)], has_fewest_turns = true
   loop {
@@ -35,10 +62,7 @@ pub fn arrange(camera: Camera, tasks: [Task], width: Size) -> Order {
     for ending in endings {
       for pose in Set.of(ending.ready.map(task => poses[task])) {
         next = ending.with_run(tasks, poses, pose)
-        if next.ready.is_empty() {
-          return Order { removals: next.removals(tasks), has_fewest_turns }
-        }
-
+        if next.ready.is_empty() { return (next.placed.reversed(), has_fewest_turns) }
         if seen.add(next.ready.sorted()) { longer.push(next) }
       }
     }
@@ -59,7 +83,9 @@ fn Ending.new(tasks: [Task]) -> Ending {
     for earlier in task.after { unplaced_dependents[earlier] += 1 }
   }
 
-  Ending { placed: [], unplaced_dependents, ready: [tasks.size - 1] }
+  positions = List.filled_by(tasks.size, task => Size(task))
+  ready = positions.filter(task => unplaced_dependents[task] == 0)
+  Ending { placed: [], unplaced_dependents, ready }
 }
 
 // Places every task that can be done in this pose. Going depth first keeps a part's screws beside
@@ -77,11 +103,4 @@ fn Ending.with_run(self, tasks: [Task], poses: [Pose], pose: Pose) -> Ending {
   }
 
   next
-}
-
-// The last task is arriving at the target, which isn't a removal.
-fn Ending.removals(self, tasks: [Task]) -> List<Id> {
-  claim is_among(result, removals_in(tasks))
-
-  @placed.reversed().filter(task => task != tasks.size - 1).map(task => tasks[task].item)
 }

@@ -1,10 +1,11 @@
-import ./helpers { camera_of, reach }
+import ./helpers { camera_of, job_of, reach }
 import ./model { Rig, name_of }
 import ./rigs
 import ./selection
 
 fn order_for(parsed: Camera, width: Size) -> Order {
-  arrange(parsed, selection.choose(parsed, reach(parsed, "goal")), width)
+  job = reach(parsed, "goal")
+  arrange(parsed, job, selection.choose(parsed, job), width)
 }
 
 fn names_in_order(text: Str) -> Text {
@@ -47,6 +48,42 @@ test "a screw stays in while the body is turned, if its side comes up again" {
     part knob; side top; covers door
     """)
     == "knob, door, lid screw, lid"
+}
+
+// Returns the steps and stops of a job, with a star before each stop.
+fn outline(text: Str, to_reach: Str, to_take: Str = "") -> Text {
+  parsed = camera_of(text)
+  job = job_of(parsed, to_reach, to_take)
+  order = arrange(parsed, job, selection.choose(parsed, job), 100)
+
+  var names = order.removals.map(id => parsed.items[id].name)
+  for stop in reverse order.stops {
+    names.insert(stop.steps_done, "*{parsed.items[stop.target.item].name}")
+  }
+
+  names.join(", ")
+}
+
+const geared = """
+  part a; side top
+  part b; side back
+  part c; side top
+  part lid; side top; covers a, c, door
+  screw lid screw; holds lid
+  part door; side back; covers b
+  """
+
+test "a stop is made while its side is up, and those together are in the order of the notes" {
+  expect outline(geared, "c, b, a") == "lid screw, lid, *a, *c, door, *b"
+}
+
+test "a part is reached before it comes off for another's sake" {
+  expect outline(geared, "a, lid") == "*lid, lid screw, lid, *a"
+}
+
+test "a part that's taken has its stop directly after its step" {
+  expect outline(geared, "a, lid", to_take: "lid, lid screw")
+    == "lid screw, *lid screw, lid, *lid, *a"
 }
 
 // Working backward, the back offers more to do than the front, but the front has to be chosen.
@@ -100,9 +137,10 @@ test "an order has the fewest turns, or says that it may not" {
     rig = rigs.tangle(seed)
     fewest = fewest_turns(rig)
     parsed = camera_of(rig.notes())
-    tasks = selection.choose(parsed, reach(parsed, name_of(rig.target)))
-    for width in [1, 2, 3, 5, search_width(tasks.size)] {
-      order = arrange(parsed, tasks, width)
+    job = reach(parsed, name_of(rig.target))
+    tasks = selection.choose(parsed, job)
+    for width in [1, 2, 3, 5, search_width(job, tasks)] {
+      order = arrange(parsed, job, tasks, width)
       turns = rig.turns_for(order.removals.map(id => Int(id))) else panic("an unsafe order")
       expect turns == fewest or (turns > fewest and not order.has_fewest_turns)
       expect order.has_fewest_turns or width <= 5

@@ -1,8 +1,8 @@
 // Puts a whole job together: the removals, the tray and the way back.
-import ./camera { Camera, Id, Job, Pose, Stop, Target, is_turn }
+import ./camera { Camera, Id, Job, Pose, Stop, is_turn }
 import ./necessity { has_no_spare_opening, has_no_spare_removal, opens, same_removals_do_as_well }
 import ./ordering
-import ./safety { is_safe }
+import ./safety { has_good_stops, is_safe }
 import ./selection
 
 // Tray compartments are numbered from 1.
@@ -18,6 +18,7 @@ pub type Plan {
   pub readonly has_fewest_turns: Bool,
 }
   claim is_safe(@camera, @job, @steps.map(step => step.item))
+  claim has_good_stops(@camera, @job, @steps.map(step => step.item), @stops)
   claim has_no_spare_opening(@camera, @job, @steps.map(step => step.item))
   claim has_no_spare_removal(@camera, @job, @steps.map(step => step.item))
   claim every step in @steps { is_stored(@camera, @tray, step) }
@@ -53,18 +54,21 @@ pub fn make(take camera: Camera, job: Job) -> Plan {
   }
 
   tasks = selection.choose(camera, job)
-  order = ordering.arrange(camera, tasks, ordering.search_width(tasks.size))
+  order = ordering.arrange(camera, job, tasks, ordering.search_width(job, tasks))
   if not safety.check(camera, job, order.removals) { panic("the planner chose an unsafe order") }
+  if not safety.check_stops(camera, job, order.removals, order.stops) {
+    panic("the planner misplaced a stop")
+  }
+
   proof same_removals_do_as_well(camera, job, selection.removals_in(tasks), order.removals)
 
   (steps, tray) = fill_tray(camera, order.removals)
   proof each_counts_once(camera, job, order.removals, steps, tray)
-  target = Target { item: job.target, is_taken: job.removes_target }
   Plan {
     camera,
     job,
     steps,
-    stops: [Stop { target, steps_done: order.removals.size }],
+    stops: order.stops,
     tray,
     reassembly: steps.reversed(),
     has_fewest_turns: order.has_fewest_turns,
@@ -123,7 +127,7 @@ pub fn Plan.turn_count(self) -> Int {
   turns
 }
 
-// Whether this is an assembly that has neither the target nor any removal inside it.
+// Whether this is an assembly that has neither a target nor any removal inside it.
 pub fn Plan.stays_whole(self, id: Id) -> Bool {
   // What she's told is whole is just what the rule about openings counts as whole.
   claim result
@@ -132,7 +136,7 @@ pub fn Plan.stays_whole(self, id: Id) -> Bool {
       and not opens(@camera, @job, @steps.map(step => step.item), id))
 
   @camera.items[id].kind is :assembly
-    and not @camera.items[@job.target].within.has(id)
+    and not @job.has_target_in(@camera, id)
     and not @steps.any(step => @camera.items[step.item].within.has(id))
 }
 

@@ -1,4 +1,4 @@
-import ./helpers { camera_of, id_of, ids_of, reach }
+import ./helpers { camera_of, id_of, ids_of, job_of_one, reach }
 import ./model { Rig }
 import ./needs { Deadlock }
 import ./rigs
@@ -48,7 +48,7 @@ test "screws inside an assembly that stays whole aren't in the tray" {
 // out to involve.
 fn compare_with_model(rig: Rig) -> List<Text> {
   ways = rig.every_way()
-  job = Job { target: rig.target, removes_target: rig.removes_target }
+  job = job_of_one(rig.target, rig.removes_target)
   plan = make(camera_of(rig.notes()), job) catch Deadlock(_) {
     expect ways.is_empty()
     return ["deadlock"]
@@ -133,7 +133,7 @@ test "the model can follow the plan for a large camera" {
   var long_jobs = 0, deep_jobs = 0
   for seed in 0..300 {
     rig = rigs.large(seed)
-    job = Job { target: rig.target, removes_target: rig.removes_target }
+    job = job_of_one(rig.target, rig.removes_target)
     plan = make(camera_of(rig.notes()), job) catch Deadlock(_) { continue }
     order = plan.steps.map(step => Int(step.item))
     expect plan.turn_count() == rig.turns_for(order)

@@ -1,12 +1,30 @@
 // Says when a list of removals is safe and does the job. It knows nothing of how plans are found,
 // so a slip in the planner can't change what counts as safe.
-import ./camera { Camera, Id, Job, Link }
+import ./camera { Camera, Id, Job, Link, Stop }
 
 // Nothing comes off twice, or while it's hidden or fastened, and at the end the job is done.
 pub spec fn is_safe(camera: Camera, job: Job, removals: [Id]) -> Bool {
   (every at in 0..removals.size { can_come_off(camera, removals[..at], removals[at]) })
-    and is_exposed(camera, removals, job.target)
-    and removals.has(job.target) == job.removes_target
+    and every target in job.targets {
+      is_exposed(camera, removals, target.item)
+        and (removals.has(target.item) or not target.is_taken)
+    }
+}
+
+// Each target has one stop, and there are no others. Every stop comes at a good moment.
+pub spec fn has_good_stops(camera: Camera, job: Job, removals: [Id], stops: [Stop]) -> Bool {
+  (every target in job.targets { stops.count(stop => stop.target.item == target.item) == 1 })
+    and every stop in stops {
+      job.targets.has(stop.target) and is_timely(camera, removals, stop)
+    }
+}
+
+// A target that's taken has only just come off. Any other is uncovered, and hasn't come off.
+pub spec fn is_timely(camera: Camera, removals: [Id], stop: Stop) -> Bool {
+  if stop.steps_done > removals.size { return false }
+  off = removals[..stop.steps_done]
+  if stop.target.is_taken { return off.last() == stop.target.item }
+  is_exposed(camera, off, stop.target.item) and not off.has(stop.target.item)
 }
 
 // An item takes its contents with it, so nothing outside it may still cover or hold any of them.
@@ -50,7 +68,26 @@ pub fn check(camera: Camera, job: Job, removals: [Id]) -> Bool {
     if not check_removal(camera, removals[..at], item) { return false }
   }
 
-  check_exposed(camera, removals, job.target) and removals.has(job.target) == job.removes_target
+  job.targets.all(target => {
+    check_exposed(camera, removals, target.item)
+      and (removals.has(target.item) or not target.is_taken)
+  })
+}
+
+pub fn check_stops(camera: Camera, job: Job, removals: [Id], stops: [Stop]) -> Bool {
+  claim result == has_good_stops(camera, job, removals, stops)
+
+  job.targets.all(target => stops.count(stop => stop.target.item == target.item) == 1)
+    and stops.all(stop => job.targets.has(stop.target) and check_timely(camera, removals, stop))
+}
+
+fn check_timely(camera: Camera, removals: [Id], stop: Stop) -> Bool {
+  claim result == is_timely(camera, removals, stop)
+
+  if stop.steps_done > removals.size { return false }
+  off = removals[..stop.steps_done]
+  if stop.target.is_taken { return off.last() == stop.target.item }
+  check_exposed(camera, off, stop.target.item) and not off.has(stop.target.item)
 }
 
 fn check_removal(camera: Camera, off: [Id], item: Id) -> Bool {

@@ -1,15 +1,23 @@
 import random
-import ./helpers { camera_of, ids_of, reach, remove }
+import ./camera { Target }
+import ./helpers { camera_of, id_of, ids_of, job_of, job_of_one, reach }
 import ./rigs
+
+// Whether these removals and then a stop pass both checks, as a job of one part.
+fn does_job(parsed: Camera, item: Id, is_taken: Bool, removals: [Id]) -> Bool {
+  job = job_of_one(item, is_taken)
+  stop = Stop { target: job.targets[0], steps_done: removals.size }
+  check(parsed, job, removals) and check_stops(parsed, job, removals, [stop])
+}
 
 fn can_reach(text: Str, target: Str, order: Str) -> Bool {
   parsed = camera_of(text)
-  check(parsed, reach(parsed, target), ids_of(parsed, order))
+  does_job(parsed, id_of(parsed, target), false, ids_of(parsed, order))
 }
 
 fn can_remove(text: Str, target: Str, order: Str) -> Bool {
   parsed = camera_of(text)
-  check(parsed, remove(parsed, target), ids_of(parsed, order))
+  does_job(parsed, id_of(parsed, target), true, ids_of(parsed, order))
 }
 
 const lidded = """
@@ -29,6 +37,38 @@ test "the target comes off just when the job says so" {
   expect can_remove(lidded, "gear", "lid screw, lid, gear screw, gear")
   expect not can_remove(lidded, "gear", each("lid screw, lid", "lid screw, lid, gear"))
   expect not can_reach(lidded, "gear", "lid screw, lid, gear screw, gear")
+}
+
+test "every part of the job has to be done" {
+  parsed = camera_of(lidded)
+  job = job_of(parsed, "lid", "gear")
+  expect check(parsed, job, ids_of(parsed, "lid screw, lid, gear screw, gear"))
+  expect not check(parsed, job, ids_of(parsed, each("", "lid screw, lid")))
+  expect not check(parsed, reach(parsed, "lid, gear"), [])
+}
+
+// Each stop is a name and the number of steps before it. The gear screw is the one part to take.
+fn can_stop(to_reach: Str, stops: [(Str, Size)]) -> Bool {
+  parsed = camera_of(lidded)
+  made = stops.map(((name, steps_done)) => {
+    Stop {
+      target: Target { item: id_of(parsed, name), is_taken: name == "gear screw" },
+      steps_done,
+    }
+  })
+
+  job = job_of(parsed, to_reach, "gear screw")
+  check_stops(parsed, job, ids_of(parsed, "lid screw, gear screw, lid"), made)
+}
+
+test "each part has one stop, when she can get at it" {
+  expect can_stop("lid, gear", [("lid", each(0, 1, 2)), ("gear screw", 2), ("gear", 3)])
+  expect not can_stop("lid", [("lid", 3), ("gear screw", 2)])
+  expect not can_stop("gear", [("gear", each(2, 4)), ("gear screw", 2)])
+  expect not can_stop("", [("gear screw", each(0, 1, 3))])
+  expect not can_stop("lid", [("gear screw", 2)])
+  expect not can_stop("", [("lid", 0), ("gear screw", 2)])
+  expect not can_stop("lid", [("lid", 0), ("lid", 1), ("gear screw", 2)])
 }
 
 const lens = """
@@ -65,8 +105,8 @@ test "the check agrees with the model on every step of a random teardown" {
       for target in 0..rig.things.size {
         can_take = rig.can_take(off, target)
         is_in_view = rig.can_see(off, target) and not off.has(target)
-        expect check(parsed, Job { target, removes_target: true }, removals + [target]) == can_take
-        expect check(parsed, Job { target }, removals) == is_in_view
+        expect does_job(parsed, target, true, removals + [target]) == can_take
+        expect does_job(parsed, target, false, removals) == is_in_view
         if can_take { free.push(target) }
       }
 

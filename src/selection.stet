@@ -5,28 +5,28 @@
 part proofs/selection
 
 import ./camera { Camera, Id, Job }
-import ./necessity { has_no_spare_opening, has_no_spare_removal, is_inside, opens, opens_no_more }
+import ./necessity {
+  has_no_spare_opening, has_no_spare_removal, has_target, is_inside, opens, opens_no_more,
+}
 import ./needs { Need, Needs, is_met_before, is_real }
 import ./safety { is_safe }
 
-// `after` has the positions of the tasks that have to be done before this one.
-pub data Task { item: Id, after: List<Size> }
+// A task is to remove the item, or else to stop at it. `after` has the positions of the tasks that
+// have to be done before this one.
+pub data Task { item: Id, is_stop: Bool = false, after: List<Size> }
 
 pub spec fn removals_in(tasks: [Task]) -> [Id] {
-  tasks.first_items(max(tasks.size - 1, 0)).map(task => task.item)
+  tasks.filter(task => not task.is_stop).map(task => task.item)
 }
 
-// Returns a task for each removal, in the order of the notes, and then one for arriving at the
-// target, which depends on all the others.
+// Returns a task for each removal, in the order of the notes, and then a stop for each target
+// that's only reached. A target that's taken needs none, as its stop directly follows its removal.
 pub fn choose(camera: Camera, job: Job) -> List<Task> {
   claim if fails {
     every order: List<Id> { not is_safe(camera, job, order) }
   }
 
-  claim if succeeds {
-    result.size > 0 and has_no_spare_removal(camera, job, removals_in(result))
-  }
-
+  claim if succeeds { has_no_spare_removal(camera, job, removals_in(result)) }
   claim if succeeds { has_no_spare_opening(camera, job, removals_in(result)) }
 
   needs = Needs.new(camera, job)
@@ -35,7 +35,7 @@ pub fn choose(camera: Camera, job: Job) -> List<Task> {
   if not is_free[needs.goal()] { fail needs.deadlock(is_free) }
 
   // Keeping an assembly whole matters more than the number of steps, so it's settled first. Those
-  // that the target is in are opened whatever comes off, so nothing is given up for them.
+  // that a target is in are opened whatever comes off, so nothing is given up for them.
   ids = List.filled_by(camera.items.size, id => Id(id))
   assemblies = ids.filter(id => camera.items[id].kind is :assembly)
   for at, assembly in assemblies {
@@ -45,7 +45,7 @@ pub fn choose(camera: Camera, job: Job) -> List<Task> {
 
     contents = ids.filter(id => camera.items[id].within.has(assembly))
     prove every id: Id { contents.has(id) == is_inside(camera, id, assembly) }
-    if not contents.has(job.target) { search.try_without(contents) }
+    if not job.has_target_in(camera, assembly) { search.try_without(contents) }
     prove is_settled(camera, job, search.is_allowed, assembly)
   }
 
@@ -79,18 +79,26 @@ pub fn choose(camera: Camera, job: Job) -> List<Task> {
 // If a part and an assembly around it both come off, the part goes first, or it could have stayed
 // in. So a task only waits for the innermost item that meets each need.
 fn tasks_for(needs: Needs, chosen: [Id], job: Job) -> List<Task> {
-  claim result.size > 0 and removals_in(result) == chosen
+  claim removals_in(result) == chosen
 
   var positions = Map<Id, Size>()
   for position, id in chosen { positions[id] = position }
 
-  var tasks = chosen.map(item => Task { item, after: earlier_tasks(needs, item, positions) })
-  tasks.push(Task { item: job.target, after: earlier_tasks(needs, needs.goal(), positions) })
+  var tasks = chosen.map(item => Task { item, after: earlier_tasks(needs.lists[item], positions) })
+  for at, target in job.targets {
+    if target.is_taken { continue }
+
+    // If it has to come off for another target's sake, she reaches it first.
+    if positions.get(target.item) is some(removal) { tasks[removal].after.insert(0, tasks.size) }
+    after = earlier_tasks(needs.by_target[at], positions)
+    tasks.push(Task { item: target.item, is_stop: true, after })
+  }
+
   tasks
 }
 
-fn earlier_tasks(needs: Needs, item: Id, positions: Map<Id, Size>) -> List<Size> {
-  after = needs.lists[item].map(need => {
+fn earlier_tasks(needs: [Need], positions: Map<Id, Size>) -> List<Size> {
+  after = needs.map(need => {
     met_by =
       need.any_of.first_where(id => positions.has(id)) else panic("the choice meets all needs")
     positions[met_by]

@@ -3,7 +3,7 @@ import ./helpers { camera_of, reach, remove }
 // Returns what comes off, in the order of the notes, or else why nothing can.
 fn describe(parsed: Camera, job: Job) -> Text {
   tasks = choose(parsed, job) catch deadlock { return deadlock.explain(parsed) }
-  tasks[..tasks.size - 1].map(task => parsed.items[task.item].name).join(", ")
+  tasks.filter(task => not task.is_stop).map(task => parsed.items[task.item].name).join(", ")
 }
 
 fn to_reach(text: Str, target: Str) -> Text {
@@ -30,6 +30,11 @@ test "only what's in the way comes off" {
   expect to_reach(body, "base") == ""
 }
 
+test "parts that are behind the same cover share its removal" {
+  expect to_reach(body, "gear, gear screw, base") == "lid, lid screw"
+  expect to_remove(body, "base, lid") == "lid, lid screw, base"
+}
+
 const lens = """
   part blades; side front
   part ring; in lens; covers blades
@@ -46,6 +51,15 @@ test "an assembly that's in the way lifts out whole, even if opening it would be
 test "an assembly is lifted out to reach what's in it, unless it opens in place" {
   expect to_reach(lens, "glass") == "mount screw, lens"
   expect to_remove("{lens}; opens in place", "glass") == "glass"
+}
+
+test "an assembly with a named part inside counts as opened, so it stays where it is" {
+  expect to_reach("{lens}; opens in place", "blades, glass") == "ring"
+}
+
+test "a job may need less than its parts would one by one" {
+  expect to_reach(lens, "blades, glass") == "mount screw, lens"
+  expect to_remove("{lens}; opens in place", "blades, ring") == "blades, ring"
 }
 
 const cap = "part cap; in lens; covers mount screw"
@@ -106,6 +120,6 @@ test "a deadlock is explained" {
 test "a deadlock only stops the jobs that run into it" {
   tangled = "{body}; part a; side top; covers b; part b; side top; covers a"
   expect to_reach(tangled, "gear") == "lid, lid screw"
-  expect to_reach(tangled, "a")
+  expect to_reach(tangled, each("a", "gear, a"))
     == "these are in each other's way: \"a\" covers \"b\"; \"b\" covers \"a\""
 }

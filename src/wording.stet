@@ -3,8 +3,17 @@ import ./camera { Camera, Id, Item, Pose, Target, is_turn }
 import ./plan { Plan }
 
 pub fn title(plan: Plan) -> Text {
-  verb = if plan.job.removes_target { "Removing" } else { "Reaching" }
-  "{verb} the {plan.camera.items[plan.job.target].name}"
+  reached = listed(plan.camera, plan.job.targets.filter(target => not target.is_taken))
+  taken = listed(plan.camera, plan.job.targets.filter(target => target.is_taken))
+  if taken.is_empty() { return "Reaching {reached}" }
+  if reached.is_empty() { "Removing {taken}" } else { "Reaching {reached}; removing {taken}" }
+}
+
+// As in "the a, the b and the c".
+fn listed(camera: Camera, targets: [Target]) -> Text {
+  names = targets.map(target => "the {camera.items[target.item].name}")
+  if names.size < 2 { return names.join("") }
+  "{names[..names.size - 1].join(", ")} and {names[names.size - 1]}"
 }
 
 pub fn summary(plan: Plan) -> Text {

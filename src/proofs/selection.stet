@@ -117,7 +117,7 @@ spec fn only_keeps_whole(camera: Camera, job: Job, is_allowed: [Bool]) -> Bool {
     flag or any assembly, item in camera.items {
       item.kind is :assembly
         and is_inside(camera, id, assembly)
-        and not is_inside(camera, job.target, assembly)
+        and not has_target(camera, job, assembly)
         and is_kept_whole(camera, is_allowed, assembly)
     }
   }
