@@ -65,6 +65,8 @@ pub fn Job.new(camera: Camera, to_reach: [Id], to_take: [Id]) -> Job {
   Job { targets: named.map(item => Target { item, is_taken: to_take.has(item) }) }
 }
 
+pub fn Job.has_several_parts(self) -> Bool { @targets.size > 1 }
+
 pub fn Job.takes(self, item: Id) -> Bool { @targets.has(Target { item, is_taken: true }) }
 
 pub fn Job.has_target_in(self, camera: Camera, assembly: Id) -> Bool {

@@ -71,6 +71,12 @@ pub fn Rig.can_see(self, off: [Int], thing: Int) -> Bool {
     and not @live_ties(off).any(tie => tie.verb == "covers" and path.has(tie.to))
 }
 
+// It's in view and hasn't come off, and nor has it left in an assembly that opens in place.
+pub fn Rig.can_get_at(self, off: [Int], thing: Int) -> Bool {
+  is_set_aside = @piece(off, thing) is some(piece) and @things[piece].opens_in_place
+  @can_see(off, thing) and not off.has(thing) and not is_set_aside
+}
+
 // A tie may only be broken by taking away what covers, or the very screw that holds.
 pub fn Rig.can_take(self, off: [Int], thing: Int) -> Bool {
   if off.has(thing) or not @can_see(off, thing) { return false }

@@ -3,6 +3,8 @@
 // It never costs a turn to do all that can be done in one pose before moving on, so the only choice
 // is which pose comes next, and a breadth-first search tries each. The search runs backward from
 // the end, which leaves each screw in for as long as it can.
+//
+// The body and each assembly on the bench are set down just once, so each has its own best order.
 import ./camera { Camera, Id, Job, Pose, Stop, Target }
 import ./necessity { is_among }
 import ./selection { Task, removals_in }
@@ -25,13 +27,18 @@ pub fn search_width(job: Job, tasks: [Task]) -> Size {
 }
 
 pub fn arrange(camera: Camera, job: Job, tasks: [Task], width: Size) -> Order {
-  require not tasks.is_empty(), width >= 1
+  require width >= 1
   claim is_among(result.removals, removals_in(tasks))
 
-  (found, has_fewest_turns) = search(camera, tasks, width)
+  var found = List<Task>(), has_fewest_turns = true
+  for group in groups_to_search(camera, job, tasks) {
+    (order, is_best) = search(camera, among(tasks, group), width)
+    found.extend(order.map(at => tasks[group[at]]))
+    if not is_best { has_fewest_turns = false }
+  }
+
   var removals = List<Id>(), stops = List<Stop>()
-  for position in with_stops_sorted(camera, tasks, found) {
-    task = tasks[position]
+  for task in with_stops_sorted(camera, piece_by_piece(camera, found)) {
     if not task.is_stop { removals.push(task.item) }
     if task.is_stop or job.takes(task.item) {
       target = Target { item: task.item, is_taken: not task.is_stop }
@@ -42,18 +49,50 @@ pub fn arrange(camera: Camera, job: Job, tasks: [Task], width: Size) -> Order {
   Order { removals, stops, has_fewest_turns }
 }
 
-// Stops with nothing to do between them go in the order of the notes.
-fn with_stops_sorted(camera: Camera, tasks: [Task], order: [Size]) -> List<Size> {
-  runs = order.chunks_by(at => (tasks[at].is_stop, camera.pose_for(tasks[at].item)))
-  runs.flat_map(run => if tasks[run[0]].is_stop {
-    run.sorted_by(at => tasks[at].item)
-  } else {
-    copy run
+// Returns the positions of the tasks on each piece. A job of one part is searched whole: its pieces
+// can only come in one order, and splitting it would change what a search that's cut short finds.
+fn groups_to_search(camera: Camera, job: Job, tasks: [Task]) -> List<List<Size>> {
+  positions = List.filled_by(tasks.size, at => Size(at))
+  if not job.has_several_parts() { return [positions] }
+  positions.group_by(at => camera.pose_for(tasks[at].item).piece).values()
+}
+
+// Returns the tasks at these positions, numbered afresh. Any other task that they wait for is on a
+// piece that theirs was lifted from, and so is finished before theirs is set down.
+fn among(tasks: [Task], group: [Size]) -> List<Task> {
+  var renumbered = Map<Size, Size>()
+  for at, position in group { renumbered[position] = at }
+
+  group.map(position => {
+    task = tasks[position]
+    Task { ..task, after: task.after.filter_map(earlier => renumbered.get(earlier)) }
   })
+}
+
+// Puts the body's tasks first. Of the assemblies then waiting, the one lifted out last goes next.
+fn piece_by_piece(camera: Camera, tasks: [Task]) -> List<Task> {
+  by_piece = tasks.group_by(task => camera.pose_for(task.item).piece)
+  var order = List<Task>(), waiting: List<Id?> = [none]
+  while waiting.pop() is some(piece) {
+    for task in by_piece[piece] {
+      order.push(task)
+      if not task.is_stop and by_piece.has(task.item) { waiting.push(task.item) }
+    }
+  }
+
+  order
+}
+
+// Stops with nothing to do between them go in the order of the notes.
+fn with_stops_sorted(camera: Camera, tasks: [Task]) -> List<Task> {
+  runs = tasks.chunks_by(task => (task.is_stop, camera.pose_for(task.item)))
+  runs.flat_map(run => if run[0].is_stop { run.sorted_by(task => task.item) } else { copy run })
 }
 
 // Returns the tasks' positions in the best order found, and whether it's sure to be the best.
 fn search(camera: Camera, tasks: [Task], width: Size) -> (List<Size>, Bool) {
+  require not tasks.is_empty()
+
   poses = tasks.map(task => camera.pose_for(task.item))
   var endings: List<Ending> = [Ending.new(tasks)], has_fewest_turns = true
   loop {

@@ -86,6 +86,49 @@ test "a part that's taken has its stop directly after its step" {
     == "lid screw, *lid screw, lid, *lid, *a"
 }
 
+test "the body is finished first, and then the assembly that was lifted out last" {
+  nested = """
+    assembly shutter; side front; covers governor
+    assembly timer; in shutter
+    part spring; in timer
+    assembly governor; side front; covers cam
+    assembly train; in governor
+    part pallet; in train
+    part cam; side front
+    """
+  expect outline(nested, "spring, pallet, cam")
+    == "shutter, governor, *cam, train, *pallet, timer, *spring"
+}
+
+test "a cover that leaves in a bench assembly is gone before it's taken out of that" {
+  expect outline(
+    "assembly lens; side front; part ring; in lens; covers gear; part gear; side front",
+    "gear",
+    to_take: "ring",
+  ) == "lens, *gear, ring, *ring"
+}
+
+test "an assembly that opens in place is finished before it's lifted out, though that takes a turn" {
+  boxed = """
+    part lid; side front; covers box
+    assembly box; side front; opens in place; covers curtain
+    part screen; in box; side top
+    part curtain; side top
+    """
+  expect outline(boxed, "screen, curtain") == "lid, *screen, box, *curtain"
+  expect outline(boxed, "curtain", to_take: "screen") == "lid, screen, *screen, box, *curtain"
+}
+
+test "a bench assembly is still opened after the one that it came from is lifted out" {
+  boxed = """
+    assembly box; side front; opens in place; covers curtain
+    assembly governor; in box
+    part pallet; in governor
+    part curtain; side front
+    """
+  expect outline(boxed, "pallet, curtain") == "governor, box, *curtain, *pallet"
+}
+
 // Working backward, the back offers more to do than the front, but the front has to be chosen.
 const tempting = """
   part goal; side top

@@ -24,7 +24,20 @@ pub spec fn is_timely(camera: Camera, removals: [Id], stop: Stop) -> Bool {
   if stop.steps_done > removals.size { return false }
   off = removals[..stop.steps_done]
   if stop.target.is_taken { return off.last() == stop.target.item }
-  is_exposed(camera, off, stop.target.item) and not off.has(stop.target.item)
+  is_exposed(camera, off, stop.target.item) and is_on_its_piece(camera, off, stop.target.item)
+}
+
+// The item is still on the body or the bench assembly that it's reached from. It hasn't left, by
+// itself or in an assembly that opens in place.
+spec fn is_on_its_piece(camera: Camera, off: [Id], item: Id) -> Bool {
+  found = camera.items.get(item) else return false
+  nearest = found.within.find_where(assembly => off.has(assembly))
+  not off.has(item)
+    and if nearest is some(at) {
+      camera.items.get(found.within[at]) is some(outer) and not outer.opens_in_place
+    } else {
+      true
+    }
 }
 
 // An item takes its contents with it, so nothing outside it may still cover or hold any of them.
@@ -87,7 +100,16 @@ fn check_timely(camera: Camera, removals: [Id], stop: Stop) -> Bool {
   if stop.steps_done > removals.size { return false }
   off = removals[..stop.steps_done]
   if stop.target.is_taken { return off.last() == stop.target.item }
-  check_exposed(camera, off, stop.target.item) and not off.has(stop.target.item)
+  check_exposed(camera, off, stop.target.item) and check_on_its_piece(camera, off, stop.target.item)
+}
+
+fn check_on_its_piece(camera: Camera, off: [Id], item: Id) -> Bool {
+  claim result == is_on_its_piece(camera, off, item)
+
+  found = camera.items.get(item) else return false
+  if off.has(item) { return false }
+  at = found.within.find_where(assembly => off.has(assembly)) else return true
+  camera.items.get(found.within[at]) is some(outer) and not outer.opens_in_place
 }
 
 fn check_removal(camera: Camera, off: [Id], item: Id) -> Bool {

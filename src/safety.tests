@@ -92,6 +92,14 @@ test "an assembly can't be lifted while something in it is fastened to the body"
   expect can_remove(wired, "lens", "hood, clip, lens")
 }
 
+test "there's no stop in an assembly that opens in place once it's been lifted out" {
+  parsed = camera_of("{lens}; opens in place")
+  job = reach(parsed, "glass")
+  steps_done = each(1, 2)
+  stop = Stop { target: job.targets[0], steps_done }
+  expect check_stops(parsed, job, ids_of(parsed, "hood, lens"), [stop]) == (steps_done == 1)
+}
+
 // The planner only offers orders that are safe, so its tests can't show that the check refuses any.
 test "the check agrees with the model on every step of a random teardown" {
   set_time_limit(120s)
@@ -104,7 +112,7 @@ test "the check agrees with the model on every step of a random teardown" {
       var free = List<Int>()
       for target in 0..rig.things.size {
         can_take = rig.can_take(off, target)
-        is_in_view = rig.can_see(off, target) and not off.has(target)
+        is_in_view = rig.can_get_at(off, target)
         expect does_job(parsed, target, true, removals + [target]) == can_take
         expect does_job(parsed, target, false, removals) == is_in_view
         if can_take { free.push(target) }

@@ -73,34 +73,45 @@ pub fn choose(camera: Camera, job: Job) -> List<Task> {
 
   proof no_removal_is_spare(camera, job, search.is_allowed, chosen)
   proof no_opening_is_spare(camera, job, unopened, chosen)
-  tasks_for(needs, chosen, job)
+  tasks_for(camera, job, needs, chosen)
 }
 
-// If a part and an assembly around it both come off, the part goes first, or it could have stayed
-// in. So a task only waits for the innermost item that meets each need.
-fn tasks_for(needs: Needs, chosen: [Id], job: Job) -> List<Task> {
+fn tasks_for(camera: Camera, job: Job, needs: Needs, chosen: [Id]) -> List<Task> {
   claim removals_in(result) == chosen
 
   var positions = Map<Id, Size>()
   for position, id in chosen { positions[id] = position }
 
-  var tasks = chosen.map(item => Task { item, after: earlier_tasks(needs.lists[item], positions) })
+  var tasks =
+    chosen.map(item => Task { item, after: earlier_tasks(camera, needs.lists[item], positions) })
   for at, target in job.targets {
     if target.is_taken { continue }
 
     // If it has to come off for another target's sake, she reaches it first.
     if positions.get(target.item) is some(removal) { tasks[removal].after.insert(0, tasks.size) }
-    after = earlier_tasks(needs.by_target[at], positions)
+    after = earlier_tasks(camera, needs.by_target[at], positions)
     tasks.push(Task { item: target.item, is_stop: true, after })
+  }
+
+  // All that's done in an assembly that opens in place comes before it's lifted out.
+  for task in 0..tasks.size {
+    for assembly in camera.items[tasks[task].item].within {
+      if not camera.items[assembly].opens_in_place { break }
+      if positions.get(assembly) is some(lift) { _ = tasks[lift].after.push_unique(task) }
+    }
   }
 
   tasks
 }
 
-fn earlier_tasks(needs: [Need], positions: Map<Id, Size>) -> List<Size> {
+// A part and assemblies around it may all come off, and a need is met by whichever goes first. One
+// that's opened on the bench goes before what's in it, and one that opens in place goes after.
+fn earlier_tasks(camera: Camera, needs: [Need], positions: Map<Id, Size>) -> List<Size> {
   after = needs.map(need => {
-    met_by =
-      need.any_of.first_where(id => positions.has(id)) else panic("the choice meets all needs")
+    removed = need.any_of.filter(id => positions.has(id))
+    met_by = removed.last_where(id => not camera.items[id].opens_in_place)
+      else removed.first()
+      else panic("the choice meets all needs")
     positions[met_by]
   })
 
