@@ -1,6 +1,6 @@
 import ./helpers { camera_of, reach }
 import ./instructions { Instruction }
-import ./model { Rig, name_of }
+import ./model { Rig, name_of, removed_in }
 import ./plan as plans
 import ./sheet { Row, Sheet }
 
@@ -89,25 +89,29 @@ test "a repairer can follow the chart for a random camera, there and back" {
     drawn = Sheet(chart)
     rows = drawn.rows()
     apart = rows.map(row => row.instruction)
-    order = instructions.order_in(apart)
+    moves = instructions.moves_in(apart)
+    order = removed_in(moves)
 
-    expect chart.contains(">{instructions.totals(rig, order)} (") and drawn.holds_everything()
-    expect apart == instructions.taking_apart(rig, order)
+    expect chart.contains(">{instructions.totals(rig, moves)} (") and drawn.holds_everything()
+    expect apart == instructions.taking_apart(rig, moves)
     expect drawn.count("compartment") == apart.count(step => step.tray is not none)
     expect drawn.count("tick") == order.size
     expect drawn.reassembly()
       == instructions.putting_back(rig, order).map(step => Instruction { ..step, remarks: "" })
 
-    for at, thing in order { check_step(rig, order, thing, rows[at]) }
-    expect rows[order.size].forks == forks_to(rig, rig.target)
-    if rows.any(row => row.forks.size > rows[order.size].forks.size) { returns_to_a_spine += 1 }
+    for at, move in moves {
+      expect rows[at].forks == forks_to(rig, move.thing)
+      if not move.is_stop { check_step(rig, order, move.thing, rows[at]) }
+    }
+
+    depth = rows[rows.size - 1].forks.size
+    if rig.named.size == 1 and rows.any(row => row.forks.size > depth) { returns_to_a_spine += 1 }
   }
 
   expect returns_to_a_spine >= 50
 }
 
 fn check_step(rig: Rig, order: [Int], thing: Int, row: Row) {
-  expect row.forks == forks_to(rig, thing)
   expect row.has_card == instructions.is_lifted_whole(rig, order, thing)
 
   count = rig.things[thing].count

@@ -1,5 +1,6 @@
 import ./helpers { camera_of, job_of, reach, remove }
 import ./instructions { Handling, Instruction }
+import ./model { removed_in }
 import ./plan as plans
 
 const folder = """
@@ -128,10 +129,10 @@ test "a repairer can follow the checklist for a random camera, there and back" {
     (top, some(steps)) = write(plan).cut_text("\n\nTAKE APART\n") else panic("no steps")
     (first_half, second_half) = steps.cut_text("\nPUT BACK\n")
     apart = read_half(first_half, "->")
-    order = instructions.order_in(apart)
+    moves = instructions.moves_in(apart)
 
-    expect top.lines()[1].starts_with("{instructions.totals(rig, order)} (")
-    expect apart == instructions.taking_apart(rig, order)
-    expect read_half(second_half else "", "<-") == instructions.putting_back(rig, order)
+    expect top.lines()[1].starts_with("{instructions.totals(rig, moves)} (")
+    expect apart == instructions.taking_apart(rig, moves)
+    expect read_half(second_half else "", "<-") == instructions.putting_back(rig, removed_in(moves))
   }
 }

@@ -1,5 +1,8 @@
-import ./camera { Camera, Id, Job, Target }
+import ./camera { Camera, Id, Job, Stop, Target }
+import ./model { Move, Rig }
+import ./needs { Deadlock }
 import ./notes
+import ./plan { Plan }
 
 // Reads notes whose lines may also be separated by semicolons, to keep the tests short.
 pub fn camera_of(text: Str) -> Camera { notes.parse(text.replace(";", "\n")) }
@@ -20,3 +23,20 @@ pub fn reach(camera: Camera, names: Str) -> Job { job_of(camera, names, "") }
 pub fn remove(camera: Camera, names: Str) -> Job { job_of(camera, "", names) }
 
 pub fn job_of_one(item: Id, is_taken: Bool) -> Job { Job { targets: [Target { item, is_taken }] } }
+
+// Returns none if the job is refused.
+pub fn plan_for(rig: Rig) -> Plan? {
+  parsed = camera_of(rig.notes())
+  job = Job(parsed, rig.named.map(thing => Id(thing)), rig.taken.map(thing => Id(thing)))
+  plan.make(parsed, job) catch Deadlock(_) { none }
+}
+
+// Puts steps and stops into one list, for the model to follow.
+pub fn moves_of(removals: [Id], stops: [Stop]) -> List<Move> {
+  var moves = removals.map(thing => Move { thing, is_stop: false })
+  for stop in reverse stops {
+    moves.insert(stop.steps_done, Move { thing: stop.target.item, is_stop: true })
+  }
+
+  moves
+}

@@ -1,15 +1,14 @@
 // What a repairer should be told at each step, worked out from the model alone. The tests of the
 // checklist and of the chart read these back from what's printed and drawn.
-import ./helpers { camera_of, job_of_one }
-import ./model { Rig, name_of }
-import ./needs { Deadlock }
-import ./plan as plans { Plan }
+import ./helpers { plan_for }
+import ./model { Move, Rig, name_of, removed_in }
+import ./plan { Plan }
 import ./rigs
 
 // What to do with the work before a step.
 pub data Handling { is_turn: Bool, piece: Text, side: Text }
 
-// Arriving at the target has no number.
+// A stop has no number.
 pub data Instruction {
   handling: Handling?,
   number: Int?,
@@ -26,19 +25,17 @@ pub fn random_jobs() -> List<(Rig, Plan)> {
   for seed in 800..8000 {
     (rig, plan) = job_for(rigs.small(seed)) else continue
     opened = rig.opened_by(plan.steps.map(step => Int(step.item)))
-    if opened.any(assembly => not rig.outward(rig.target)[1..].has(assembly)) {
-      jobs.push((rig, plan))
-    }
+    if opened.any(assembly => not rig.opened_by([]).has(assembly)) { jobs.push((rig, plan)) }
   }
 
-  jobs
+  several = List.filled_by(600, seed => {
+    rigs.with_more_named(if seed % 3 == 0 { rigs.large(seed) } else { rigs.small(seed) }, seed, 8)
+  })
+
+  jobs + several.filter_map(rig => job_for(rig))
 }
 
-fn job_for(rig: Rig) -> (Rig, Plan)? {
-  job = job_of_one(rig.target, rig.removes_target)
-  plan = plans.make(camera_of(rig.notes()), job) catch Deadlock(_) { return none }
-  (rig, plan)
-}
+fn job_for(rig: Rig) -> (Rig, Plan)? { (rig, try plan_for(rig)) }
 
 pub fn Handling.read(sentence: Str) -> Handling {
   (action, some(rest)) = sentence.cut_text(" the ") else panic("no piece in {sentence}")
@@ -49,38 +46,52 @@ pub fn Handling.read(sentence: Str) -> Handling {
 
 pub fn Instruction.add_remark(edit self, remark: Str) { @remarks = "{@remarks} {remark}".trim() }
 
-// The things that the numbered steps name.
-pub fn order_in(steps: [Instruction]) -> List<Int> {
-  steps.filter(step => step.number is not none).map(step => {
-    step.label.cut_last('t').1?.to_int() else panic("no thing in {step.label}")
+pub fn moves_in(steps: [Instruction]) -> List<Move> {
+  steps.map(step => {
+    thing = step.label.cut_last('t').1?.to_int() else panic("no thing in {step.label}")
+    Move { thing, is_stop: step.number is none }
   })
 }
 
-pub fn totals(rig: Rig, order: [Int]) -> Text {
-  turns = rig.turns_for(order) else panic("{order} can't be followed")
+pub fn totals(rig: Rig, moves: [Move]) -> Text {
+  turns = rig.turns_for(moves) else panic("{moves} can't be followed")
+  order = removed_in(moves)
   screws = order.sum(id => if rig.things[id].is_screw() { rig.things[id].count } else { 0 })
   "{Int(order.size).with_noun("step", "steps")}, {screws.with_noun("screw", "screws")}, "
     + turns.with_noun("turn", "turns")
 }
 
-pub fn taking_apart(rig: Rig, order: [Int]) -> List<Instruction> {
-  var steps = List<Instruction>(), lying: Handling? = none
-  for at, thing in order {
-    var step = step_at(rig, order, at, edit lying)
-    step.remarks = (warnings(rig, order, thing) + [rig.things[thing].note]).join(" ").trim()
+pub fn taking_apart(rig: Rig, moves: [Move]) -> List<Instruction> {
+  order = removed_in(moves)
+  var steps = List<Instruction>(), lying: Handling? = none, done = 0
+  for move in moves {
+    if move.is_stop {
+      steps.push(stop_at(rig, order[..done], move.thing, edit lying))
+      continue
+    }
+
+    var step = step_at(rig, order, done, edit lying)
+    step.remarks =
+      (warnings(rig, order, move.thing) + [rig.things[move.thing].note]).join(" ").trim()
     steps.push(step)
+    done += 1
   }
 
-  // A target that came off is already in her hand.
-  verb = if rig.removes_target { "Removed" } else { "Reached" }
-  steps.push(Instruction {
-    handling: if rig.removes_target { none } else { handle(rig, order, rig.target, edit lying) },
-    number: none,
-    label: "{verb}: {label_of(rig, rig.target)}",
-    remarks: if rig.removes_target { "" } else { rig.things[rig.target].note },
-  })
-
   steps
+}
+
+fn stop_at(rig: Rig, off: [Int], thing: Int, edit lying: Handling?) -> Instruction {
+  // A thing that came off is already in her hand.
+  if rig.taken.has(thing) {
+    return Instruction { handling: none, number: none, label: "Removed: {label_of(rig, thing)}" }
+  }
+
+  Instruction {
+    handling: handle(rig, off, thing, edit lying),
+    number: none,
+    label: "Reached: {label_of(rig, thing)}",
+    remarks: rig.things[thing].note,
+  }
 }
 
 pub fn putting_back(rig: Rig, order: [Int]) -> List<Instruction> {

@@ -12,7 +12,16 @@ pub data Thing {
 }
 
 pub data Tie { verb: Text, from: Int, to: Int }
-pub data Rig { things: List<Thing>, ties: List<Tie>, target: Int, removes_target: Bool }
+
+// `taken` has those of the named things that have to come off.
+pub data Rig { things: List<Thing>, ties: List<Tie>, named: List<Int> = [], taken: List<Int> = [] }
+
+// A step that takes the thing off, or a stop at it.
+pub data Move { thing: Int, is_stop: Bool }
+
+pub fn removed_in(moves: [Move]) -> List<Int> {
+  moves.filter(move => not move.is_stop).map(move => move.thing)
+}
 
 pub fn name_of(thing: Int) -> Text { "t{thing}" }
 
@@ -87,28 +96,73 @@ pub fn Rig.can_take(self, off: [Int], thing: Int) -> Bool {
   })
 }
 
-fn Rig.is_done(self, off: [Int]) -> Bool {
-  @can_see(off, @target) and off.has(@target) == @removes_target
-}
-
-// Counts the turns, or returns none if the order can't be followed or doesn't do the job.
-pub fn Rig.turns_for(self, order: [Int]) -> Int? {
-  for at, thing in order {
-    if not @can_take(order[..at], thing) { return none }
+// The piece that she's holding for each move. A thing that has just come off still counts as on it.
+pub fn Rig.pieces(self, moves: [Move]) -> List<Int?> {
+  var pieces = List<Int?>(), off = List<Int>()
+  for move in moves {
+    pieces.push(@outward(move.thing)[1..].first_where(outer => off.has(outer)))
+    if not move.is_stop { off.push(move.thing) }
   }
 
-  if @is_done(order) {
-    @turns(if @removes_target { order } else { order + [@target] })
-  } else {
-    none
-  }
+  pieces
 }
 
-fn Rig.turns(self, order: [Int]) -> Int {
+fn Rig.can_make(self, done: [Move], move: Move) -> Bool {
+  if done.last() is some(last) and not last.is_stop and @taken.has(last.thing) {
+    return move == Move { ..last, is_stop: true }
+  }
+
+  off = removed_in(done)
+  if move.is_stop {
+    if not @named.has(move.thing) or @taken.has(move.thing) or done.has(move) { return false }
+  } else if not @can_take(off, move.thing) {
+    return false
+  }
+
+  if not @can_get_at(off, move.thing) { return false }
+
+  // She never goes back to a piece that she's put aside.
+  piece = @piece(off, move.thing)
+  pieces = @pieces(done)
+  not pieces.has(piece) or pieces[pieces.size - 1] == piece
+}
+
+fn Rig.is_done(self, moves: [Move]) -> Bool {
+  @named.all(thing => moves.has(Move { thing, is_stop: true }))
+}
+
+// Counts the turns, or returns none if the moves can't be followed or don't do the job.
+pub fn Rig.turns_for(self, moves: [Move]) -> Int? {
+  for at, move in moves {
+    if not @can_make(moves[..at], move) { return none }
+  }
+
+  if @is_done(moves) and @breaks_ties_as_asked(moves) { @turns(moves) } else { none }
+}
+
+// The rules that never cost a turn, which are on which assembly and which stop comes first.
+fn Rig.breaks_ties_as_asked(self, moves: [Move]) -> Bool {
+  pieces = @pieces(moves)
+  for at in 1..moves.size {
+    (before, move) = (moves[at - 1], moves[at])
+    if pieces[at] != pieces[at - 1] {
+      waiting = removed_in(moves[..at]).filter(thing => pieces[at..].has(thing))
+      if pieces[at] != waiting.last() { return false }
+    } else if [before, move].all(each => each.is_stop and not @taken.has(each.thing)) {
+      is_same_side = @things[before.thing].side == @things[move.thing].side
+      if is_same_side and before.thing > move.thing { return false }
+    }
+  }
+
+  true
+}
+
+fn Rig.turns(self, moves: [Move]) -> Int {
+  pieces = @pieces(moves)
   var turns = 0
-  for at in 1..order.size {
-    is_same_piece = @piece(order[..at - 1], order[at - 1]) == @piece(order[..at], order[at])
-    if is_same_piece and @things[order[at - 1]].side != @things[order[at]].side { turns += 1 }
+  for at in 1..moves.size {
+    is_same_side = @things[moves[at - 1].thing].side == @things[moves[at].thing].side
+    if pieces[at - 1] == pieces[at] and not is_same_side { turns += 1 }
   }
 
   turns
@@ -116,21 +170,24 @@ fn Rig.turns(self, order: [Int]) -> Int {
 
 // Maps each sorted set of removals that does the job to the fewest turns that it can be done in.
 pub fn Rig.every_way(self) -> Map<List<Int>, Int> {
-  var ways = Map<List<Int>, Int>(), orders: List<List<Int>> = [[]]
+  choices = List.filled_by(@things.size, thing => Move { thing, is_stop: false })
+    + @named.map(thing => Move { thing, is_stop: true })
+
+  var ways = Map<List<Int>, Int>(), orders: List<List<Move>> = [[]]
   while not orders.is_empty() {
-    // Of the orders that have the same removals and the same last step, only the best goes on.
-    var best = Map<(List<Int>, Int), List<Int>>()
+    // Of the orders that have the same moves and the same last one, only the best goes on.
+    var best = Map<(List<Move>, Move), List<Move>>()
     for order in orders {
-      if @turns_for(order) is some(turns) {
-        edit fewest = ways.get_or_insert(order.sorted(), turns)
-        fewest = min(fewest, turns)
+      if @is_done(order) {
+        edit fewest = ways.get_or_insert(removed_in(order).sorted(), @turns(order))
+        fewest = min(fewest, @turns(order))
         continue
       }
 
-      for thing in 0..@things.size {
-        if not @can_take(order, thing) { continue }
-        longer = order + [thing]
-        edit kept = best.get_or_insert((longer.sorted(), thing), longer)
+      for move in choices {
+        if not @can_make(order, move) { continue }
+        longer = order + [move]
+        edit kept = best.get_or_insert((choices.filter(each => longer.has(each)), move), longer)
         if @turns(longer) < @turns(kept) { kept = longer }
       }
     }
@@ -141,7 +198,7 @@ pub fn Rig.every_way(self) -> Map<List<Int>, Int> {
   ways
 }
 
-// The assemblies that she has to go into, for a removal or for the target.
+// The assemblies that she has to go into, for a removal or for a named thing.
 pub fn Rig.opened_by(self, off: [Int]) -> List<Int> {
-  Set.of((off + [@target]).flat_map(thing => copy @outward(thing)[1..])).keys()
+  Set.of((off + @named).flat_map(thing => copy @outward(thing)[1..])).keys()
 }

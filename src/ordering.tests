@@ -1,4 +1,4 @@
-import ./helpers { camera_of, job_of, reach }
+import ./helpers { camera_of, job_of, moves_of, reach }
 import ./model { Rig, name_of }
 import ./rigs
 import ./selection
@@ -56,12 +56,10 @@ fn outline(text: Str, to_reach: Str, to_take: Str = "") -> Text {
   job = job_of(parsed, to_reach, to_take)
   order = arrange(parsed, job, selection.choose(parsed, job), 100)
 
-  var names = order.removals.map(id => parsed.items[id].name)
-  for stop in reverse order.stops {
-    names.insert(stop.steps_done, "*{parsed.items[stop.target.item].name}")
-  }
-
-  names.join(", ")
+  moves = moves_of(order.removals, order.stops)
+  moves
+    .map(move => "{if move.is_stop { "*" } else { "" }}{parsed.items[move.thing].name}")
+    .join(", ")
 }
 
 const geared = """
@@ -180,11 +178,11 @@ test "an order has the fewest turns, or says that it may not" {
     rig = rigs.tangle(seed)
     fewest = fewest_turns(rig)
     parsed = camera_of(rig.notes())
-    job = reach(parsed, name_of(rig.target))
+    job = reach(parsed, name_of(rig.named[0]))
     tasks = selection.choose(parsed, job)
     for width in [1, 2, 3, 5, search_width(job, tasks)] {
       order = arrange(parsed, job, tasks, width)
-      turns = rig.turns_for(order.removals.map(id => Int(id))) else panic("an unsafe order")
+      turns = rig.turns_for(moves_of(order.removals, order.stops)) else panic("an unsafe order")
       expect turns == fewest or (turns > fewest and not order.has_fewest_turns)
       expect order.has_fewest_turns or width <= 5
       if turns > fewest { worse_orders += 1 }

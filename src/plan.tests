@@ -1,6 +1,5 @@
-import ./helpers { camera_of, id_of, ids_of, job_of_one, reach }
-import ./model { Rig }
-import ./needs { Deadlock }
+import ./helpers { camera_of, id_of, ids_of, moves_of, plan_for, reach }
+import ./model { Move, Rig, removed_in }
 import ./rigs
 
 test "small things fill the tray in order, and come back in reverse" {
@@ -44,12 +43,13 @@ test "screws inside an assembly that stays whole aren't in the tray" {
   expect make(parsed, reach(parsed, "goal")).tray.is_empty()
 }
 
+fn Plan.moves(self) -> List<Move> { moves_of(@steps.map(step => step.item), @stops) }
+
 // Plans a random job, and compares it with every other way of doing it. Returns what the job turned
 // out to involve.
 fn compare_with_model(rig: Rig) -> List<Text> {
   ways = rig.every_way()
-  job = job_of_one(rig.target, rig.removes_target)
-  plan = make(camera_of(rig.notes()), job) catch Deadlock(_) {
+  plan = plan_for(rig) else {
     expect ways.is_empty()
     return ["deadlock"]
   }
@@ -57,7 +57,7 @@ fn compare_with_model(rig: Rig) -> List<Text> {
   order = plan.steps.map(step => Int(step.item))
   off = order.sorted()
   opened = rig.opened_by(off)
-  expect plan.turn_count() == rig.turns_for(order)
+  expect plan.turn_count() == rig.turns_for(plan.moves())
   expect plan.has_fewest_turns and ways.get(off) == plan.turn_count()
   for other, _ in ways {
     expect not is_strict_subset(other, off)
@@ -133,13 +133,56 @@ test "the model can follow the plan for a large camera" {
   var long_jobs = 0, deep_jobs = 0
   for seed in 0..300 {
     rig = rigs.large(seed)
-    job = job_of_one(rig.target, rig.removes_target)
-    plan = make(camera_of(rig.notes()), job) catch Deadlock(_) { continue }
+    plan = plan_for(rig) else continue
     order = plan.steps.map(step => Int(step.item))
-    expect plan.turn_count() == rig.turns_for(order)
+    expect plan.turn_count() == rig.turns_for(plan.moves())
     if order.size >= 20 { long_jobs += 1 }
     if rig.opened_by(order).size >= 4 { deep_jobs += 1 }
   }
 
   expect long_jobs >= 100 and deep_jobs >= 50
+}
+
+// What a job of several parts turned out to involve, that a job of one never does.
+fn meetings_in(rig: Rig, moves: [Move]) -> List<Text> {
+  off = removed_in(moves)
+  on_bench = Set.of(rig.pieces(moves).filter_map(piece => piece)).keys()
+  flags = [
+    ("reached and then removed", off.any(id => rig.named.has(id) and not rig.taken.has(id))),
+    (
+      "lifted with a named part in it",
+      off.any(id => rig.things[id].opens_in_place and rig.opened_by([]).has(id)),
+    ),
+    (
+      "side by side on the bench",
+      on_bench.any(a => on_bench.any(b => not rig.outward(a).has(b) and not rig.outward(b).has(a))),
+    ),
+  ]
+
+  flags.filter_map(((name, is_met)) => if is_met { Text(name) } else { none })
+}
+
+test "no other way does better for several parts" {
+  set_time_limit(120s)
+  (is_knot, first) = each((false, 0), (false, 1000), (true, 0))
+  var planned = 0
+  for seed in first..first + 1000 {
+    rig = if is_knot { rigs.knot(seed) } else { rigs.small(seed) }
+    if compare_with_model(rigs.with_more_named(rig, seed, 3)) != ["deadlock"] { planned += 1 }
+  }
+
+  expect planned >= 500
+}
+
+test "the model can follow the plan for many parts of a large camera" {
+  set_time_limit(120s)
+  var seen = Map<Text, Int>()
+  for seed in 0..600 {
+    rig = rigs.with_more_named(rigs.large(seed), seed, 20)
+    plan = plan_for(rig) else continue
+    expect plan.has_fewest_turns and plan.turn_count() == rig.turns_for(plan.moves())
+    for meeting in meetings_in(rig, plan.moves()) { seen.increment(meeting) }
+  }
+
+  expect seen.size == 3 and seen.all((_, count) => count >= 50)
 }

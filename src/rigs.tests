@@ -9,7 +9,9 @@ const sides: List<Text> = ["top", "front", "back", "bottom", "left", "right"]
 pub fn small(seed: Int) -> Rig {
   var rng = random.new(seed)
   size = rng.between(3, 7)
-  var rig = Rig { things: [], ties: [], target: rng.below(size), removes_target: rng.chance(0.5) }
+  target = rng.below(size)
+  var rig = Rig { things: [], ties: [] }
+  rig.name(target, is_taken: rng.chance(0.5))
   for id in 0..size {
     kind = if id == 0 { "assembly" } else { pick(edit rng, kinds) }
     outer = rng.below(id + 1)
@@ -23,7 +25,7 @@ pub fn small(seed: Int) -> Rig {
   }
 
   // Ties mostly point toward the target, so that jobs are long and deadlocks aren't too common.
-  var needed: List<Int> = [rig.target]
+  var needed: List<Int> = [target]
   for _ in 0..rng.below(10) {
     from = rng.below(rig.things.size)
     to = if rng.chance(0.8) { pick(edit rng, needed) } else { rng.below(rig.things.size) }
@@ -39,7 +41,8 @@ pub fn large(seed: Int) -> Rig {
   var rng = random.new(seed)
   size = rng.between(12, 40)
   target = size - 1 - rng.below(5)
-  var rig = Rig { things: [], ties: [], target, removes_target: rng.chance(0.5) }
+  var rig = Rig { things: [], ties: [] }
+  rig.name(target, is_taken: rng.chance(0.5))
   var open = List<Int>()
   for id in 0..size {
     if rng.chance(0.15) { _ = open.pop() }
@@ -69,7 +72,7 @@ pub fn large(seed: Int) -> Rig {
 // Has only plain parts, which all have to come off and can do so in many orders.
 pub fn tangle(seed: Int) -> Rig {
   var rng = random.new(seed)
-  var rig = Rig { things: [], ties: [], target: 0, removes_target: false }
+  var rig = Rig { things: [], ties: [], named: [0] }
   choices = sides[..rng.between(3, 6)]
   for from in 0..15 {
     rig.add_part(edit rng, "part", none, choices)
@@ -86,7 +89,9 @@ pub fn tangle(seed: Int) -> Rig {
 // choice of which to open and which to lift out.
 pub fn knot(seed: Int) -> Rig {
   var rng = random.new(seed)
-  var rig = Rig { things: [], ties: [], target: 7, removes_target: rng.chance(0.2) }
+  target = 7
+  var rig = Rig { things: [], ties: [] }
+  rig.name(target, is_taken: rng.chance(0.2))
   for id in 0..3 {
     rig.add_part(
       edit rng,
@@ -99,7 +104,7 @@ pub fn knot(seed: Int) -> Rig {
 
   for _ in 3..7 { rig.add_part(edit rng, "part", rng.below(3), sides[..2]) }
   rig.add_part(edit rng, "part", if rng.chance(0.5) { rng.below(3) } else { none }, sides[..2])
-  for _ in 0..rng.between(1, 2) { _ = rig.add_tie(edit rng, rng.below(7), rig.target) }
+  for _ in 0..rng.between(1, 2) { _ = rig.add_tie(edit rng, rng.below(7), target) }
 
   spared = rng.below(3)
   for assembly in 0..3 {
@@ -116,6 +121,23 @@ pub fn knot(seed: Int) -> Rig {
 // Small cameras have the oddest shapes, and large ones have the longest jobs.
 pub fn assorted(count: Size) -> List<Rig> {
   List.filled_by(count, seed => if seed % 4 == 0 { large(seed) } else { small(seed) })
+}
+
+// The same camera, with one to `most` more of its things named.
+pub fn with_more_named(take rig: Rig, seed: Int, most: Int) -> Rig {
+  var rng = random.new(seed + 1_000_000)
+  var others = List.filled_by(rig.things.size, id => Int(id)).filter(id => not rig.named.has(id))
+  rng.shuffle(edit others)
+  for thing in others.first_items(rng.between(1, most)) {
+    rig.name(thing, is_taken: rng.chance(0.3))
+  }
+
+  rig
+}
+
+fn Rig.name(edit self, thing: Int, is_taken: Bool) {
+  @named.push(thing)
+  if is_taken { @taken.push(thing) }
 }
 
 fn pick<T: Copy>(edit rng: Rng, choices: [T]) -> T { choices[rng.below(choices.size)] }
@@ -184,5 +206,5 @@ fn Rig.shuffled(self, edit rng: Rng) -> Rig {
   }
 
   ties = @ties.map(tie => Tie { ..tie, from: new_ids[tie.from], to: new_ids[tie.to] })
-  Rig { things, ties, target: new_ids[@target], removes_target: @removes_target }
+  Rig { things, ties, named: @named.map(id => new_ids[id]), taken: @taken.map(id => new_ids[id]) }
 }
