@@ -1,5 +1,5 @@
 import ./helpers { camera_of, reach }
-import ./instructions { Instruction }
+import ./instructions
 import ./model { Rig, name_of, removed_in }
 import ./plan as plans
 import ./sheet { Row, Sheet }
@@ -96,8 +96,7 @@ test "a repairer can follow the chart for a random camera, there and back" {
     expect apart == instructions.taking_apart(rig, moves)
     expect drawn.count("compartment") == apart.count(step => step.tray is not none)
     expect drawn.count("tick") == order.size
-    expect drawn.reassembly()
-      == instructions.putting_back(rig, order).map(step => Instruction { ..step, remarks: "" })
+    expect drawn.reassembly() == instructions.putting_back(rig, order, has_notes: false)
 
     for at, move in moves {
       expect rows[at].forks == forks_to(rig, move.thing)

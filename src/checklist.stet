@@ -75,6 +75,7 @@ fn putting_back(plan: Plan) -> Text {
     prove page.text == before + step_line(plan.steps.size - at, item, step.compartment, "<-")
     prove step == plan.steps[plan.steps.size - 1 - at]
     prove has_step(page.text, plan, plan.steps.size - 1 - at, "<-")
+    page.add_remark(wording.check_first(plan, plan.steps.size - at))
     page.add_remark(item.remark)
   }
 

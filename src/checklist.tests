@@ -99,6 +99,27 @@ test "a part that loses its last screw but stays on gets a warning" {
   expect text.contains("Holding: lid, shoe, lug.\n      Stays on, but will be loose: shoe.\n")
 }
 
+test "she's told to check a part at the step that first hides it, even if it was taken off" {
+  parsed = camera_of("""
+    part lid; side top; covers plate, gear; note Gently.
+    part plate; side top; covers gear, cam
+    part gear; side top
+    part cam; side top
+    part knob; side top
+    """)
+  text = write(plans.make(parsed, job_of(parsed, "knob, cam, plate", "gear")))
+  expect text.cut_text("PUT BACK\n").1 == """
+    Set down the body so that its top faces up.
+       3. gear
+       2. plate
+          Check first, as this hides: gear, cam.
+       1. lid
+          Check first, as this hides: plate.
+          Gently.
+
+    """
+}
+
 // Reads one half of a checklist as a repairer would. `arrow` leads to a step's compartment.
 fn read_half(text: Str, arrow: Str) -> List<Instruction> {
   var found = List<Instruction>(), handling: Handling? = none
@@ -133,6 +154,7 @@ test "a repairer can follow the checklist for a random camera, there and back" {
 
     expect top.lines()[1].starts_with("{instructions.totals(rig, moves)} (")
     expect apart == instructions.taking_apart(rig, moves)
-    expect read_half(second_half else "", "<-") == instructions.putting_back(rig, removed_in(moves))
+    expect read_half(second_half else "", "<-")
+      == instructions.putting_back(rig, removed_in(moves), has_notes: true)
   }
 }

@@ -94,9 +94,21 @@ fn stop_at(rig: Rig, off: [Int], thing: Int, edit lying: Handling?) -> Instructi
   }
 }
 
-pub fn putting_back(rig: Rig, order: [Int]) -> List<Instruction> {
-  var steps = List<Instruction>(), lying: Handling? = none
-  for at in reverse 0..order.size { steps.push(step_at(rig, order, at, edit lying)) }
+// The chart doesn't repeat the notes on the way back.
+pub fn putting_back(rig: Rig, order: [Int], has_notes: Bool) -> List<Instruction> {
+  var steps = List<Instruction>(), lying: Handling? = none, in_reach = rig.named.sorted()
+  for at in reverse 0..order.size {
+    var step = step_at(rig, order, at, edit lying)
+    hidden = in_reach.filter(thing => not rig.can_see(order[..at], thing))
+    in_reach.retain(thing => not hidden.has(thing))
+    if rig.named.size >= 2 and not hidden.is_empty() {
+      step.add_remark("Check first, as this hides: {names(hidden)}.")
+    }
+
+    if has_notes { step.add_remark(rig.things[order[at]].note) }
+    steps.push(step)
+  }
+
   steps
 }
 
@@ -108,7 +120,6 @@ fn step_at(rig: Rig, order: [Int], at: Size, edit lying: Handling?) -> Instructi
     number: at + 1,
     label: label_of(rig, thing),
     tray: if is_tiny(rig, thing) { filled + 1 } else { none },
-    remarks: rig.things[thing].note,
   }
 }
 

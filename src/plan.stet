@@ -1,5 +1,6 @@
 // Puts a whole job together: the removals, the tray and the way back.
 import ./camera { Camera, Id, Job, Pose, Stop, is_turn }
+import ./hiding { is_uncovered_by }
 import ./necessity { has_no_spare_opening, has_no_spare_removal, opens, same_removals_do_as_well }
 import ./ordering
 import ./safety { has_good_stops, is_safe }
@@ -16,6 +17,7 @@ pub type Plan {
   pub readonly tray: List<Id>,  // What's in each compartment.
   pub readonly reassembly: List<Step>,
   pub readonly has_fewest_turns: Bool,
+  uncovering_steps: List<Size>,  // By target, the number of the step that brings it into view.
 }
   claim is_safe(@camera, @job, @steps.map(step => step.item))
   claim has_good_stops(@camera, @job, @steps.map(step => step.item), @stops)
@@ -23,6 +25,9 @@ pub type Plan {
   claim has_no_spare_removal(@camera, @job, @steps.map(step => step.item))
   claim every step in @steps { is_stored(@camera, @tray, step) }
   claim @reassembly == @steps.reversed()
+  claim @uncovering_steps.size == @job.targets.size and every at, target in @job.targets {
+    is_uncovered_by(@camera, @steps.map(step => step.item), target.item, @uncovering_steps[at])
+  }
 
   // The harms: a screw that's lost, counted twice, put back twice or left over at the end.
   claim every step in @steps {
@@ -64,6 +69,8 @@ pub fn make(take camera: Camera, job: Job) -> Plan {
 
   (steps, tray) = fill_tray(camera, order.removals)
   proof each_counts_once(camera, job, order.removals, steps, tray)
+  uncovering_steps =
+    job.targets.map(target => hiding.uncovering_step(camera, order.removals, target.item))
   Plan {
     camera,
     job,
@@ -72,6 +79,7 @@ pub fn make(take camera: Camera, job: Job) -> Plan {
     tray,
     reassembly: steps.reversed(),
     has_fewest_turns: order.has_fewest_turns,
+    uncovering_steps,
   }
 }
 
@@ -109,6 +117,16 @@ proof fn each_counts_once(camera: Camera, job: Job, removals: [Id], steps: [Step
 // The stops that come after just this many steps, in order.
 pub fn Plan.stops_after(self, steps_done: Int) -> List<Stop> {
   @stops.filter(stop => stop.steps_done == steps_done)
+}
+
+// The named parts that go out of reach as the step with this number is put back.
+pub fn Plan.hidden_by(self, number: Int) -> List<Id> {
+  var hidden = List<Id>()
+  for at, target in @job.targets {
+    if @uncovering_steps[at] == number { hidden.push(target.item) }
+  }
+
+  hidden
 }
 
 // Includes the turns that only bring a target into view.

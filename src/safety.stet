@@ -122,7 +122,7 @@ fn check_removal(camera: Camera, off: [Id], item: Id) -> Bool {
   })
 }
 
-fn check_exposed(camera: Camera, off: [Id], item: Id) -> Bool {
+pub fn check_exposed(camera: Camera, off: [Id], item: Id) -> Bool {
   claim result == is_exposed(camera, off, item)
 
   found = camera.items.get(item) else return false

@@ -184,6 +184,11 @@ pub fn Sheet.reassembly(self) -> List<Instruction> {
       continue
     }
 
+    if line.class == "remark" {
+      steps[steps.size - 1].add_remark(line.text)
+      continue
+    }
+
     (number, some(rest)) = line.text.trim_prefix("Step ").cut_text(": ") else panic("not a step")
     (label, tray) = rest.cut_text(", from tray ")
     steps.push(Instruction {

@@ -81,6 +81,13 @@ pub fn details(plan: Plan, id: Id) -> List<Text> {
   sentences
 }
 
+// The line that goes under a step of the reassembly. It's empty if there's nothing to check.
+pub fn check_first(plan: Plan, number: Int) -> Text {
+  hidden = plan.hidden_by(number)
+  if hidden.is_empty() or not plan.job.has_several_parts() { return "" }
+  "Check first, as this hides: {names_of(plan.camera, hidden)}."
+}
+
 fn names_of(camera: Camera, ids: [Id]) -> Text { ids.map(id => camera.items[id].name).join(", ") }
 
 pub fn arrival(camera: Camera, target: Target) -> Text {
