@@ -81,6 +81,27 @@ test "the reassembly list has each step once, last first" {
   expect not chart_for(folder, "strap").contains("Putting it back")
 }
 
+test "each stop has a red mark, and a bench assembly names the step that lifted it out" {
+  chart = chart_for(folder, "strap, blades, glass")
+  expect chart.count("class='ring red'") == 3
+  expect chart.contains(">Lifted out at step 2<") and chart.contains(">Lifted out at step 3<")
+  expect not chart_for(folder, "glass").contains("Lifted out at")
+}
+
+test "a long title and a long list of parts to check are wrapped" {
+  names = List.filled_by(30, number => "gear {number}")
+  gears = names.map(name => "part {name}; side top").join("; ")
+  all = names.join(", ")
+  drawn = Sheet(chart_for("{gears}; part lid; side top; covers {all}", all))
+
+  expect drawn.holds_everything()
+    and drawn.lines("title").size >= 5
+    and drawn.lines("remark").size >= 5
+  expect drawn.lines("title").join(" ")
+    == "Reaching the {names[..29].join(", the ")} and the gear 29"
+  expect drawn.reassembly()[0].remarks == "Check first, as this hides: {all}."
+}
+
 test "a repairer can follow the chart for a random camera, there and back" {
   set_time_limit(120s)
   var returns_to_a_spine = 0
@@ -99,7 +120,7 @@ test "a repairer can follow the chart for a random camera, there and back" {
     expect drawn.reassembly() == instructions.putting_back(rig, order, has_notes: false)
 
     for at, move in moves {
-      expect rows[at].forks == forks_to(rig, move.thing)
+      expect rows[at].forks == forks_to(rig, order, move.thing)
       if not move.is_stop { check_step(rig, order, move.thing, rows[at]) }
     }
 
@@ -119,9 +140,11 @@ fn check_step(rig: Rig, order: [Int], thing: Int, row: Row) {
   expect row.pictures.size == shown and row.pictures.all(each => each == picture)
 }
 
-fn forks_to(rig: Rig, thing: Int) -> List<Text> {
+fn forks_to(rig: Rig, order: [Int], thing: Int) -> List<Text> {
   rig.outward(thing)[1..].map(outer => {
-    place = if rig.things[outer].opens_in_place { "in place" } else { "on the bench" }
-    "Inside the {name_of(outer)}, opened {place}"
+    label = "Inside the {name_of(outer)}, opened"
+    if rig.things[outer].opens_in_place { return "{label} in place" }
+    lift = order.find(outer) else panic("{outer} was never lifted out")
+    "{label} on the bench{if rig.named.size > 1 { " Lifted out at step {lift + 1}" } else { "" }}"
   })
 }

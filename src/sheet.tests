@@ -75,6 +75,11 @@ fn Sheet.inside(self, box: Shape) -> List<Shape> {
   @shapes.filter(shape => box.x <= shape.x < box.end_x and box.y < shape.y < box.end_y)
 }
 
+// The lines of text in one style, from top to bottom.
+pub fn Sheet.lines(self, class: Str) -> List<Text> {
+  @shapes.filter(shape => shape.class == class).map(shape => shape.text)
+}
+
 // Where the spines end and the reassembly list begins.
 fn Sheet.fold(self) -> Int {
   @shapes.first_where(shape => shape.class == "heading")?.y else @height
@@ -83,6 +88,9 @@ fn Sheet.fold(self) -> Int {
 pub fn Sheet.rows(self) -> List<Row> {
   dots = @shapes.filter(shape => shape.class == "ring red" or @number_on(shape) is not none)
   bands = @shapes.filter(shape => shape.class is "shaded" | "paper" and shape.y > 0)
+
+  // A red mark reaches 16 from its center, and a step's dot 13.
+  for at in 1..dots.size { expect dots[at].y - dots[at - 1].y > 32 }
 
   var rows = List<Row>(), bands_seen = 0, turns = 0
   for at, dot in dots {
@@ -127,7 +135,8 @@ fn Sheet.caption(self, band: Shape, edit turns: Int) -> Handling {
 fn Sheet.row(self, dot: Shape, bottom: Int, handling: Handling?) -> Row {
   beside = @inside(Shape { ..dot, y: dot.y - 13, end_x: @width, end_y: bottom })
   lines = beside.filter(shape => {
-    shape.class is "name" | "plain" | "detail" | "remark" and not shape.text.starts_with("Inside ")
+    is_on_fork = shape.text.starts_with("Inside ") or shape.text.starts_with("Lifted out ")
+    shape.class is "name" | "plain" | "detail" | "remark" and not is_on_fork
   })
 
   var instruction = Instruction { handling, number: @number_on(dot), label: lines[0].text }
@@ -159,7 +168,8 @@ fn Sheet.forks_above(self, dot: Shape) -> List<Text> {
   while spines.first_where(spine => spine.end_x == x and spine.end_y == y) is some(spine) {
     expect spine.y < y
     if spine.x != x {
-      labels = @inside(Shape { ..spine, x, end_x: @width }).filter(shape => shape.class == "plain")
+      beside = @inside(Shape { ..spine, x, end_x: @width, end_y: spine.end_y + 8 })
+      labels = beside.filter(shape => shape.class == "plain")
       forks.push(labels.map(label => label.text).join(" "))
     }
 

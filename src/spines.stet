@@ -136,6 +136,13 @@ fn Drawing.fork(edit self, plan: Plan, assembly: Id) {
   place = if item.opens_in_place { "opened in place" } else { "opened on the bench" }
   var label = Column.new(to_x + 24, top + 18, label_width)
   label.add(:plain, "Inside the {item.name}, {place}")
+
+  // With one part, the step that lifts it out is always just above the fork.
+  if plan.job.has_several_parts() and not item.opens_in_place {
+    lift = plan.steps.find_where(step => step.item == assembly) else panic("it's on the bench")
+    label.add(:plain, "Lifted out at step {lift + 1}")
+  }
+
   @marks.push("<g class='fork {ink.name}'>{label.shapes}</g>\n")
   @y = max(label.y, tip) + row_gap
 }
