@@ -36,6 +36,10 @@ pub data Link { blocker: Id, relation: Relation, blocked: Id }
 pub data Camera { title: Text?, items: List<Item>, links: List<Link> }
 
 pub fn Camera.find(self, name: Str) -> Id? {
+  claim if result is some(id) {
+    id < @items.size and name_key(@items[id].name) == name_key(name)
+  }
+
   key = name_key(name)
   @items.find_where(item => name_key(item.name) == key)
 }

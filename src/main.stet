@@ -1,4 +1,4 @@
-// teardown NOTES [PART] [--remove] [--chart FILE]
+// teardown NOTES [PART...] [--remove] [--take PART]... [--chart FILE]
 //
 // This is the only module that reads or writes anything.
 import cli
@@ -27,39 +27,54 @@ claim before plan.make(camera, _) {
   }
 }
 
-// Works out what must come off a camera to reach one part.
+// Works out what must come off a camera to reach some of its parts.
 data Options {
   notes: cli.File,         // what covers what, which screws hold what, and what lifts out whole
-  part: Text?,             // the part to reach. Leave it out to list the parts
-  remove: Bool,            // take the part itself off too
+  parts: List<Text>,       // the parts to reach. Name none to list the parts
+  remove: Bool,            // take all of those parts off too
+  taken: List<Text>,       // a part to take off
   chart: cli.FileOrDash?,  // save the chart as SVG
-} where part is not none or (not remove and chart is none), "--remove and --chart need a PART"
+}
+  where parts.size + taken.size > 0 or (not remove and chart is none),
+    "--remove and --chart need a PART"
 
 Options is cli.Cli {
-  notes as "NOTES", part as "PART", remove as "-r --remove", chart as "-o --chart FILE"
+  notes as "NOTES",
+  parts as "PART",
+  remove as "-r --remove",
+  taken as "--take PART",
+  chart as "-o --chart FILE"
 }
 
 // Each case holds the message for the user.
 type Failure = cannot_plan(Text) | bad_input(Text) | write_failed(Text)
 
+// The job has every part that she named and no other, and takes off just those that she said to.
+spec fn is_as_asked(camera: Camera, job: Job, options: Options) -> Bool {
+  (every name in options.parts + options.taken {
+    any target in job.targets { camera.find(name) == target.item }
+  })
+    and every target in job.targets {
+      is_operand = any name in options.parts { camera.find(name) == target.item }
+      is_option = any name in options.taken { camera.find(name) == target.item }
+      (is_operand or is_option)
+        and target.is_taken == (is_option or (is_operand and options.remove))
+    }
+}
+
 fn run(options: Options) {
-  // The job is the one that she asked for.
-  claim before plan.make(planned, asked) {
-    asked.targets is [target]
-      and target.is_taken == options.remove
-      and options.part is some(name)
-      and planned.items.get(target.item) is some(item)
-      and name_key(item.name) == name_key(name)
-  }
+  claim before plan.make(planned, asked) { is_as_asked(planned, asked, options) }
 
   text = io.read_text(options.notes.path()) catch e { fail Failure.bad_input("{e}") }
   camera = notes.parse(text) catch Mistake(mistake) {
     fail Failure.cannot_plan("line {mistake.line}: {mistake.message}")
   }
 
-  part = options.part else return print(camera.items.map(item => "{item.name}\n").join(""))
-  named = [find_part(camera, part)]
-  job = if options.remove { Job(camera, [], named) } else { Job(camera, named, []) }
+  if options.parts.is_empty() and options.taken.is_empty() {
+    return print(camera.items.map(item => "{item.name}\n").join(""))
+  }
+
+  job = job_for(camera, options)
   teardown = plan.make(camera, job) catch deadlock {
     fail Failure.cannot_plan(deadlock.explain(camera))
   }
@@ -81,6 +96,14 @@ fn save_chart(path: Path, svg: Str, notes_path: Path) {
   }
 
   io.save_or_print(path, add => add(svg)) catch e { fail Failure.write_failed("{e}") }
+}
+
+fn job_for(camera: Camera, options: Options) -> Job {
+  claim if succeeds { is_as_asked(camera, result, options) }
+
+  parts = options.parts.map(name => find_part(camera, name))
+  taken = options.taken.map(name => find_part(camera, name))
+  Job(camera, parts, if options.remove { parts + taken } else { taken })
 }
 
 fn find_part(camera: Camera, name: Str) -> Id {
