@@ -43,3 +43,29 @@ classes = [element.get("class") for element in xml.parse("chart.svg").iter()]
 assert classes.count("compartment") == PART_COUNT - 1
 assert classes.count("thread") == 2 * (PART_COUNT - 1)
 assert classes.count("tick") == len(apart)
+
+# The same camera with every part named, in no order, and every tenth one taken off.
+named = [f"p{part}" for part in range(PART_COUNT)]
+taken = named[::10]
+rng.shuffle(named)
+command = [os.environ["PROGRAM"], "notes", *named, "--chart", "chart.svg"]
+command += [f"--take={name}" for name in taken]
+printed = subprocess.run(command, check=True, capture_output=True, encoding="utf-8").stdout
+apart, back = printed.split("PUT BACK")
+
+# By the name of each step, and by the words of each stop, which line it is.
+moves = re.findall(r"^ *(?:\d+\. (?:2 × )?(\w+)|\* (\w+: \w+))", apart, re.MULTILINE)
+line = {step or stop: at for at, (step, stop) in enumerate(moves)}
+assert len(line) == len(moves) == 2 * PART_COUNT - 1 + len(named)
+assert all(line[first] < line[second] for first, second in must_precede)
+assert all(line[f"Removed: {name}"] == line[name] + 1 for name in taken)
+assert all(line[f"Reached: {name}"] < line[name] for name in set(named) - set(taken))
+
+covers = [(first, second) for first, second in must_precede if first[0] == "p"]
+assert all(line[first] < line[f"Reached: {second}"] for first, second in covers if second not in taken)
+
+checked = ", ".join(re.findall(r"Check first, as this hides: (.*)\.", back)).split(", ")
+assert sorted(checked) == sorted({second for _, second in covers})
+
+classes = [element.get("class") for element in xml.parse("chart.svg").iter()]
+assert classes.count("ring red") == len(named)
