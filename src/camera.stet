@@ -64,6 +64,16 @@ pub data Target { item: Id, is_taken: Bool }
 pub data Job { targets: List<Target> }
 
 pub fn Job.new(camera: Camera, to_reach: [Id], to_take: [Id]) -> Job {
+  claim every id in 0..camera.items.size {
+    if to_reach.has(id) or to_take.has(id) {
+      any target in result.targets { target.item == id }
+    }
+  }
+
+  claim every target in result.targets {
+    (target.is_taken or to_reach.has(target.item)) and target.is_taken == to_take.has(target.item)
+  }
+
   ids = List.filled_by(camera.items.size, id => Id(id))
   named = ids.filter(id => to_reach.has(id) or to_take.has(id))
   Job { targets: named.map(item => Target { item, is_taken: to_take.has(item) }) }

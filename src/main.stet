@@ -51,9 +51,12 @@ type Failure = cannot_plan(Text) | bad_input(Text) | write_failed(Text)
 
 // The job has every part that she named and no other, and takes off just those that she said to.
 spec fn is_as_asked(camera: Camera, job: Job, options: Options) -> Bool {
-  (every name in options.parts + options.taken {
+  (every name in options.parts {
     any target in job.targets { camera.find(name) == target.item }
   })
+    and (every name in options.taken {
+      any target in job.targets { camera.find(name) == target.item }
+    })
     and every target in job.targets {
       is_operand = any name in options.parts { camera.find(name) == target.item }
       is_option = any name in options.taken { camera.find(name) == target.item }
@@ -103,10 +106,23 @@ fn job_for(camera: Camera, options: Options) -> Job {
 
   parts = options.parts.map(name => find_part(camera, name))
   taken = options.taken.map(name => find_part(camera, name))
-  Job(camera, parts, if options.remove { parts + taken } else { taken })
+  var to_take = copy taken
+  if options.remove { to_take.extend(parts) }
+  job = Job(camera, parts, to_take)
+  prove every at, name in options.parts {
+    camera.find(name) == parts[at] and any target in job.targets { target.item == parts[at] }
+  }
+
+  prove every at, name in options.taken {
+    camera.find(name) == taken[at] and any target in job.targets { target.item == taken[at] }
+  }
+
+  job
 }
 
 fn find_part(camera: Camera, name: Str) -> Id {
+  claim if succeeds { camera.find(name) == result and result < camera.items.size }
+
   if camera.find(name) is some(id) { return id }
 
   key = name_key(name)

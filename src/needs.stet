@@ -88,14 +88,27 @@ pub fn Needs.new(camera: Camera, job: Job) -> Needs {
     if target.is_taken { [Need { any_of: [target.item] }] } else { lists[target.item] }
   })
 
+  goal = by_target.flatten()
+  prove every at, list in by_target {
+    every need in list { is_for_target(camera, job.targets[at], need) }
+  }
+
+  prove every need in goal { is_real(camera, job, camera.items.size, need) }
+
   for link in camera.links {
     need = need_for(camera, link)
     for item in carriers(camera, link.blocked, without: link.blocker) {
+      invariant lists.size == camera.items.size and every owner, list in lists {
+        every each in list {
+          is_to_see(camera, owner, each) or is_to_lift(camera, owner, each)
+        }
+      }
+
       if link.relation is :holds or item != link.blocked { lists[item].push(need) }
     }
   }
 
-  lists.push(by_target.flatten())
+  lists.push(goal)
   Needs { lists, by_target }
 }
 

@@ -30,15 +30,18 @@ pub fn arrange(camera: Camera, job: Job, tasks: [Task], width: Size) -> Order {
   require width >= 1
   claim is_among(result.removals, removals_in(tasks))
 
-  var found = List<Task>(), has_fewest_turns = true
+  var found = List<Size>(), has_fewest_turns = true
   for group in groups_to_search(camera, job, tasks) {
     (order, is_best) = search(camera, among(tasks, group), width)
-    found.extend(order.map(at => tasks[group[at]]))
+    found.extend(order.map(at => group[at]))
     if not is_best { has_fewest_turns = false }
   }
 
   var removals = List<Id>(), stops = List<Stop>()
-  for task in with_stops_sorted(camera, piece_by_piece(camera, found)) {
+  for at in with_stops_sorted(camera, tasks, piece_by_piece(camera, tasks, found)) {
+    invariant is_among(removals, removals_in(tasks))
+
+    task = tasks[at]
     if not task.is_stop { removals.push(task.item) }
     if task.is_stop or job.takes(task.item) {
       target = Target { item: task.item, is_taken: not task.is_stop }
@@ -70,13 +73,13 @@ fn among(tasks: [Task], group: [Size]) -> List<Task> {
 }
 
 // Puts the body's tasks first. Of the assemblies then waiting, the one lifted out last goes next.
-fn piece_by_piece(camera: Camera, tasks: [Task]) -> List<Task> {
-  by_piece = tasks.group_by(task => camera.pose_for(task.item).piece)
-  var order = List<Task>(), waiting: List<Id?> = [none]
+fn piece_by_piece(camera: Camera, tasks: [Task], found: [Size]) -> List<Size> {
+  by_piece = found.group_by(at => camera.pose_for(tasks[at].item).piece)
+  var order = List<Size>(), waiting: List<Id?> = [none]
   while waiting.pop() is some(piece) {
-    for task in by_piece[piece] {
-      order.push(task)
-      if not task.is_stop and by_piece.has(task.item) { waiting.push(task.item) }
+    for at in by_piece[piece] {
+      order.push(at)
+      if not tasks[at].is_stop and by_piece.has(tasks[at].item) { waiting.push(tasks[at].item) }
     }
   }
 
@@ -84,9 +87,11 @@ fn piece_by_piece(camera: Camera, tasks: [Task]) -> List<Task> {
 }
 
 // Stops with nothing to do between them go in the order of the notes.
-fn with_stops_sorted(camera: Camera, tasks: [Task]) -> List<Task> {
-  runs = tasks.chunks_by(task => (task.is_stop, camera.pose_for(task.item)))
-  runs.flat_map(run => if run[0].is_stop { run.sorted_by(task => task.item) } else { copy run })
+fn with_stops_sorted(camera: Camera, tasks: [Task], order: [Size]) -> List<Size> {
+  runs = order.chunks_by(at => (tasks[at].is_stop, camera.pose_for(tasks[at].item)))
+  runs.flat_map(run => {
+    if tasks[run[0]].is_stop { run.sorted_by(at => tasks[at].item) } else { copy run }
+  })
 }
 
 // Returns the tasks' positions in the best order found, and whether it's sure to be the best.

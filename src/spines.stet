@@ -212,6 +212,9 @@ fn Drawing.add_card(edit self, x: Int, y: Int, label: Column) {
 }
 
 fn Drawing.add_stops(edit self, plan: Plan, steps_done: Size) {
+  proved require @spines.size >= 1
+  claim @spines.size >= 1 and @branch_ends == old @branch_ends
+
   for stop in plan.stops_after(steps_done) {
     @move_to(plan, stop.target.item)
     @add_arrival(plan.camera, stop.target)

@@ -147,3 +147,19 @@ proof fn no_opening_is_spare(camera: Camera, job: Job, is_allowed: [Bool], chose
 
   claim has_no_spare_opening(camera, job, chosen)
 }
+
+// The tasks are the removals of these items, and then stops.
+spec fn are_for(tasks: [Task], chosen: [Id]) -> Bool {
+  tasks.size >= chosen.size and every at, task in tasks {
+    if at < chosen.size { not task.is_stop and task.item == chosen[at] } else { task.is_stop }
+  }
+}
+
+proof fn removals_are_the_chosen(tasks: [Task], chosen: [Id]) {
+  require are_for(tasks, chosen)
+  claim removals_in(tasks) == chosen
+
+  filter_join(tasks[..chosen.size], tasks[chosen.size..], task => not task.is_stop)
+  filter_all(tasks[..chosen.size], task => not task.is_stop)
+  filter_none(tasks[chosen.size..], task => not task.is_stop)
+}
