@@ -64,6 +64,7 @@ pub data Target { item: Id, is_taken: Bool }
 pub data Job { targets: List<Target> }
 
 pub fn Job.new(camera: Camera, to_reach: [Id], to_take: [Id]) -> Job {
+  claim result.targets.map(target => Int(target.item)) == named_ids(camera, to_reach, to_take)
   claim every id in 0..camera.items.size {
     if to_reach.has(id) or to_take.has(id) {
       any target in result.targets { target.item == id }
@@ -74,9 +75,47 @@ pub fn Job.new(camera: Camera, to_reach: [Id], to_take: [Id]) -> Job {
     (target.is_taken or to_reach.has(target.item)) and target.is_taken == to_take.has(target.item)
   }
 
-  ids = List.filled_by(camera.items.size, id => Id(id))
-  named = ids.filter(id => to_reach.has(id) or to_take.has(id))
-  Job { targets: named.map(item => Target { item, is_taken: to_take.has(item) }) }
+  var targets = List<Target>()
+  for item in 0..camera.items.size {
+    invariant targets.map(target => Int(target.item))
+      == range_list(0, item).filter(id => is_named(to_reach, to_take, id))
+
+    is_taken = to_take.has(item)
+    if is_taken or to_reach.has(item) { targets.push(Target { item, is_taken }) }
+  }
+
+  Job { targets }
+}
+
+spec fn is_named(to_reach: [Id], to_take: [Id], id: Int) -> Bool {
+  any named in to_reach + to_take { named == id }
+}
+
+spec fn named_ids(camera: Camera, to_reach: [Id], to_take: [Id]) -> [Int] {
+  range_list(0, camera.items.size).filter(id => is_named(to_reach, to_take, id))
+}
+
+// All else is worked out from the camera and the job, so neither the order of the names nor naming
+// a part twice can change the checklist or the chart.
+pub proof fn only_the_set_of_names_matters(
+  camera: Camera,
+  to_reach: [Id],
+  to_take: [Id],
+  other_to_reach: [Id],
+  other_to_take: [Id],
+) {
+  require every id: Id {
+    to_take.has(id) == other_to_take.has(id)
+      and (to_take.has(id) or to_reach.has(id) == other_to_reach.has(id))
+  }
+
+  claim Job(camera, to_reach, to_take) == Job(camera, other_to_reach, other_to_take)
+
+  filter_same(
+    range_list(0, camera.items.size),
+    id => is_named(to_reach, to_take, id),
+    id => is_named(other_to_reach, other_to_take, id),
+  )
 }
 
 pub fn Job.has_several_parts(self) -> Bool { @targets.size > 1 }

@@ -1,5 +1,5 @@
 // Writes a plan as plain text.
-import ./camera { Item, Pose }
+import ./camera { Item, Pose, Stop }
 import ./plan { Plan }
 import ./wording
 
@@ -22,7 +22,22 @@ spec fn step_line(number: Int, item: Item, compartment: Size?, arrow: Str) -> [u
   marker + " " + count + item.name + tray + "\n"
 }
 
+// The text has a line for this stop, which has no number.
+spec fn has_stop(text: [u8], plan: Plan, stop: Stop) -> Bool {
+  item = plan.camera.items.get(stop.target.item) else return false
+  text.contains(stop_line(item, stop.target.is_taken))
+}
+
+spec fn stop_line(item: Item, is_taken: Bool) -> [u8] {
+  count: [u8] = if item.count == 1 { [] } else { signed_decimal(item.count) + " × " }
+  (if is_taken { "    * Removed: ".bytes } else { "    * Reached: ".bytes })
+    + count
+    + item.name
+    + "\n"
+}
+
 pub fn write(plan: Plan) -> Text {
+  claim every stop in plan.stops { has_stop(result, plan, stop) }
   claim every at in 0..plan.steps.size {
     has_step(result, plan, at, "->") and has_step(result, plan, at, "<-")
   }
@@ -37,10 +52,12 @@ pub fn write(plan: Plan) -> Text {
 
 fn taking_apart(plan: Plan) -> Text {
   claim every at in 0..plan.steps.size { has_step(result, plan, at, "->") }
+  claim every stop in plan.stops { has_stop(result, plan, stop) }
 
   var page = Page {}
   for at, step in plan.steps {
     invariant every done in 0..at { has_step(page.text, plan, done, "->") }
+    invariant every stop in plan.stops { stop.steps_done >= at or has_stop(page.text, plan, stop) }
 
     item = plan.camera.items[step.item]
     tray = if step.compartment is some(number) { " -> tray {number}" } else { "" }
@@ -90,9 +107,18 @@ fn Page.handle(edit self, plan: Plan, pose: Pose) {
 }
 
 fn Page.add_stops(edit self, plan: Plan, steps_done: Size) {
-  for stop in plan.stops_after(steps_done) {
+  claim @text.starts_with(old @text)
+  claim every stop in plan.stops { stop.steps_done != steps_done or has_stop(@text, plan, stop) }
+
+  stops = plan.stops_after(steps_done)
+  for at, stop in stops {
+    invariant @text.starts_with(old @text)
+    invariant every done in stops[..at] { has_stop(@text, plan, done) }
+
     @handle(plan, plan.camera.pose_for(stop.target.item))
+    spec before = @text
     @add("*", wording.arrival(plan.camera, stop.target))
+    prove @text == before + stop_line(plan.camera.items[stop.target.item], stop.target.is_taken)
     @add_remark(wording.arrival_remark(plan.camera, stop.target))
   }
 }

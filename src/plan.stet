@@ -3,7 +3,7 @@ import ./camera { Camera, Id, Job, Pose, Stop, is_turn }
 import ./hiding { is_uncovered_by }
 import ./necessity { has_no_spare_opening, has_no_spare_removal, opens, same_removals_do_as_well }
 import ./ordering
-import ./safety { has_good_stops, is_safe }
+import ./safety { has_good_stops, is_exposed, is_safe }
 import ./selection
 
 // Tray compartments are numbered from 1.
@@ -121,12 +121,26 @@ pub fn Plan.stops_after(self, steps_done: Int) -> List<Stop> {
 
 // The named parts that go out of reach as the step with this number is put back.
 pub fn Plan.hidden_by(self, number: Int) -> List<Id> {
+  claim if 1 <= number <= @steps.size {
+    result == @job.targets
+      .filter(target => is_hidden_by(self, number, target.item))
+      .map(target => target.item)
+  }
+
   var hidden = List<Id>()
   for at, target in @job.targets {
     if @uncovering_steps[at] == number { hidden.push(target.item) }
   }
 
   hidden
+}
+
+// The item is in view while this step's removal is off, and isn't once that's back on.
+spec fn is_hidden_by(plan: Plan, number: Int, item: Id) -> Bool {
+  removals = plan.steps.map(step => step.item)
+  1 <= number <= removals.size
+    and is_exposed(plan.camera, removals[..number], item)
+    and not is_exposed(plan.camera, removals[..number - 1], item)
 }
 
 // Includes the turns that only bring a target into view.

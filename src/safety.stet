@@ -179,6 +179,23 @@ pub proof fn fasteners_come_out_first(
   claim removals[..at].has(link.blocker)
 }
 
+// The harm at a stop: a cover that isn't in any assembly is still on when she's told that she has
+// reached what it covers, or the part itself is already off.
+pub proof fn covers_are_off_at_a_stop(
+  camera: Camera,
+  job: Job,
+  removals: [Id],
+  stops: [Stop],
+  stop: Stop,
+  link: Link,
+) {
+  require has_good_stops(camera, job, removals, stops), stops.has(stop), not stop.target.is_taken
+  require camera.links.has(link), link.relation is :covers, link.blocked == stop.target.item
+  require link.blocker < camera.items.size, camera.items[link.blocker].within.is_empty()
+  claim removals[..stop.steps_done].has(link.blocker)
+    and not removals[..stop.steps_done].has(link.blocked)
+}
+
 pub proof fn nothing_comes_off_twice(camera: Camera, job: Job, removals: [Id]) {
   require is_safe(camera, job, removals)
   claim every at in 0..removals.size { not removals[..at].has(removals[at]) }
