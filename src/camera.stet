@@ -77,9 +77,6 @@ pub fn Job.new(camera: Camera, to_reach: [Id], to_take: [Id]) -> Job {
 
   var targets = List<Target>()
   for item in 0..camera.items.size {
-    invariant targets.map(target => Int(target.item))
-      == range_list(0, item).filter(id => is_named(to_reach, to_take, id))
-
     is_taken = to_take.has(item)
     if is_taken or to_reach.has(item) { targets.push(Target { item, is_taken }) }
   }

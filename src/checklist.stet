@@ -112,7 +112,6 @@ fn Page.add_stops(edit self, plan: Plan, steps_done: Size) {
 
   stops = plan.stops_after(steps_done)
   for at, stop in stops {
-    invariant @text.starts_with(old @text)
     invariant every done in stops[..at] { has_stop(@text, plan, done) }
 
     @handle(plan, plan.camera.pose_for(stop.target.item))

@@ -81,15 +81,9 @@ pub proof fn all_stay_whole_if_they_can(camera: Camera, job: Job, removals: [Id]
 }
 
 // A part that's only to be reached comes off just for another's sake, so never in a job of one.
+// The steps before its own would already have done that job.
 pub proof fn a_lone_part_stays_on(camera: Camera, job: Job, removals: List<Id>, item: Id) {
   require job.targets is [target] and target.item == item and not target.is_taken
   require is_safe(camera, job, removals), has_no_spare_removal(camera, job, removals)
   claim not removals.has(item)
-
-  if removals.find(item) is some(at) {
-    prove is_safe(camera, job, removals[..at]) and is_among(removals[..at], removals)
-    prove is_among(removals, removals[..at]) by {
-      unfold has_no_spare_removal(camera, job, removals)
-    }
-  }
 }

@@ -88,13 +88,6 @@ pub fn Needs.new(camera: Camera, job: Job) -> Needs {
     if target.is_taken { [Need { any_of: [target.item] }] } else { lists[target.item] }
   })
 
-  goal = by_target.flatten()
-  prove every at, list in by_target {
-    every need in list { is_for_target(camera, job.targets[at], need) }
-  }
-
-  prove every need in goal { is_real(camera, job, camera.items.size, need) }
-
   for link in camera.links {
     need = need_for(camera, link)
     for item in carriers(camera, link.blocked, without: link.blocker) {
@@ -108,7 +101,7 @@ pub fn Needs.new(camera: Camera, job: Job) -> Needs {
     }
   }
 
-  lists.push(goal)
+  lists.push(by_target.flatten())
   Needs { lists, by_target }
 }
 

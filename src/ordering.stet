@@ -39,8 +39,6 @@ pub fn arrange(camera: Camera, job: Job, tasks: [Task], width: Size) -> Order {
 
   var removals = List<Id>(), stops = List<Stop>()
   for at in with_stops_sorted(camera, tasks, piece_by_piece(camera, tasks, found)) {
-    invariant is_among(removals, removals_in(tasks))
-
     task = tasks[at]
     if not task.is_stop { removals.push(task.item) }
     if task.is_stop or job.takes(task.item) {

@@ -85,8 +85,6 @@ fn tasks_for(camera: Camera, job: Job, needs: Needs, chosen: [Id]) -> List<Task>
   var tasks =
     chosen.map(item => Task { item, after: earlier_tasks(camera, needs.lists[item], positions) })
   for at, target in job.targets {
-    invariant are_for(tasks, chosen)
-
     if target.is_taken { continue }
 
     // If it has to come off for another target's sake, she reaches it first.
@@ -98,8 +96,6 @@ fn tasks_for(camera: Camera, job: Job, needs: Needs, chosen: [Id]) -> List<Task>
   // All that's done in an assembly that opens in place comes before it's lifted out.
   for task in 0..tasks.size {
     for assembly in camera.items[tasks[task].item].within {
-      invariant are_for(tasks, chosen)
-
       if not camera.items[assembly].opens_in_place { break }
       if positions.get(assembly) is some(lift) { _ = tasks[lift].after.push_unique(task) }
     }

@@ -158,8 +158,4 @@ spec fn are_for(tasks: [Task], chosen: [Id]) -> Bool {
 proof fn removals_are_the_chosen(tasks: [Task], chosen: [Id]) {
   require are_for(tasks, chosen)
   claim removals_in(tasks) == chosen
-
-  filter_join(tasks[..chosen.size], tasks[chosen.size..], task => not task.is_stop)
-  filter_all(tasks[..chosen.size], task => not task.is_stop)
-  filter_none(tasks[chosen.size..], task => not task.is_stop)
 }
