@@ -26,7 +26,7 @@ None.
 - All steps and stops on the body come first. Then each assembly that's opened on the bench is set down once and finished. Of those waiting, the one lifted out last goes first.
 - The title lists the parts to reach and then the parts to remove, each in the order of the notes.
 - In a job of two or more parts, the reassembly step that first covers named parts, or refits the bench assembly that they're in, says `Check first, as this hides: a, b.` That includes parts that were taken off, but not one that can be reached on the whole camera.
-- In the chart for two or more parts, the side spine of an assembly that's opened on the bench names the step that lifted it out.
+- In the chart for two or more parts, the side spine of an assembly that's opened on the bench names the step that lifted it out. It forks from the spines of the assemblies that it was in, even one that has been lifted out since.
 - Whatever covers an assembly covers all that's in it, and whatever blocks a part from outside its assembly keeps that assembly from lifting out.
 - Where there's a choice of what to remove, no step of the plan can be left out, but a different choice might be shorter.
 - Turning an assembly on the bench counts as a turn, and so does a turn to face a stop. First setting down the body or an assembly doesn't.
