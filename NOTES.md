@@ -1,10 +1,10 @@
 # Notes
 
 ## Open questions about the spec
-None.
+- Should screws marked `loosens in place` ever come right out? The ticket only speaks of freeing what they hold. For now they go to the tray if I ask to take them off, or if they cover something that the job needs, since rules 1 and 7 would break otherwise. The step doesn't say why, even if my note on it says "Loosen only".
 
 ## Rules that must always hold
-1. No part comes off while something still blocks or fastens it.
+1. No part comes off while something still blocks or fastens it. Loosened screws no longer fasten, but they still block what they cover.
 2. An assembly stays whole unless the job needs something inside it.
 3. Nothing comes off that could have stayed on.
 4. Every removed screw belongs to exactly one tray compartment, and returns once in the reassembly list.
@@ -12,6 +12,8 @@ None.
 6. The chart is never saved over my notes.
 7. Every part that I name gets exactly one stop, at a moment when I can really get at it.
 8. The order in which I name the parts changes nothing in the checklist or the chart.
+9. Every screw that I loosen is tightened exactly once on the way back.
+10. Notes without `loosens in place` give the same checklist and chart as they did before there was such a line.
 
 ## Other rules that a user would notice
 - A part that's reached is uncovered and keeps its own screws, unless it or they have to come off for another part's sake.
@@ -21,6 +23,9 @@ None.
 - An assembly stays whole even if that takes more steps than opening it. If one or another has to be opened, the first in the notes stays whole, however many others are opened to spare it.
 - An assembly that has to be opened anyway is left in place if it can be, and an outer one before an inner one, even if lifting it out would be quicker.
 - A tray compartment holds one entry of the notes. Screws that look alike but were listed apart are never mixed.
+- `loosens in place` never changes which steps a job has, or their order, even if another order would let more screws stay in.
+- Loosened screws leave with an assembly that they're in. So they needn't come out for something outside it that they cover, if it's lifted out before that's needed. `Check first` then goes under the assembly's step.
+- Loosened screws count as gone for the warning that a part will be loose. If they're named, their `Reached` stop comes before they're loosened.
 - Stops have no step number. `Removed` directly follows the part's own step. `Reached` comes while the part is uncovered, has its side up and hasn't itself come off.
 - `Reached` stops with no step, turn or setting down between them are in the order of the notes.
 - All steps and stops on the body come first. Then each assembly that's opened on the bench is set down once and finished. Of those waiting, the one lifted out last goes first.
