@@ -25,6 +25,7 @@ pub data Item {
   count: Count = 1,
   within: List<Id> = [],  // The assemblies around it, innermost first.
   opens_in_place: Bool = false,
+  loosens_in_place: Bool = false,
   remark: Text = "",
 }
 

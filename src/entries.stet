@@ -19,6 +19,7 @@ pub data Entry {
   covers: List<Mention> = [],
   holds: List<Mention> = [],
   opens_in_place: Bool = false,
+  loosens_in_place: Bool = false,
   remarks: List<Text> = [],
 }
 
@@ -50,7 +51,8 @@ spec fn is_made_of(entry: Entry, lines: [Line]) -> Bool {
     and (every line in lines {
       line.keyword != "in" or entry.inside is some(outer) and outer.name == line.value
     })
-    and entry.opens_in_place == any line in lines { line.keyword == "opens" }
+    and entry.opens_in_place == (any line in lines { line.keyword == "opens" })
+    and entry.loosens_in_place == any line in lines { line.keyword == "loosens" }
 }
 
 spec fn kind_of(line: Line) -> Kind? {
@@ -205,6 +207,14 @@ fn Entry.add_detail(edit self, line: Line) {
       if line.value.lower_ascii() != "in place" { fail line.mistake("expected \"opens in place\"") }
       if @kind is not :assembly { fail line.mistake("only an assembly can be opened") }
       @opens_in_place = true
+    }
+    "loosens" => {
+      if line.value.lower_ascii() != "in place" {
+        fail line.mistake("expected \"loosens in place\"")
+      }
+
+      if @kind is not :screws { fail line.mistake("only screws can be loosened") }
+      @loosens_in_place = true
     }
     "covers" => @covers.append(line.mentions())
     "holds" => @holds.append(line.mentions())

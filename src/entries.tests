@@ -19,6 +19,7 @@ test "every keyword is read" {
       count 3
       holds lens
       note Use a #00 driver.
+      loosens in place
     """)
   expect notes.title == "Kestrel 35"
   expect notes.entries == [
@@ -41,6 +42,7 @@ test "every keyword is read" {
       kind: :screws,
       count: 3,
       holds: [Mention { name: "lens", line: 12 }],
+      loosens_in_place: true,
       remarks: ["Use a #00 driver."],
     },
   ]
@@ -64,6 +66,21 @@ test "a mistake names its line" {
   expect mistake_in("screw a\nin b") == "2: screws go with what they hold, so leave out \"in\""
   expect mistake_in("part a\nopens in place") == "2: only an assembly can be opened"
   expect mistake_in("assembly a\nopens later") == "2: expected \"opens in place\""
+}
+
+test "screws may loosen in place, however that's spaced or repeated" {
+  kind = each("screw", "screws")
+  lines = each("loosens in place", " Loosens \t In  PLACE ", "loosens in place\nloosens in place")
+  expect parse("{kind} a\n{lines}\n{kind} b").entries.map(entry => entry.loosens_in_place)
+    == [true, false]
+}
+
+test "nothing else loosens, and screws loosen in no other way" {
+  expect mistake_in("{each("part", "assembly", "small")} a\nloosens in place")
+    == "2: only screws can be loosened"
+  expect mistake_in("screw a\nloosens {each("a little", "in", "in place only")}")
+    == "2: expected \"loosens in place\""
+  expect mistake_in("screw a\nloosens") == "2: expected something after \"loosens\""
 }
 
 test "a line can't hide behind an unusual line break" {

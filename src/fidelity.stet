@@ -18,6 +18,7 @@ pub spec fn is_item_for(listed: [Entry], id: Id, item: Item) -> Bool {
     and item.kind == entry.kind
     and item.count == (entry.count else 1)
     and item.opens_in_place == entry.opens_in_place
+    and item.loosens_in_place == entry.loosens_in_place
     and (entry.side is none or entry.side == item.side)
     and if entry.kind is :screws {
       has_all_held(listed, entry, item.within)

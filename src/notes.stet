@@ -101,6 +101,7 @@ fn Index.item(self, id: Id) -> Item {
     count: entry.count else 1,
     within,
     opens_in_place: entry.opens_in_place,
+    loosens_in_place: entry.loosens_in_place,
     remark: entry.remarks.join(" "),
   }
 }

@@ -34,6 +34,7 @@ spec fn gains(before: Entry, line: Line, after: Entry) -> Bool {
     and after.covers == before.covers + mentions_after("covers", line)
     and after.holds == before.holds + mentions_after("holds", line)
     and after.opens_in_place == (before.opens_in_place or line.keyword == "opens")
+    and after.loosens_in_place == (before.loosens_in_place or line.keyword == "loosens")
     and if line.keyword == "in" {
       before.inside is none and after.inside is some(outer) and outer.name == line.value
     } else {
