@@ -5,7 +5,7 @@ import unicode
 pub type Side = top | bottom | front | back | left | right
 
 // A small part is a washer, a shim, a spring or anything else that would get lost on the bench.
-pub table Kind | goes_in_tray: Bool {
+pub table Kind | is_tiny: Bool {
   part         | false
   assembly     | false
   screws       | true

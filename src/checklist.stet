@@ -1,25 +1,27 @@
 // Writes a plan as plain text.
 import ./camera { Item, Pose, Stop }
-import ./plan { Plan }
+import ./plan { Plan, Step }
 import ./wording
 
-// The text has a line for the step at this position, with its number and its compartment.
-spec fn has_step(text: [u8], plan: Plan, at: Size, arrow: Str) -> Bool {
+// The text has a line for the step at this position, with its number and its compartment. If its
+// screws are only loosened, the line has the verb.
+spec fn has_step(text: [u8], plan: Plan, at: Size, verb: Str, arrow: Str) -> Bool {
   step = plan.steps.get(at) else return false
   item = plan.camera.items.get(step.item) else return false
-  text.contains(step_line(at + 1, item, step.compartment, arrow))
+  text.contains(step_line(at + 1, item, step, verb, arrow))
 }
 
-spec fn step_line(number: Int, item: Item, compartment: Size?, arrow: Str) -> [u8] {
+spec fn step_line(number: Int, item: Item, step: Step, verb: Str, arrow: Str) -> [u8] {
   marker = (signed_decimal(number) + ".").pad_start(5, ' ')
+  action: [u8] = if step.is_loosened { verb.bytes + " " } else { [] }
   count: [u8] = if item.count == 1 { [] } else { signed_decimal(item.count) + " × " }
-  tray: [u8] = if compartment is some(n) {
+  tray: [u8] = if step.compartment is some(n) {
     " ".bytes + arrow + " tray " + signed_decimal(n)
   } else {
     []
   }
 
-  marker + " " + count + item.name + tray + "\n"
+  marker + " " + action + count + item.name + tray + "\n"
 }
 
 // The text has a line for this stop, which has no number.
@@ -39,7 +41,7 @@ spec fn stop_line(item: Item, is_taken: Bool) -> [u8] {
 pub fn write(plan: Plan) -> Text {
   claim every stop in plan.stops { has_stop(result, plan, stop) }
   claim every at in 0..plan.steps.size {
-    has_step(result, plan, at, "->") and has_step(result, plan, at, "<-")
+    has_step(result, plan, at, "Loosen", "->") and has_step(result, plan, at, "Tighten", "<-")
   }
 
   var text = ""
@@ -51,12 +53,12 @@ pub fn write(plan: Plan) -> Text {
 }
 
 fn taking_apart(plan: Plan) -> Text {
-  claim every at in 0..plan.steps.size { has_step(result, plan, at, "->") }
+  claim every at in 0..plan.steps.size { has_step(result, plan, at, "Loosen", "->") }
   claim every stop in plan.stops { has_stop(result, plan, stop) }
 
   var page = Page {}
   for at, step in plan.steps {
-    invariant every done in 0..at { has_step(page.text, plan, done, "->") }
+    invariant every done in 0..at { has_step(page.text, plan, done, "Loosen", "->") }
     invariant every stop in plan.stops { stop.steps_done >= at or has_stop(page.text, plan, stop) }
 
     item = plan.camera.items[step.item]
@@ -64,8 +66,8 @@ fn taking_apart(plan: Plan) -> Text {
     page.add_stops(plan, steps_done: at)
     page.handle(plan, plan.camera.pose_for(step.item))
     spec before = page.text
-    page.add("{at + 1}.", "{wording.label(item)}{tray}")
-    prove page.text == before + step_line(at + 1, item, step.compartment, "->")
+    page.add("{at + 1}.", "{wording.label_apart(plan.camera, step)}{tray}")
+    prove page.text == before + step_line(at + 1, item, step, "Loosen", "->")
     for detail in wording.details(plan, step.item) { page.add_remark(detail) }
     page.add_remark(item.remark)
   }
@@ -76,22 +78,22 @@ fn taking_apart(plan: Plan) -> Text {
 
 // Each step keeps its number, so the list counts down.
 fn putting_back(plan: Plan) -> Text {
-  claim every at in 0..plan.steps.size { has_step(result, plan, at, "<-") }
+  claim every at in 0..plan.steps.size { has_step(result, plan, at, "Tighten", "<-") }
 
   var page = Page {}
   for at, step in plan.reassembly {
     invariant every done in plan.steps.size - at..plan.steps.size {
-      has_step(page.text, plan, done, "<-")
+      has_step(page.text, plan, done, "Tighten", "<-")
     }
 
     item = plan.camera.items[step.item]
     tray = if step.compartment is some(number) { " <- tray {number}" } else { "" }
     page.handle(plan, plan.camera.pose_for(step.item))
     spec before = page.text
-    page.add("{plan.steps.size - at}.", "{wording.label(item)}{tray}")
-    prove page.text == before + step_line(plan.steps.size - at, item, step.compartment, "<-")
+    page.add("{plan.steps.size - at}.", "{wording.label_back(plan.camera, step)}{tray}")
+    prove page.text == before + step_line(plan.steps.size - at, item, step, "Tighten", "<-")
     prove step == plan.steps[plan.steps.size - 1 - at]
-    prove has_step(page.text, plan, plan.steps.size - 1 - at, "<-")
+    prove has_step(page.text, plan, plan.steps.size - 1 - at, "Tighten", "<-")
     page.add_remark(wording.check_first(plan, plan.steps.size - at))
     page.add_remark(item.remark)
   }

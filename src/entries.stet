@@ -188,7 +188,7 @@ fn Entry.add_detail(edit self, line: Line) {
         else fail line.mistake("a side is top, bottom, front, back, left or right")
     }
     "count" => {
-      if not @kind.goes_in_tray {
+      if not @kind.is_tiny {
         fail line.mistake("only screws and small parts have a count")
       }
 

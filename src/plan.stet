@@ -1,13 +1,14 @@
 // Puts a whole job together: the removals, the tray and the way back.
 import ./camera { Camera, Id, Job, Pose, Stop, is_turn }
 import ./hiding { is_uncovered_by }
+import ./loosening { can_stay_in }
 import ./necessity { has_no_spare_opening, has_no_spare_removal, opens, same_removals_do_as_well }
 import ./ordering
 import ./safety { has_good_stops, is_exposed, is_safe }
 import ./selection
 
-// Tray compartments are numbered from 1.
-pub data Step { item: Id, compartment: Size? }
+// A step takes its item off, unless it only loosens it. Tray compartments are numbered from 1.
+pub data Step { item: Id, compartment: Size?, is_loosened: Bool = false }
 
 pub type Plan {
   pub readonly camera: Camera,
@@ -23,6 +24,9 @@ pub type Plan {
   claim has_good_stops(@camera, @job, @steps.map(step => step.item), @stops)
   claim has_no_spare_opening(@camera, @job, @steps.map(step => step.item))
   claim has_no_spare_removal(@camera, @job, @steps.map(step => step.item))
+  claim every step in @steps {
+    step.is_loosened == can_stay_in(@camera, @job, @steps.map(each => each.item), @stops, step.item)
+  }
   claim every step in @steps { is_stored(@camera, @tray, step) }
   claim @reassembly == @steps.reversed()
   claim @uncovering_steps.size == @job.targets.size and every at, target in @job.targets {
@@ -31,22 +35,30 @@ pub type Plan {
 
   // The harms: a screw that's lost, counted twice, put back twice or left over at the end.
   claim every step in @steps {
-    @tray.count(item => item == step.item) == if is_loose(@camera, step.item) { 1 } else { 0 }
+    @tray.count(item => item == step.item) == if goes_in_tray(@camera, step) { 1 } else { 0 }
   }
   claim every step in @steps { @reassembly.count(back => back.item == step.item) == 1 }
   claim every item in @tray {
     any back in @reassembly { back.item == item }
   }
 
-spec fn is_loose(camera: Camera, item: Id) -> Bool {
-  camera.items.get(item) is some(found) and found.kind is :screws | :small
+  // Or one that's left slack, or is tightened twice or without having been loosened.
+  claim every step in @steps {
+    @reassembly.count(back => back.item == step.item and back.is_loosened)
+      == if step.is_loosened { 1 } else { 0 }
+  }
+
+spec fn goes_in_tray(camera: Camera, step: Step) -> Bool {
+  not step.is_loosened
+    and camera.items.get(step.item) is some(found)
+    and found.kind is :screws | :small
 }
 
 // A step names a compartment just when it removes something small, and that's where the thing is.
 spec fn is_stored(camera: Camera, tray: [Id], step: Step) -> Bool {
   match step.compartment {
-    some(number) => is_loose(camera, step.item) and tray.get(number - 1) == step.item
-    none => not is_loose(camera, step.item)
+    some(number) => goes_in_tray(camera, step) and tray.get(number - 1) == step.item
+    none => not goes_in_tray(camera, step)
   }
 }
 
@@ -67,7 +79,7 @@ pub fn make(take camera: Camera, job: Job) -> Plan {
 
   proof same_removals_do_as_well(camera, job, selection.removals_in(tasks), order.removals)
 
-  (steps, tray) = fill_tray(camera, order.removals)
+  (steps, tray) = fill_tray(camera, job, order.removals, order.stops)
   proof each_counts_once(camera, job, order.removals, steps, tray)
   uncovering_steps =
     job.targets.map(target => hiding.uncovering_step(camera, order.removals, target.item))
@@ -83,14 +95,19 @@ pub fn make(take camera: Camera, job: Job) -> Plan {
   }
 }
 
-fn fill_tray(camera: Camera, removals: [Id]) -> (List<Step>, List<Id>) {
+fn fill_tray(camera: Camera, job: Job, removals: [Id], stops: [Stop]) -> (List<Step>, List<Id>) {
   claim result.0.map(step => step.item) == removals
   claim every step in result.0 { is_stored(camera, result.1, step) }
-  claim result.1 == removals.filter(item => is_loose(camera, item))
+  claim result.1 == result.0.filter(step => goes_in_tray(camera, step)).map(step => step.item)
+  claim every step in result.0 {
+    step.is_loosened == can_stay_in(camera, job, removals, stops, step.item)
+  }
 
   var steps = List<Step>(), tray = List<Id>()
   for item in removals {
-    if camera.items[item].kind.goes_in_tray {
+    if loosening.is_enough(camera, job, removals, stops, item) {
+      steps.push(Step { item, compartment: none, is_loosened: true })
+    } else if camera.items[item].kind.is_tiny {
       tray.push(item)
       steps.push(Step { item, compartment: tray.size })
     } else {
@@ -104,9 +121,9 @@ fn fill_tray(camera: Camera, removals: [Id]) -> (List<Step>, List<Id>) {
 // Nothing comes off twice, so nothing is in the tray or the reassembly list twice.
 proof fn each_counts_once(camera: Camera, job: Job, removals: [Id], steps: [Step], tray: [Id]) {
   require is_safe(camera, job, removals), steps.map(step => step.item) == removals
-  require tray == removals.filter(item => is_loose(camera, item))
+  require tray == steps.filter(step => goes_in_tray(camera, step)).map(step => step.item)
   claim every step in steps {
-    tray.count(item => item == step.item) == if is_loose(camera, step.item) { 1 } else { 0 }
+    tray.count(item => item == step.item) == if goes_in_tray(camera, step) { 1 } else { 0 }
   }
 
   claim every step in steps { steps.reversed().count(back => back.item == step.item) == 1 }

@@ -184,7 +184,7 @@ fn Drawing.add_step(edit self, plan: Plan, number: Int, step: Step) {
 fn describe(plan: Plan, id: Id, x: Int, y: Int) -> Column {
   item = plan.camera.items[id]
   var label = Column.new(x, y, label_width)
-  label.add(if item.kind.goes_in_tray { :plain } else { :name }, wording.label(item))
+  label.add(if item.kind.is_tiny { :plain } else { :name }, wording.label(item))
   label.add(:detail, wording.details(plan, id).join(" "))
   label.add(:remark, item.remark)
   label

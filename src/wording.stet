@@ -1,6 +1,6 @@
 // The phrases that the checklist and the chart share.
 import ./camera { Camera, Id, Item, Pose, Target, is_turn }
-import ./plan { Plan }
+import ./plan { Plan, Step }
 
 pub fn title(plan: Plan) -> Text {
   reached = listed(plan.camera, plan.job.targets.filter(target => not target.is_taken))
@@ -39,6 +39,16 @@ fn counted(count: i128, noun: Str) -> Text {
 
 pub fn label(item: Item) -> Text {
   if item.count == 1 { item.name } else { "{item.count} × {item.name}" }
+}
+
+pub fn label_apart(camera: Camera, step: Step) -> Text {
+  name = label(camera.items[step.item])
+  if step.is_loosened { "Loosen {name}" } else { name }
+}
+
+pub fn label_back(camera: Camera, step: Step) -> Text {
+  name = label(camera.items[step.item])
+  if step.is_loosened { "Tighten {name}" } else { name }
 }
 
 pub fn piece_name(camera: Camera, pose: Pose) -> Text {

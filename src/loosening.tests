@@ -1,0 +1,54 @@
+import ./helpers { camera_of, id_of, job_of }
+import ./plan
+
+// Says what a job does with the screw named "grub".
+fn fate(text: Str, to_reach: Str, to_take: Str = "") -> Text {
+  parsed = camera_of(text)
+  made = plan.make(parsed, job_of(parsed, to_reach, to_take))
+  step = made.steps.first_where(each => each.item == id_of(parsed, "grub")) else return "untouched"
+  expect made.tray.has(step.item) != step.is_loosened
+  if step.is_loosened { "loosened" } else { "in the tray" }
+}
+
+const dial = "part dial; side top; screw grub; holds dial; loosens in place"
+
+test "a screw comes right out if she asks to take it off, but not if she only reaches it" {
+  expect fate(dial, "dial, grub") == "untouched"
+  expect fate(dial, each("", "grub"), to_take: "dial") == "loosened"
+  expect fate(dial, "", to_take: each("grub", "dial, grub")) == "in the tray"
+}
+
+test "a screw comes right out if the job needs what it covers" {
+  text = "{dial}; covers pin; part pin; side top; covers cam; part cam; side top"
+  expect fate(text, "", to_take: "dial") == "loosened"
+  expect fate(text, each("pin", "cam"), to_take: each("", "dial")) == "in the tray"
+  expect fate("{dial}; covers dial", "", to_take: "dial") == "in the tray"
+}
+
+test "a screw covers all that's in an assembly, and keeps it in by covering any of it" {
+  meter = "assembly meter; side top; opens in place; part coil; in meter"
+  expect fate("{dial}; covers meter; {meter}", "coil", to_take: "dial") == "in the tray"
+  expect fate("{dial}; covers coil; {meter}", "", to_take: "dial, meter") == "in the tray"
+}
+
+test "a screw stays in if its assembly takes it out of the way in time" {
+  text = """
+    part curtain; side front
+    part ring; in lens
+    screw grub; holds ring; covers curtain; loosens in place
+    assembly lens; side front
+    """
+  expect fate(text, "curtain", to_take: "ring") == "loosened"
+  expect fate("{text}; opens in place; covers curtain", "curtain", to_take: "ring") == "loosened"
+  expect fate("{text}; opens in place", "curtain", to_take: "ring") == "in the tray"
+}
+
+test "a screw comes out if it covers what holds its own assembly" {
+  text = """
+    assembly lens; side front; opens in place
+    part ring; in lens
+    screw grub; holds ring; covers pin; loosens in place
+    screw pin; holds lens; loosens in place
+    """
+  expect fate(text, "", to_take: "ring, lens") == "in the tray"
+}
