@@ -120,6 +120,30 @@ test "she's told to check a part at the step that first hides it, even if it was
     """
 }
 
+test "a part under a loosened screw is hidden as soon as the screw's assembly is refitted" {
+  parsed = camera_of("""
+    assembly lens; side front; opens in place
+    part ring; in lens
+    screw grub; holds ring; covers curtain; loosens in place
+    part curtain; side back
+    part cam; side back
+    part lid; side back; covers cam
+    small shim; in lens; covers lid
+    """)
+  text = write(plans.make(parsed, job_of(parsed, "curtain, cam", "ring, lens")))
+  expect text.cut_text("PUT BACK\n").1 == """
+    Set down the body so that its back faces up.
+       4. lid
+          Check first, as this hides: cam.
+    Turn the body so that its front faces up.
+       3. lens
+          Check first, as this hides: curtain.
+       2. ring
+       1. Tighten grub
+
+    """
+}
+
 // Reads one half of a checklist as a repairer would. `arrow` leads to a step's compartment.
 fn read_half(text: Str, arrow: Str) -> List<Instruction> {
   var found = List<Instruction>(), handling: Handling? = none

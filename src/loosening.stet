@@ -36,7 +36,7 @@ spec fn gets_in_the_way(camera: Camera, removals: [Id], stops: [Stop], cover: Li
 }
 
 // An assembly has taken the cover away from what it covered.
-spec fn is_carried_off(camera: Camera, off: [Id], cover: Link) -> Bool {
+pub spec fn is_carried_off(camera: Camera, off: [Id], cover: Link) -> Bool {
   any lifted in off {
     lifted != cover.blocker and is_parted_by(camera, lifted, cover.blocker, cover.blocked)
   }
@@ -68,7 +68,7 @@ fn check_in_the_way(camera: Camera, removals: [Id], stops: [Stop], cover: Link) 
     )
 }
 
-fn carries_off(camera: Camera, item: Id, cover: Link) -> Bool {
+pub fn carries_off(camera: Camera, item: Id, cover: Link) -> Bool {
   item != cover.blocker
     and camera.carries(item, cover.blocker)
     and not camera.carries(item, cover.blocked)

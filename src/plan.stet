@@ -1,10 +1,10 @@
 // Puts a whole job together: the removals, the tray and the way back.
 import ./camera { Camera, Id, Job, Pose, Stop, is_turn }
-import ./hiding { is_uncovered_by }
+import ./hiding { is_in_view, is_uncovered_by }
 import ./loosening { can_stay_in }
 import ./necessity { has_no_spare_opening, has_no_spare_removal, opens, same_removals_do_as_well }
 import ./ordering
-import ./safety { has_good_stops, is_exposed, is_safe }
+import ./safety { has_good_stops, is_safe }
 import ./selection
 
 // A step takes its item off, unless it only loosens it. Tray compartments are numbered from 1.
@@ -30,7 +30,13 @@ pub type Plan {
   claim every step in @steps { is_stored(@camera, @tray, step) }
   claim @reassembly == @steps.reversed()
   claim @uncovering_steps.size == @job.targets.size and every at, target in @job.targets {
-    is_uncovered_by(@camera, @steps.map(step => step.item), target.item, @uncovering_steps[at])
+    is_uncovered_by(
+      @camera,
+      @steps.map(step => step.item),
+      loosened_in(@steps),
+      target.item,
+      @uncovering_steps[at],
+    )
   }
 
   // The harms: a screw that's lost, counted twice, put back twice or left over at the end.
@@ -47,6 +53,24 @@ pub type Plan {
     @reassembly.count(back => back.item == step.item and back.is_loosened)
       == if step.is_loosened { 1 } else { 0 }
   }
+
+  // Or a step or a stop at something that a loosened screw still covers.
+  claim every at, step in @steps {
+    is_in_view(@camera, @steps.map(each => each.item)[..at], loosened_in(@steps), step.item)
+  }
+  claim every stop in @stops {
+    stop.steps_done <= @steps.size
+      and is_in_view(
+        @camera,
+        @steps.map(step => step.item)[..stop.steps_done],
+        loosened_in(@steps),
+        stop.target.item,
+      )
+  }
+
+spec fn loosened_in(steps: [Step]) -> [Id] {
+  steps.filter(step => step.is_loosened).map(step => step.item)
+}
 
 spec fn goes_in_tray(camera: Camera, step: Step) -> Bool {
   not step.is_loosened
@@ -81,8 +105,9 @@ pub fn make(take camera: Camera, job: Job) -> Plan {
 
   (steps, tray) = fill_tray(camera, job, order.removals, order.stops)
   proof each_counts_once(camera, job, order.removals, steps, tray)
+  loosened = steps.filter(step => step.is_loosened).map(step => step.item)
   uncovering_steps =
-    job.targets.map(target => hiding.uncovering_step(camera, order.removals, target.item))
+    job.targets.map(target => hiding.uncovering_step(camera, order.removals, loosened, target.item))
   Plan {
     camera,
     job,
@@ -156,8 +181,8 @@ pub fn Plan.hidden_by(self, number: Int) -> List<Id> {
 spec fn is_hidden_by(plan: Plan, number: Int, item: Id) -> Bool {
   removals = plan.steps.map(step => step.item)
   1 <= number <= removals.size
-    and is_exposed(plan.camera, removals[..number], item)
-    and not is_exposed(plan.camera, removals[..number - 1], item)
+    and is_in_view(plan.camera, removals[..number], loosened_in(plan.steps), item)
+    and not is_in_view(plan.camera, removals[..number - 1], loosened_in(plan.steps), item)
 }
 
 // Includes the turns that only bring a target into view.
