@@ -64,6 +64,15 @@ test "a job with no small parts has no tray" {
   expect not chart_for(folder, "strap").contains("class='tray'")
 }
 
+test "loosened screws have a diamond on the spine, and no branch or tray" {
+  chart = chart_for(folder.replace("count 2", "count 2; loosens in place"), "blades")
+  expect chart.count(">Loosen 2 × mount screws<") == 1
+  expect chart.count(">Step 1: Tighten 2 × mount screws<") == 1
+  expect chart.count("<path class='ring brass'") == 1
+  expect x_of(chart, ">1</text>") == x_of(chart, ">2</text>")
+  expect not chart.contains("class='branch brass'") and not chart.contains("class='tray'")
+}
+
 test "each pose has a band, and only turns are numbered" {
   chart = chart_for(folder, "blades")
   expect chart.count("class='picture'") == 3

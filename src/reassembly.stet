@@ -34,10 +34,12 @@ pub fn draw(plan: Plan, left: Int, top: Int, width: Int) -> Section {
       y = note.y
     }
 
-    item = plan.camera.items[step.item]
     source = if step.compartment is some(number) { ", from tray {number}" } else { "" }
     var label = Column.new(x + 22, y + 4, column_width - 22)
-    label.add(:plain, "Step {plan.steps.size - at}: {wording.label(item)}{source}")
+    label.add(
+      :plain,
+      "Step {plan.steps.size - at}: {wording.label_back(plan.camera, step)}{source}",
+    )
     label.add(:remark, wording.check_first(plan, plan.steps.size - at))
     section.shapes.push(
       "<rect class='tick' x='{x + 1}' y='{y + 6}' width='12' height='12' rx='2'/>\n"

@@ -160,13 +160,16 @@ fn Drawing.add_step(edit self, plan: Plan, number: Int, step: Step) {
   @extend_spine(y)
 
   if step.compartment is some(compartment) {
-    label = describe(plan, step.item, x + branch_length + 12, @y + 16)
+    label = describe(plan, step, x + branch_length + 12, @y + 16)
     @add_branch(x, y, number, :brass)
     @marks.push("<circle class='solid brass' cx='{x + branch_length}' cy='{y + 13}' r='4'/>\n")
     @branch_ends.push(BranchEnd { compartment, x: label.right() + 8, y: y + 13 })
     @end_row(label, 0)
+  } else if step.is_loosened {
+    @add_diamond(x, y, number)
+    @end_row(describe(plan, step, x + 24, @y + 4), 0)
   } else if plan.stays_whole(step.item) {
-    label = describe(plan, step.item, x + branch_length + 12, @y + 16)
+    label = describe(plan, step, x + branch_length + 12, @y + 16)
     @add_branch(x, y, number, :green)
     @add_card(x + branch_length, @y + 8, label)
     @end_row(label, 12)
@@ -177,15 +180,15 @@ fn Drawing.add_step(edit self, plan: Plan, number: Int, step: Step) {
       <text class='number reversed' x='{x}' y='{y + 4}'>{number}</text>
 
       """)
-    @end_row(describe(plan, step.item, x + 24, @y + 3), 0)
+    @end_row(describe(plan, step, x + 24, @y + 3), 0)
   }
 }
 
-fn describe(plan: Plan, id: Id, x: Int, y: Int) -> Column {
-  item = plan.camera.items[id]
+fn describe(plan: Plan, step: Step, x: Int, y: Int) -> Column {
+  item = plan.camera.items[step.item]
   var label = Column.new(x, y, label_width)
-  label.add(if item.kind.is_tiny { :plain } else { :name }, wording.label(item))
-  label.add(:detail, wording.details(plan, id).join(" "))
+  label.add(if item.kind.is_tiny { :plain } else { :name }, wording.label_apart(plan.camera, step))
+  label.add(:detail, wording.details(plan, step.item).join(" "))
   label.add(:remark, item.remark)
   label
 }
@@ -194,6 +197,15 @@ fn Drawing.add_branch(edit self, x: Int, y: Int, number: Int, ink: Ink) {
   @marks.push("""
     <path class='branch {ink.name}' d='M{x} {y}c28 0 24 13 44 13H{x + branch_length}'/>
     <circle class='ring {ink.name}' cx='{x}' cy='{y}' r='12'/>
+    <text class='number' x='{x}' y='{y + 4}'>{number}</text>
+
+    """)
+}
+
+// The mark for screws that stay in. Everything that comes off has a round one.
+fn Drawing.add_diamond(edit self, x: Int, y: Int, number: Int) {
+  @marks.push("""
+    <path class='ring brass' d='M{x} {y}m0 -16l16 16l-16 16l-16 -16Z'/>
     <text class='number' x='{x}' y='{y + 4}'>{number}</text>
 
     """)
