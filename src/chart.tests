@@ -114,7 +114,13 @@ test "a long title and a long list of parts to check are wrapped" {
 test "a repairer can follow the chart for a random camera, there and back" {
   set_time_limit(120s)
   var returns_to_a_spine = 0
-  for (rig, plan) in instructions.random_jobs() {
+  jobs = if each(false, true) {
+    instructions.jobs_with_grub_screws()
+  } else {
+    instructions.random_jobs()
+  }
+
+  for (rig, plan) in jobs {
     chart = draw(plan)
     drawn = Sheet(chart)
     rows = drawn.rows()
@@ -126,7 +132,7 @@ test "a repairer can follow the chart for a random camera, there and back" {
     expect apart == instructions.taking_apart(rig, moves)
     expect drawn.count("compartment") == apart.count(step => step.tray is not none)
     expect drawn.count("tick") == order.size
-    expect drawn.reassembly() == instructions.putting_back(rig, order, has_notes: false)
+    expect drawn.reassembly() == instructions.putting_back(rig, moves, has_notes: false)
 
     for at, move in moves {
       expect rows[at].forks == forks_to(rig, order, move.thing)
@@ -142,6 +148,7 @@ test "a repairer can follow the chart for a random camera, there and back" {
 
 fn check_step(rig: Rig, order: [Int], thing: Int, row: Row) {
   expect row.has_card == instructions.is_lifted_whole(rig, order, thing)
+  expect row.has_diamond == row.instruction.label.starts_with("Loosen ")
 
   count = rig.things[thing].count
   picture = if rig.things[thing].is_screw() { "thread" } else { "hole" }

@@ -1,6 +1,5 @@
 import ./helpers { camera_of, job_of, reach, remove }
 import ./instructions { Handling, Instruction }
-import ./model { removed_in }
 import ./plan as plans
 
 const folder = """
@@ -170,7 +169,13 @@ fn read_half(text: Str, arrow: Str) -> List<Instruction> {
 
 test "a repairer can follow the checklist for a random camera, there and back" {
   set_time_limit(120s)
-  for (rig, plan) in instructions.random_jobs() {
+  jobs = if each(false, true) {
+    instructions.jobs_with_grub_screws()
+  } else {
+    instructions.random_jobs()
+  }
+
+  for (rig, plan) in jobs {
     (top, some(steps)) = write(plan).cut_text("\n\nTAKE APART\n") else panic("no steps")
     (first_half, second_half) = steps.cut_text("\nPUT BACK\n")
     apart = read_half(first_half, "->")
@@ -179,6 +184,6 @@ test "a repairer can follow the checklist for a random camera, there and back" {
     expect top.lines()[1].starts_with("{instructions.totals(rig, moves)} (")
     expect apart == instructions.taking_apart(rig, moves)
     expect read_half(second_half else "", "<-")
-      == instructions.putting_back(rig, removed_in(moves), has_notes: true)
+      == instructions.putting_back(rig, moves, has_notes: true)
   }
 }

@@ -35,6 +35,14 @@ pub fn random_jobs() -> List<(Rig, Plan)> {
   jobs + several.filter_map(rig => job_for(rig))
 }
 
+// The same jobs, with most screws marked "loosens in place".
+pub fn jobs_with_grub_screws() -> List<(Rig, Plan)> {
+  jobs = random_jobs()
+  List.filled_by(jobs.size, seed => {
+    job_for(rigs.with_grub_screws(jobs[seed].0, seed)) else panic("it could be done unmarked")
+  })
+}
+
 fn job_for(rig: Rig) -> (Rig, Plan)? { (rig, try plan_for(rig)) }
 
 pub fn Handling.read(sentence: Str) -> Handling {
@@ -56,13 +64,19 @@ pub fn moves_in(steps: [Instruction]) -> List<Move> {
 pub fn totals(rig: Rig, moves: [Move]) -> Text {
   turns = rig.turns_for(moves) else panic("{moves} can't be followed")
   order = removed_in(moves)
-  screws = order.sum(id => if rig.things[id].is_screw() { rig.things[id].count } else { 0 })
+  screws = without(order, rig.loosened_in(moves))
+    .sum(id => if rig.things[id].is_screw() { rig.things[id].count } else { 0 })
   "{Int(order.size).with_noun("step", "steps")}, {screws.with_noun("screw", "screws")}, "
     + turns.with_noun("turn", "turns")
 }
 
+fn without(things: [Int], others: [Int]) -> List<Int> {
+  things.filter(thing => not others.has(thing))
+}
+
 pub fn taking_apart(rig: Rig, moves: [Move]) -> List<Instruction> {
   order = removed_in(moves)
+  loosened = rig.loosened_in(moves)
   var steps = List<Instruction>(), lying: Handling? = none, done = 0
   for move in moves {
     if move.is_stop {
@@ -70,7 +84,7 @@ pub fn taking_apart(rig: Rig, moves: [Move]) -> List<Instruction> {
       continue
     }
 
-    var step = step_at(rig, order, done, edit lying)
+    var step = step_at(rig, order, done, loosened, "Loosen", edit lying)
     step.remarks =
       (warnings(rig, order, move.thing) + [rig.things[move.thing].note]).join(" ").trim()
     steps.push(step)
@@ -95,11 +109,13 @@ fn stop_at(rig: Rig, off: [Int], thing: Int, edit lying: Handling?) -> Instructi
 }
 
 // The chart doesn't repeat the notes on the way back.
-pub fn putting_back(rig: Rig, order: [Int], has_notes: Bool) -> List<Instruction> {
+pub fn putting_back(rig: Rig, moves: [Move], has_notes: Bool) -> List<Instruction> {
+  order = removed_in(moves)
+  loosened = rig.loosened_in(moves)
   var steps = List<Instruction>(), lying: Handling? = none, in_reach = rig.named.sorted()
   for at in reverse 0..order.size {
-    var step = step_at(rig, order, at, edit lying)
-    hidden = in_reach.filter(thing => not rig.can_see(order[..at], thing))
+    var step = step_at(rig, order, at, loosened, "Tighten", edit lying)
+    hidden = in_reach.filter(thing => not rig.can_see(without(order[..at], loosened), thing))
     in_reach.retain(thing => not hidden.has(thing))
     if rig.named.size >= 2 and not hidden.is_empty() {
       step.add_remark("Check first, as this hides: {names(hidden)}.")
@@ -112,14 +128,22 @@ pub fn putting_back(rig: Rig, order: [Int], has_notes: Bool) -> List<Instruction
   steps
 }
 
-fn step_at(rig: Rig, order: [Int], at: Size, edit lying: Handling?) -> Instruction {
+fn step_at(
+  rig: Rig,
+  order: [Int],
+  at: Size,
+  loosened: [Int],
+  verb: Str,
+  edit lying: Handling?,
+) -> Instruction {
   thing = order[at]
-  filled = order[..at].count(earlier => is_tiny(rig, earlier))
+  stays_in = loosened.has(thing)
+  filled = without(order[..at], loosened).count(earlier => is_tiny(rig, earlier))
   Instruction {
     handling: handle(rig, order[..at], thing, edit lying),
     number: at + 1,
-    label: label_of(rig, thing),
-    tray: if is_tiny(rig, thing) { filled + 1 } else { none },
+    label: if stays_in { "{verb} {label_of(rig, thing)}" } else { label_of(rig, thing) },
+    tray: if is_tiny(rig, thing) and not stays_in { filled + 1 } else { none },
   }
 }
 

@@ -1,5 +1,6 @@
-import ./helpers { camera_of, id_of, job_of }
+import ./helpers { camera_of, id_of, job_of, moves_of, plan_for }
 import ./plan
+import ./rigs
 
 // Says what a job does with the screw named "grub".
 fn fate(text: Str, to_reach: Str, to_take: Str = "") -> Text {
@@ -51,4 +52,33 @@ test "a screw comes out if it covers what holds its own assembly" {
     screw pin; holds lens; loosens in place
     """
   expect fate(text, "", to_take: "ring, lens") == "in the tray"
+}
+
+test "marking screws moves no step or stop, and loosens just those that the model can leave in" {
+  set_time_limit(120s)
+  var seen = Map<(Bool, Bool), Int>()
+  for seed in 0..6000 {
+    named = rigs.with_more_named(
+      if seed % 10 == 0 { rigs.large(seed) } else { rigs.small(seed) },
+      seed,
+      3,
+    )
+    unmarked = rigs.with_screws_in_the_way(named, seed)
+    before = plan_for(unmarked) else continue
+    rig = rigs.with_grub_screws(unmarked, seed)
+    after = plan_for(rig) else panic("it could be done unmarked")
+    order = after.steps.map(step => step.item)
+    expect order == before.steps.map(step => step.item) and after.stops == before.stops
+
+    loosened = rig.loosened_in(moves_of(order, after.stops))
+    for step in after.steps {
+      expect step.is_loosened == loosened.has(step.item)
+      covers_a_step = rig.tied_to(step.item, "covers").any(thing => order.has(Id(thing)))
+      if rig.things[step.item].loosens_in_place {
+        seen.increment((step.is_loosened, covers_a_step))
+      }
+    }
+  }
+
+  expect seen.size == 4 and seen.all((_, count) => count >= 10)
 }

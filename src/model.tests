@@ -7,6 +7,7 @@ pub data Thing {
   inherits_side: Bool,
   parent: Int?,
   opens_in_place: Bool = false,
+  loosens_in_place: Bool = false,
   count: Int = 1,
   note: Text = "",
 }
@@ -37,6 +38,7 @@ pub fn Rig.notes(self) -> Text {
 
     if not thing.is_screw() and thing.parent is some(parent) { text.add("in {name_of(parent)}\n") }
     if thing.opens_in_place { text.add("opens in place\n") }
+    if thing.loosens_in_place { text.add("loosens in place\n") }
     if not thing.note.is_empty() { text.add("note {thing.note}\n") }
     for verb in ["holds", "covers"] {
       names = @tied_to(id, verb).map(other => name_of(other))
@@ -94,6 +96,26 @@ pub fn Rig.can_take(self, off: [Int], thing: Int) -> Bool {
     if @piece(after, tie.from) == @piece(after, tie.to) { return true }
     tie.from == thing or (tie.verb == "covers" and @piece(after, tie.from) == thing)
   })
+}
+
+// Whether she could still make the other moves if these screws stayed on, but held nothing.
+fn Rig.can_leave_in(self, moves: [Move], screws: Int) -> Bool {
+  slack = Rig { ..self, ties: @ties.filter(tie => tie.from != screws or tie.verb != "holds") }
+  var off = List<Int>()
+  for move in moves {
+    if move.is_stop {
+      if not slack.can_see(off, move.thing) { return false }
+    } else if move.thing != screws {
+      if not slack.can_take(off, move.thing) { return false }
+      off.push(move.thing)
+    }
+  }
+
+  @taken.all(thing => off.has(thing))
+}
+
+pub fn Rig.loosened_in(self, moves: [Move]) -> List<Int> {
+  removed_in(moves).filter(thing => @things[thing].loosens_in_place and @can_leave_in(moves, thing))
 }
 
 // The piece that she's holding for each move. A thing that has just come off still counts as on it.

@@ -70,7 +70,8 @@ test "impossible links are refused" {
 }
 
 test "a random camera is read back as it was written" {
-  for rig in rigs.assorted(600) {
+  for seed, unmarked in rigs.assorted(600) {
+    rig = rigs.with_grub_screws(unmarked, seed)
     parsed = parse(rig.notes())
     expect parsed.items.size == rig.things.size
     for id, thing in rig.things {
@@ -79,6 +80,7 @@ test "a random camera is read back as it was written" {
       expect item.within.map(outer => Int(outer)) == rig.outward(id)[1..]
       expect item.side.name == thing.side and item.count == thing.count
       expect item.opens_in_place == thing.opens_in_place
+      expect item.loosens_in_place == thing.loosens_in_place
     }
 
     ties = parsed.links.map(link => {

@@ -135,6 +135,28 @@ pub fn with_more_named(take rig: Rig, seed: Int, most: Int) -> Rig {
   rig
 }
 
+// The same camera, with most of its screws marked "loosens in place".
+pub fn with_grub_screws(take rig: Rig, seed: Int) -> Rig {
+  var rng = random.new(seed + 2_000_000)
+  for edit thing in rig.things {
+    thing.loosens_in_place = thing.is_screw() and rng.chance(0.75)
+  }
+
+  rig
+}
+
+// The same camera, where screws that are inside an assembly also cover a named thing.
+pub fn with_screws_in_the_way(take rig: Rig, seed: Int) -> Rig {
+  var rng = random.new(seed + 3_000_000)
+  for id in 0..rig.things.size {
+    if rig.things[id].is_screw() and rig.things[id].parent is not none {
+      _ = rig.add_tie(edit rng, id, pick(edit rng, rig.named))
+    }
+  }
+
+  rig
+}
+
 fn Rig.name(edit self, thing: Int, is_taken: Bool) {
   @named.push(thing)
   if is_taken { @taken.push(thing) }

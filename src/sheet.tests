@@ -2,13 +2,19 @@
 import ./instructions { Handling, Instruction }
 
 // `x` and `y` are where a shape or a line starts, or a circle's center.
-data Shape { class: Text, x: Int, y: Int, end_x: Int, end_y: Int, text: Text }
+data Shape { element: Text, class: Text, x: Int, y: Int, end_x: Int, end_y: Int, text: Text }
 
 pub type Sheet { shapes: List<Shape>, width: Int, height: Int }
 
 // One step of the chart. `forks` has the label of each side spine on the way to it, innermost
 // first.
-pub data Row { instruction: Instruction, forks: List<Text>, has_card: Bool, pictures: List<Text> }
+pub data Row {
+  instruction: Instruction,
+  forks: List<Text>,
+  has_card: Bool,
+  has_diamond: Bool,
+  pictures: List<Text>,
+}
 
 pub fn Sheet.new(svg: Str) -> Sheet {
   var shapes = List<Shape>(), group: Shape? = none
@@ -54,7 +60,15 @@ fn shape_of(tag: Str, text: Str) -> Shape {
     (x + (attribute(tag, "width").to_int() else 0), y + (attribute(tag, "height").to_int() else 0))
   }
 
-  Shape { class, x, y, end_x, end_y, text: text.trim().replace("&#39;", "'") }
+  Shape {
+    element: tag.cut(' ').0,
+    class,
+    x,
+    y,
+    end_x,
+    end_y,
+    text: text.trim().replace("&#39;", "'"),
+  }
 }
 
 fn attribute(tag: Str, name: Str) -> Text { (tag.cut_text(" {name}='").1 else "").cut('\'').0 }
@@ -156,7 +170,9 @@ fn Sheet.row(self, dot: Shape, bottom: Int, handling: Handling?) -> Row {
   }
 
   has_card = beside.any(shape => shape.class == "card")
-  Row { instruction, forks: @forks_above(dot), has_card, pictures }
+  has_diamond = dot.element == "path"
+  expect not (has_diamond and beside.any(shape => shape.class.starts_with("branch")))
+  Row { instruction, forks: @forks_above(dot), has_card, has_diamond, pictures }
 }
 
 // Follows the spines up from a step, which has to lead to the top of the main spine.
