@@ -69,3 +69,19 @@ assert sorted(checked) == sorted({second for _, second in covers})
 
 classes = [element.get("class") for element in xml.parse("chart.svg").iter()]
 assert classes.count("ring red") == len(named)
+
+# The same job, with every screw marked to loosen, and one set of them taken off all the same.
+with open("notes", "w") as file:
+    file.write("\n".join(notes).replace("count 2", "count 2\nloosens in place"))
+
+command.append("--take=s7")
+printed = subprocess.run(command, check=True, capture_output=True, encoding="utf-8").stdout
+apart, back = printed.split("PUT BACK")
+loosened = re.findall(r"(\d+)\. Loosen 2 × (\w+)\n", apart)
+assert len(loosened) == len({name for _, name in loosened}) == PART_COUNT - 2
+assert re.findall(r"(\d+)\. Tighten 2 × (\w+)\n", back) == loosened[::-1]
+assert re.findall(r"\w+ .. tray \d+", printed) == ["s7 -> tray 1", "s7 <- tray 1"]
+assert f"\n{2 * PART_COUNT - 1} steps, 2 screws, " in printed
+
+classes = [element.get("class") for element in xml.parse("chart.svg").iter()]
+assert classes.count("compartment") == classes.count("branch brass") == 1
