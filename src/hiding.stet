@@ -5,6 +5,7 @@ import ./safety { is_exposed, is_part_of }
 
 // These steps uncover the item, even though the screws in `loosened` stay in their threads.
 pub spec fn is_in_view(camera: Camera, done: [Id], loosened: [Id], item: Id) -> Bool {
+  opaque
   is_exposed(camera, done, item) and every link in camera.links {
     if link.relation is :covers and is_part_of(camera, item, link.blocked) {
       not loosened.has(link.blocker) or is_carried_off(camera, done, link)
@@ -21,6 +22,7 @@ pub spec fn is_uncovered_by(
   item: Id,
   number: Int,
 ) -> Bool {
+  opaque
   every done in 0..=removals.size {
     is_in_view(camera, removals[..done], loosened, item) == (done >= number)
   }

@@ -11,6 +11,7 @@ pub spec fn can_stay_in(
   stops: [Stop],
   screws: Id,
 ) -> Bool {
+  opaque
   found = camera.items.get(screws) else return false
   found.loosens_in_place
     and not job.targets.has(Target { item: screws, is_taken: true })

@@ -105,7 +105,9 @@ pub fn make(take camera: Camera, job: Job) -> Plan {
 
   (steps, tray) = fill_tray(camera, job, order.removals, order.stops)
   proof each_counts_once(camera, job, order.removals, steps, tray)
+  proof loosened_screws_hide_nothing(camera, job, order.removals, order.stops, steps)
   loosened = steps.filter(step => step.is_loosened).map(step => step.item)
+  prove loosened == loosened_in(steps)
   uncovering_steps =
     job.targets.map(target => hiding.uncovering_step(camera, order.removals, loosened, target.item))
   Plan {
@@ -154,6 +156,26 @@ proof fn each_counts_once(camera: Camera, job: Job, removals: [Id], steps: [Step
   claim every step in steps { steps.reversed().count(back => back.item == step.item) == 1 }
 
   safety.nothing_comes_off_twice(camera, job, removals)
+}
+
+proof fn loosened_screws_hide_nothing(
+  camera: Camera,
+  job: Job,
+  removals: [Id],
+  stops: [Stop],
+  steps: [Step],
+) {
+  require is_safe(camera, job, removals), has_good_stops(camera, job, removals, stops)
+  require every screws in loosened_in(steps) { can_stay_in(camera, job, removals, stops, screws) }
+  claim every at, item in removals { is_in_view(camera, removals[..at], loosened_in(steps), item) }
+  claim every stop in stops {
+    stop.steps_done <= removals.size
+      and is_in_view(camera, removals[..stop.steps_done], loosened_in(steps), stop.target.item)
+  }
+
+  claim every target in job.targets {
+    is_in_view(camera, removals, loosened_in(steps), target.item)
+  }
 }
 
 // The stops that come after just this many steps, in order.
