@@ -193,6 +193,10 @@ pub fn Plan.hidden_by(self, number: Int) -> List<Id> {
 
   var hidden = List<Id>()
   for at, target in @job.targets {
+    prove if 1 <= number <= @steps.size {
+      (@uncovering_steps[at] == number) == is_hidden_by(self, number, target.item)
+    }
+
     if @uncovering_steps[at] == number { hidden.push(target.item) }
   }
 

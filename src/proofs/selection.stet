@@ -80,6 +80,7 @@ proof fn steps_are_free(search: Search, is_free: [Bool], order: [Id], count: Siz
         any id in off { need.any_of.has(id) }
       }
     } by {
+      // The item could come off, and no safe order gets around a real need.
       is_met_before(search.camera, search.job, off, item, need)
     }
   }
