@@ -55,27 +55,36 @@ The step for screws that loosen in place reads `Loosen 2 × grub screws`, and `T
 
 ## What's proved, checked and tested
 
-A *safe order* takes nothing off twice or while something still covers or holds it, and ends with every named part uncovered, and off if you asked for that. src/safety.stet states that exactly. Loosening counts as a removal there and below, except where it's named.
+The program first makes a *plan*: the steps, the stops, the tray and the order for putting it all back. It then writes the checklist and draws the chart from that plan. The checks and proofs are about the plan, unless they say otherwise. **That the checklist and the chart show the plan in the right order, with nothing added or repeated, is only tested.**
 
-**Checked on every run:** the plan is a safe order, and each named part has exactly one stop. A `Removed` stop has no step between it and the part's own. At a `Reached` stop the part is uncovered, and hasn't come off by itself or in an assembly that opens in place. The checks are proved to match those rules, and no plan can skip them. It's also proved that in a safe order each fastener is out before what it holds, even inside an assembly. If a check ever failed, the program would stop with no steps printed.
+A *safe order* takes nothing off twice, or while something still covers or holds it. It ends with every part that you named uncovered, and off if you asked for that. src/safety.stet states that exactly. In these rules, loosening a screw counts as taking it off, except in the rules on loosening, the tray and what a step hides.
+
+**Checked on every run:**
+- The plan is a safe order. It's proved that in such an order each fastener is off before what it holds, even inside an assembly.
+- Each part that you named has exactly one stop. `Removed` follows the part's own step. At `Reached` the part is uncovered, and hasn't come off, either by itself or in an assembly that opens in place.
+
+The checks are proved to match those rules, and no plan can skip them. If one ever failed, the program would stop with no steps printed.
 
 **Proved:**
-- *The notes.* Each `covers`, `holds`, `in`, `opens in place` and `loosens in place` line reaches the camera as part of the entry above it, with every name that it lists. The camera has no other links or nesting, except that screws are in the assemblies that have all they hold. The plan is made for that camera.
-- *The job* has just the parts that you named, and asks to take off just those that you said to. Naming them in another order, or twice, gives the same job, and the checklist and the chart are made from the camera and the job alone.
-- *Nothing comes off that could have stayed on.* No safe order does the job with only some of the plan's removals. A different choice of removals might still be shorter. If you only ask to reach one part, it stays on.
-- *An assembly stays whole unless the job needs something inside it.* No safe order keeps one more assembly whole, unless it opens one that the plan doesn't. Those that a named part is in always count as opened.
-- A job is only refused as a loop of parts in each other's way if it has no safe order.
-- *Loosening.* A step loosens its screws just when they're marked `loosens in place`, you didn't ask to take them off, and leaving them in blocks no step or stop. Nothing is taken off or reached under a loosened screw. The reassembly list tightens each loosened set exactly once, and no other.
-- *The tray.* Each set of screws or small parts that comes off is in exactly one compartment, which is the one that its step names. The tray has nothing else, and no loosened screws. The reassembly list is the removals in reverse, and has each of them exactly once.
-- *The checklist* has a line for each step, with its number, count and name, and a line for each stop. For screws and small parts it has a line to their compartment and a line back from it, with the same numbers. For loosened screws it has a `Loosen` line and a `Tighten` line.
-- *What a step hides.* The list of parts to check at a step has just the named parts that are in view before it's put back and not after. Printing that list is only tested.
-- *The chart.* Whenever it draws a step, it's given that step's number. At a step or a stop, the open side spines are those of the assemblies around its part. The compartments that it sets out to draw are those of the steps, in order.
-- The program only writes a file after finding that it isn't the notes.
+- *The notes.* The plan uses each `covers`, `holds`, `in`, `opens in place` and `loosens in place` line, for the entry above it and with every name that it lists. Nothing else is taken to cover, hold or contain anything, except that screws are in an assembly if all that they hold is.
+- *The job* has just the parts that you named, and asks to take off just those that you said to. Naming them in another order, or twice, gives the same job.
+- *Nothing comes off that could have stayed on.* No safe order does the job with only some of the plan's steps, though a different choice of steps might be shorter. If the whole job is to reach one part, that part stays on.
+- *An assembly stays whole unless the job needs something inside it.* No safe order keeps one more assembly whole, unless it opens one that the plan doesn't. An assembly always counts as opened if you named a part in it.
+- *Refusals.* You're only told that parts are in each other's way if the job has no safe order.
+- *Loosening.* Screws are loosened, and not taken out, just when they're marked `loosens in place`, you didn't ask to take them off, and leaving them in blocks no step or stop of this plan. Nothing is taken off or reached under a loosened screw.
+- *The tray.* Each set of screws or small parts that comes off is in exactly one compartment, which is the one that its step names. The tray has nothing else, and so no loosened screws.
+- *Putting back.* The plan undoes each step exactly once, in reverse order. It tightens each loosened set of screws exactly once, and no other.
+- *What a step hides.* The parts to check at a step are just the named parts that are in view before it's put back, and not after.
+- *The checklist* has a line for each stop, and one for each step, with its number, count and name. Screws and small parts have a line to their compartment and a line back from it, with the same numbers. Loosened screws have a `Loosen` line and a `Tighten` line.
+- *The chart* is never saved without first finding that the file isn't the notes, and no other file is written. Of the drawing, only the numbers and side spines that it starts from are proved, and not what ends up in the picture.
 
 **Only tested,** mostly against a model that shares no code with the program:
-- That good notes are accepted, that a wrong `loosens` line is refused, which spellings count as the same name, and the `side`, `count` and `note` lines. 600 random cameras of up to 60 entries are written out and read back.
-- That the planner's order passes the checks, and that the checks agree with the model.
+- *Reading the notes:* that good notes are accepted, that a wrong `loosens` line is refused, which spellings count as the same name, and the `side`, `count` and `note` lines. 600 random cameras of up to 60 entries are written out and read back.
+- That a job that can be done gets a plan that passes the checks, and that a refusal lists the right loop.
 - That `loosens in place` moves no step or stop. That notes without it give what they did before rests on the earlier checklists in the tests, and on examples/kestrel.svg.
-- That the body comes first and then the assembly that was lifted out last, that no step is in an assembly that opens in place once it's been lifted out, and that stops together are in the order of the notes.
+- *The order of work:* the body comes first, and then the assembly that was lifted out last. Nothing is done in an assembly that opens in place once it's been lifted out. Stops that come together are in the order of the notes.
 - That an opened assembly is left in place if it can be, and that no order of the same steps and stops has fewer turns. These are compared with trying every way, for 4,000 jobs of one part and 3,000 of two to four, on cameras of up to ten entries, and the turns on 300 tangles of 15 parts too. On a very tangled job the search can't try every order, and the summary then says "another order may have fewer".
-- The rest of the checklist and the chart: that no line is repeated, the order of the lines, the sides and turns, the title, the summary, the warnings, that each stop is drawn, the chart's words and mark for loosened screws, which step a side spine names, where each shape lands, and the chart's reassembly list. For over 500 random jobs, of one to nine parts, both are read back as a repairer would read them, and followed in the model, with and without `loosens in place`. The pictures of the camera are only compared with examples/kestrel.svg.
+- *The rest of the checklist:* the order of its lines, the sides and turns, the title, the summary, the warnings, the `Check first` lines, and that a part or an assembly has its line under `PUT BACK`.
+- *All that the chart shows,* including that each step, stop and compartment is drawn, and its reassembly list. The pictures of the camera are only compared with examples/kestrel.svg.
+
+To test the checklist and the chart, both are read back as a repairer would read them, and followed in the model. That's done for over 500 random jobs of one to nine parts, with and without `loosens in place`.
