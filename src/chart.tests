@@ -113,7 +113,7 @@ test "a long title and a long list of parts to check are wrapped" {
 
 test "a repairer can follow the chart for a random camera, there and back" {
   set_time_limit(120s)
-  var returns_to_a_spine = 0
+  var returns_to_a_spine = 0, double_openings = 0
   jobs = if each(false, true) {
     instructions.jobs_with_grub_screws()
   } else {
@@ -129,6 +129,7 @@ test "a repairer can follow the chart for a random camera, there and back" {
     order = removed_in(moves)
 
     expect chart.contains(">{instructions.totals(rig, moves)} (") and drawn.holds_everything()
+    instructions.expect_forewarned(rig, apart)
     expect apart == instructions.taking_apart(rig, moves)
     expect drawn.count("compartment") == apart.count(step => step.tray is not none)
     expect drawn.count("tick") == order.size
@@ -141,9 +142,10 @@ test "a repairer can follow the chart for a random camera, there and back" {
 
     depth = rows[rows.size - 1].forks.size
     if rig.named.size == 1 and rows.any(row => row.forks.size > depth) { returns_to_a_spine += 1 }
+    if apart.any(step => step.openings.size > 1) { double_openings += 1 }
   }
 
-  expect returns_to_a_spine >= 50
+  expect returns_to_a_spine >= 50 and double_openings >= 50
 }
 
 fn check_step(rig: Rig, order: [Int], thing: Int, row: Row) {

@@ -1,5 +1,5 @@
 import ./helpers { camera_of, job_of, reach, remove }
-import ./instructions { Handling, Instruction }
+import ./instructions { Handling, Instruction, Opening }
 import ./plan as plans
 
 const folder = """
@@ -145,17 +145,22 @@ test "a part under a loosened screw is hidden as soon as the screw's assembly is
 
 // Reads one half of a checklist as a repairer would. `arrow` leads to a step's compartment.
 fn read_half(text: Str, arrow: Str) -> List<Instruction> {
-  var found = List<Instruction>(), handling: Handling? = none
+  var found = List<Instruction>(), handling: Handling? = none, openings = List<Opening>()
   for line in text.lines() {
-    if not line.starts_with(" ") {
-      expect handling is none
+    if line.strip_prefix("Before opening the ") is some(rest) {
+      (assembly, some(note)) = rest.cut_text(": ") else panic("no note in {line}")
+      openings.push(Opening { assembly, note })
+    } else if not line.starts_with(" ") {
+      expect handling is none and openings.is_empty()
       handling = Handling.read(line.trim_suffix("."))
     } else if line[..6].is_blank() {
+      expect openings.is_empty()
       found[found.size - 1].add_remark(line[6..])
     } else {
       (label, tray) = line[6..].cut_text(" {arrow} tray ")
       found.push(Instruction {
         handling: handling.take(),
+        openings: replace(edit openings, []),
         number: line[..6].trim().trim_suffix(".").to_int(),
         label,
         tray: tray?.to_int(),
@@ -163,7 +168,7 @@ fn read_half(text: Str, arrow: Str) -> List<Instruction> {
     }
   }
 
-  expect handling is none
+  expect handling is none and openings.is_empty()
   found
 }
 
@@ -182,6 +187,7 @@ test "a repairer can follow the checklist for a random camera, there and back" {
     moves = instructions.moves_in(apart)
 
     expect top.lines()[1].starts_with("{instructions.totals(rig, moves)} (")
+    instructions.expect_forewarned(rig, apart)
     expect apart == instructions.taking_apart(rig, moves)
     expect read_half(second_half else "", "<-")
       == instructions.putting_back(rig, moves, has_notes: true)

@@ -8,9 +8,13 @@ import ./rigs
 // What to do with the work before a step.
 pub data Handling { is_turn: Bool, piece: Text, side: Text }
 
+// The note on an assembly that she's about to go into.
+pub data Opening { assembly: Text, note: Text }
+
 // A stop has no number.
 pub data Instruction {
   handling: Handling?,
+  openings: List<Opening> = [],
   number: Int?,
   label: Text,
   tray: Int? = none,
@@ -91,7 +95,28 @@ pub fn taking_apart(rig: Rig, moves: [Move]) -> List<Instruction> {
     done += 1
   }
 
+  for at, edit step in steps { step.openings = openings_for(rig, moves[..at], moves[at]) }
   steps
+}
+
+fn openings_for(rig: Rig, earlier: [Move], move: Move) -> List<Opening> {
+  entered = rig.outward(move.thing)[1..].filter(outer => {
+    rig.things[outer].opens_in_place
+      and not earlier.any(each => rig.outward(each.thing)[1..].has(outer))
+  })
+
+  openings = entered.map(id => Opening { assembly: name_of(id), note: rig.things[id].note })
+  openings.filter(opening => not opening.note.is_empty()).reversed()
+}
+
+// The harm: she does something in an assembly, of whatever kind, before she has read its note.
+pub fn expect_forewarned(rig: Rig, steps: [Instruction]) {
+  var seen = ""
+  for at, move in moves_in(steps) {
+    for opening in steps[at].openings { seen.add(opening.note) }
+    for outer in rig.outward(move.thing)[1..] { expect seen.contains(rig.things[outer].note) }
+    seen.add(steps[at].remarks)
+  }
 }
 
 fn stop_at(rig: Rig, off: [Int], thing: Int, edit lying: Handling?) -> Instruction {

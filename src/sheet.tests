@@ -1,5 +1,5 @@
 // Reads a chart by where things are drawn, as a repairer does, and not by their order in the file.
-import ./instructions { Handling, Instruction }
+import ./instructions { Handling, Instruction, Opening }
 
 // `x` and `y` are where a shape or a line starts, or a circle's center.
 data Shape { element: Text, class: Text, x: Int, y: Int, end_x: Int, end_y: Int, text: Text }
@@ -116,7 +116,9 @@ pub fn Sheet.rows(self) -> List<Row> {
 
     expect dot.y < bands[bands_seen - 1].end_y
     bottom = dots.get(at + 1).map(next => next.y - 13) else @fold()
-    rows.push(@row(dot, bottom, handling))
+    var row = @row(dot, bottom, handling)
+    row.instruction.openings = @openings(if at == 0 { 0 } else { dots[at - 1].y }, dot.y - 13)
+    rows.push(row)
   }
 
   expect bands_seen == bands.size
@@ -146,12 +148,26 @@ fn Sheet.caption(self, band: Shape, edit turns: Int) -> Handling {
   Handling { is_turn, piece, side }
 }
 
+// The notes under the labels of the side spines that start between these two heights.
+fn Sheet.openings(self, top: Int, bottom: Int) -> List<Opening> {
+  var found = List<Opening>(), x: Int? = none
+  for line in @shapes.filter(shape => top < shape.y < bottom) {
+    if line.text.strip_prefix("Inside the ") is some(rest) {
+      found.push(Opening { assembly: rest.cut(',').0, note: "" })
+      x = line.x
+    } else if line.class == "remark" and line.x == x {
+      edit opening = found[found.size - 1]
+      opening.note = "{opening.note} {line.text}".trim()
+    }
+  }
+
+  found.filter(opening => not opening.note.is_empty())
+}
+
 fn Sheet.row(self, dot: Shape, bottom: Int, handling: Handling?) -> Row {
   beside = @inside(Shape { ..dot, y: dot.y - 13, end_x: @width, end_y: bottom })
-  lines = beside.filter(shape => {
-    is_on_fork = shape.text.starts_with("Inside ") or shape.text.starts_with("Lifted out ")
-    shape.class is "name" | "plain" | "detail" | "remark" and not is_on_fork
-  })
+  next_fork = beside.find_where(shape => shape.text.starts_with("Inside ")) else beside.size
+  lines = beside[..next_fork].filter(shape => shape.class is "name" | "plain" | "detail" | "remark")
 
   var instruction = Instruction { handling, number: @number_on(dot), label: lines[0].text }
   for line in lines[1..] { instruction.add_remark(line.text) }
