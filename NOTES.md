@@ -13,7 +13,7 @@
 7. Every part that I name gets exactly one stop, at a moment when I can really get at it.
 8. The order in which I name the parts changes nothing in the checklist or the chart.
 9. Every screw that I loosen is tightened exactly once on the way back.
-10. Notes without `loosens in place` give the same checklist and chart as they did before there was such a line.
+10. I see an assembly's note before I do anything inside it.
 
 ## Other rules that a user would notice
 - A part that's reached is uncovered and keeps its own screws, unless it or they have to come off for another part's sake.

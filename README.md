@@ -51,6 +51,8 @@ Each line is a keyword and a value. Indentation and case don't matter, entries c
 | `count 3` | How many screws or small parts there are. `screws` needs this line. |
 | `note TEXT` | A reminder to show at its step. |
 
+An assembly that opens in place may have no step, so its note also comes once, directly before the first step or stop inside it, as `Before opening the flash: Discharge the capacitor first.` Outer assemblies go first. The chart has the note where that side spine first starts.
+
 The step for screws that loosen in place reads `Loosen 2 × grub screws`, and `Tighten 2 × grub screws` on the way back. They take no compartment, and aren't among the summary's screws. They still come out and go to the tray if you ask to take them off, or if they cover something that the job needs.
 
 ## What's proved, checked and tested
@@ -81,7 +83,7 @@ The checks are proved to match those rules, and no plan can skip them. If one ev
 **Only tested,** mostly against a model that shares no code with the program:
 - *Reading the notes:* that good notes are accepted, that a wrong `loosens` line is refused, which spellings count as the same name, and the `side`, `count` and `note` lines. 600 random cameras of up to 60 entries are written out and read back.
 - That a job that can be done gets a plan that passes the checks, and that a refusal lists the right loop.
-- That `loosens in place` moves no step or stop. That notes without it give what they did before rests on the earlier checklists in the tests, and on examples/kestrel.svg.
+- That `loosens in place` moves no step or stop.
 - *The order of work:* the body comes first, and then the assembly that was lifted out last. Nothing is done in an assembly that opens in place once it's been lifted out. Stops that come together are in the order of the notes.
 - That an opened assembly is left in place if it can be, and that no order of the same steps and stops has fewer turns. These are compared with trying every way, for 4,000 jobs of one part and 3,000 of two to four, on cameras of up to ten entries, and the turns on 300 tangles of 15 parts too. On a very tangled job the search can't try every order, and the summary then says "another order may have fewer".
 - *The rest of the checklist:* the order of its lines, the sides and turns, the title, the summary, the warnings, the `Check first` lines, and that a part or an assembly has its line under `PUT BACK`.

@@ -1,5 +1,5 @@
 // Writes a plan as plain text.
-import ./camera { Item, Pose, Stop }
+import ./camera { Camera, Id, Item, Pose, Stop }
 import ./plan { Plan, Step }
 import ./wording
 
@@ -65,6 +65,7 @@ fn taking_apart(plan: Plan) -> Text {
     tray = if step.compartment is some(number) { " -> tray {number}" } else { "" }
     page.add_stops(plan, steps_done: at)
     page.handle(plan, plan.camera.pose_for(step.item))
+    page.open_around(plan.camera, step.item)
     spec before = page.text
     page.add("{at + 1}.", "{wording.label_apart(plan.camera, step)}{tray}")
     prove page.text == before + step_line(at + 1, item, step, "Loosen", "->")
@@ -101,11 +102,21 @@ fn putting_back(plan: Plan) -> Text {
   page.text
 }
 
-type Page { text: Text = "", pose: Pose? = none }
+type Page { text: Text = "", pose: Pose? = none, opened: Set<Id> = Set() }
 
 fn Page.handle(edit self, plan: Plan, pose: Pose) {
   if wording.handling(plan.camera, @pose, pose) is some(heading) { @text.add("{heading}.\n") }
   @pose = pose
+}
+
+// Gives the notes on the assemblies around this item that she hasn't been in yet, outermost first.
+fn Page.open_around(edit self, camera: Camera, item: Id) {
+  for id in reverse camera.items[item].within {
+    if not @opened.add(id) { continue }
+    assembly = camera.items[id]
+    remark = wording.opening_remark(assembly)
+    if not remark.is_empty() { @text.add("Before opening the {assembly.name}: {remark}\n") }
+  }
 }
 
 fn Page.add_stops(edit self, plan: Plan, steps_done: Size) {
@@ -117,6 +128,7 @@ fn Page.add_stops(edit self, plan: Plan, steps_done: Size) {
     invariant every done in stops[..at] { has_stop(@text, plan, done) }
 
     @handle(plan, plan.camera.pose_for(stop.target.item))
+    @open_around(plan.camera, stop.target.item)
     spec before = @text
     @add("*", wording.arrival(plan.camera, stop.target))
     prove @text == before + stop_line(plan.camera.items[stop.target.item], stop.target.is_taken)

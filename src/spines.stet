@@ -30,7 +30,8 @@ pub type Drawing {
   pub readonly y: Int,  // The top of the next row.
   pub readonly bands: List<Band> = [],
   pub readonly branch_ends: List<BranchEnd> = [],
-  spines: List<Spine>,  // The main spine, and then each one that's open inside it.
+  spines: List<Spine>,      // The main spine, and then each one that's open inside it.
+  opened: Set<Id> = Set(),  // The assemblies that have had a side spine.
   lines: List<Html> = [],
   marks: List<Html> = [],
 }
@@ -144,7 +145,12 @@ fn Drawing.fork(edit self, plan: Plan, assembly: Id) {
   }
 
   @marks.push("<g class='fork {ink.name}'>{label.shapes}</g>\n")
-  @y = max(label.y, tip) + row_gap
+
+  // The note is outside the group, so that it looks like the others and not like its spine.
+  var note = Column.new(to_x + 24, label.y, label_width)
+  if @opened.add(assembly) { note.add(:remark, wording.opening_remark(item)) }
+  @marks.extend(note.shapes)
+  @y = max(note.y, tip) + row_gap
 }
 
 fn Drawing.extend_spine(edit self, to: Int) {

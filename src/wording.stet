@@ -62,6 +62,12 @@ pub fn handling(camera: Camera, previous: Pose?, pose: Pose) -> Text? {
   "{verb} the {piece_name(camera, pose)} so that its {pose.side.name} faces up"
 }
 
+// The note to show before the first work inside an assembly. One that's opened on the bench has had
+// its note shown already, at the step that lifted it out.
+pub fn opening_remark(assembly: Item) -> Text {
+  if assembly.opens_in_place { assembly.remark } else { "" }
+}
+
 // Says what an item is holding, and what's to become of an assembly.
 pub fn details(plan: Plan, id: Id) -> List<Text> {
   camera = plan.camera
