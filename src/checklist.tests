@@ -24,6 +24,7 @@ test "a checklist has every step, there and back" {
           Holding: shutter.
           Brass.
     Turn the body so that its front faces up.
+          Loose, and may fall: shutter.
        2. shutter
           Lift out, to open on the bench.
     Set down the shutter so that its front faces up.
@@ -39,6 +40,7 @@ test "a checklist has every step, there and back" {
     Set down the body so that its front faces up.
        2. shutter
     Turn the body so that its back faces up.
+          Loose, and may fall: shutter.
        1. 2 × mount screws <- tray 1
           Brass.
 

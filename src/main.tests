@@ -126,6 +126,7 @@ test "parts behind one cover share a checklist, and one that's named twice count
          1. 2 × top screws -> tray 1
             Holding: top cover.
       Turn the body so that its top faces up.
+            Loose, and may fall: top cover.
          2. top cover
             Mind the flash wire.
           * Reached: rangefinder
@@ -138,6 +139,7 @@ test "parts behind one cover share a checklist, and one that's named twice count
             Check first, as this hides: rangefinder, meter.
             Mind the flash wire.
       Turn the body so that its back faces up.
+            Loose, and may fall: top cover.
          1. 2 × top screws <- tray 1
 
       """,
@@ -437,6 +439,7 @@ test "a single screw is loosened with its own side up" with scenarios {
          1. Loosen set screw
             Holding: rewind knob.
       Turn the body so that its top faces up.
+            Loose, and may fall: rewind knob.
          2. rewind knob
           * Removed: rewind knob
 
@@ -444,6 +447,7 @@ test "a single screw is loosened with its own side up" with scenarios {
       Set down the body so that its top faces up.
          2. rewind knob
       Turn the body so that its left faces up.
+            Loose, and may fall: rewind knob.
          1. Tighten set screw
 
       """,
@@ -471,6 +475,7 @@ test "loosening shared screws warns of the part that stays on" with scenarios {
             Holding: focusing ring, scale ring.
             Stays on, but will be loose: scale ring.
       Turn the body so that its front faces up.
+            Loose, and may fall: scale ring.
          2. stop washer -> tray 1
             Holding: focusing ring.
          3. focusing ring
@@ -478,9 +483,11 @@ test "loosening shared screws warns of the part that stays on" with scenarios {
 
       PUT BACK
       Set down the body so that its front faces up.
+            Loose, and may fall: scale ring.
          3. focusing ring
          2. stop washer <- tray 1
       Turn the body so that its right faces up.
+            Loose, and may fall: scale ring.
          1. Tighten 2 × clamp screws
 
       """,
@@ -647,6 +654,92 @@ test "an outer assembly's note comes first, and one that stays shut has it only 
          1. door
             Check first, as this hides: head, tube.
             Mind the foam.
+
+      """,
+  )
+}
+
+test "each turn warns of a part whose screws are out, there and back" with scenarios {
+  text = """
+    part plate; side top; covers latch
+    part prism; side top
+    screws clamp screws; count 2; holds plate, prism
+    part latch; side bottom; covers prism
+    """
+  expect_checklist(
+    text,
+    "prism --remove",
+    """
+      Removing the prism
+      4 steps, 2 screws, 2 turns (no order of these steps has fewer)
+
+      TAKE APART
+      Set down the body so that its top faces up.
+         1. 2 × clamp screws -> tray 1
+            Holding: plate, prism.
+         2. plate
+      Turn the body so that its bottom faces up.
+            Loose, and may fall: prism.
+         3. latch
+      Turn the body so that its top faces up.
+            Loose, and may fall: prism.
+         4. prism
+          * Removed: prism
+
+      PUT BACK
+      Set down the body so that its top faces up.
+         4. prism
+      Turn the body so that its bottom faces up.
+            Loose, and may fall: prism.
+         3. latch
+      Turn the body so that its top faces up.
+            Loose, and may fall: prism.
+         2. plate
+         1. 2 × clamp screws <- tray 1
+
+      """,
+  )
+}
+
+test "a loose part that has left in an assembly is on that, and not on the body" with scenarios {
+  text = """
+    part hood; side top
+    part shoe; side top
+    part meter; side top
+    screw meter screw; holds meter
+    screws top screws; count 3; holds meter, shoe, prism, hood
+    assembly finder; side top; covers gear
+    part prism; in finder; side top
+    part screen; in finder; side bottom
+    part gear; side front
+    """
+  expect_checklist(
+    text,
+    "gear screen",
+    """
+      Reaching the screen and the gear
+      2 steps, 3 screws, 1 turn (no order of these steps has fewer)
+
+      TAKE APART
+      Set down the body so that its top faces up.
+         1. 3 × top screws -> tray 1
+            Holding: meter, shoe, prism, hood.
+            Stays on, but will be loose: shoe, prism, hood.
+         2. finder
+            Lift out, to open on the bench.
+      Turn the body so that its front faces up.
+            Loose, and may fall: hood, shoe.
+          * Reached: gear
+      Set down the finder so that its bottom faces up.
+            Loose, and may fall: prism.
+          * Reached: screen
+
+      PUT BACK
+      Set down the body so that its top faces up.
+            Loose, and may fall: hood, shoe.
+         2. finder
+            Check first, as this hides: screen, gear.
+         1. 3 × top screws <- tray 1
 
       """,
   )
