@@ -157,7 +157,11 @@ fn read_half(text: Str, arrow: Str) -> List<Instruction> {
       handling = Handling.read(line.trim_suffix("."))
     } else if line[..6].is_blank() {
       expect openings.is_empty()
-      found[found.size - 1].add_remark(line[6..])
+      if edit handling is some(above) {
+        above.add_warning(line[6..])
+      } else {
+        found[found.size - 1].add_remark(line[6..])
+      }
     } else {
       (label, tray) = line[6..].cut_text(" {arrow} tray ")
       found.push(Instruction {
@@ -182,6 +186,7 @@ test "a repairer can follow the checklist for a random camera, there and back" {
     instructions.random_jobs()
   }
 
+  var warnings = Map<(Bool, Bool), Int>()
   for (rig, plan) in jobs {
     (top, some(steps)) = write(plan).cut_text("\n\nTAKE APART\n") else panic("no steps")
     (first_half, second_half) = steps.cut_text("\nPUT BACK\n")
@@ -193,5 +198,14 @@ test "a repairer can follow the checklist for a random camera, there and back" {
     expect apart == instructions.taking_apart(rig, moves)
     expect read_half(second_half else "", "<-")
       == instructions.putting_back(rig, moves, has_notes: true)
+
+    for handling in apart.filter_map(step => step.handling) {
+      if not handling.warning.is_empty() {
+        warnings.increment((handling.is_turn, handling.piece == "body"))
+      }
+    }
   }
+
+  // Each kind of handling had warnings, apart from setting down the whole camera.
+  expect warnings.size == 3 and warnings.all((_, count) => count >= 50)
 }

@@ -5,8 +5,8 @@ import ./model { Move, Rig, name_of, removed_in }
 import ./plan { Plan }
 import ./rigs
 
-// What to do with the work before a step.
-pub data Handling { is_turn: Bool, piece: Text, side: Text }
+// What to do with the work before a step, and what she's warned of as she does it.
+pub data Handling { is_turn: Bool, piece: Text, side: Text, warning: Text = "" }
 
 // The note on an assembly that she's about to go into.
 pub data Opening { assembly: Text, note: Text }
@@ -56,6 +56,8 @@ pub fn Handling.read(sentence: Str) -> Handling {
   Handling { is_turn: action == "Turn", piece, side: side.trim_suffix(" faces up") }
 }
 
+pub fn Handling.add_warning(edit self, line: Str) { @warning = "{@warning} {line}".trim() }
+
 pub fn Instruction.add_remark(edit self, remark: Str) { @remarks = "{@remarks} {remark}".trim() }
 
 pub fn moves_in(steps: [Instruction]) -> List<Move> {
@@ -84,11 +86,14 @@ pub fn taking_apart(rig: Rig, moves: [Move]) -> List<Instruction> {
   var steps = List<Instruction>(), lying: Handling? = none, done = 0
   for move in moves {
     if move.is_stop {
-      steps.push(stop_at(rig, order[..done], move.thing, edit lying))
+      var stop = stop_at(rig, order[..done], move.thing, edit lying)
+      stop.warn_of_loose(rig, order[..done], loosened)
+      steps.push(stop)
       continue
     }
 
     var step = step_at(rig, order, done, loosened, "Loosen", edit lying)
+    step.warn_of_loose(rig, order[..done], loosened)
     step.remarks =
       (warnings(rig, order, move.thing) + [rig.things[move.thing].note]).join(" ").trim()
     steps.push(step)
@@ -97,6 +102,12 @@ pub fn taking_apart(rig: Rig, moves: [Move]) -> List<Instruction> {
 
   for at, edit step in steps { step.openings = openings_for(rig, moves[..at], moves[at]) }
   steps
+}
+
+fn Instruction.warn_of_loose(edit self, rig: Rig, done: [Int], loosened: [Int]) {
+  edit handling = @handling else return
+  loose = rig.loose_on(handling.piece.trim_prefix("t").to_int(), done, loosened)
+  if not loose.is_empty() { handling.add_warning("Loose, and may fall: {names(loose)}.") }
 }
 
 fn openings_for(rig: Rig, earlier: [Move], move: Move) -> List<Opening> {
@@ -140,6 +151,7 @@ pub fn putting_back(rig: Rig, moves: [Move], has_notes: Bool) -> List<Instructio
   var steps = List<Instruction>(), lying: Handling? = none, in_reach = rig.named.sorted()
   for at in reverse 0..order.size {
     var step = step_at(rig, order, at, loosened, "Tighten", edit lying)
+    step.warn_of_loose(rig, order[..at + 1], loosened)
     hidden = in_reach.filter(thing => not rig.can_see(without(order[..at], loosened), thing))
     in_reach.retain(thing => not hidden.has(thing))
     if rig.named.size >= 2 and not hidden.is_empty() {

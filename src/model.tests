@@ -98,6 +98,19 @@ pub fn Rig.can_take(self, off: [Int], thing: Int) -> Bool {
   })
 }
 
+// What could fall off this piece: all that's on it, and was held but no longer is. Of the steps
+// that are done, those in `loosened` left their screws on.
+pub fn Rig.loose_on(self, piece: Int?, done: [Int], loosened: [Int]) -> List<Int> {
+  off = done.filter(thing => not loosened.has(thing))
+  holding = @live_ties(off).filter(tie => tie.verb == "holds" and not done.has(tie.from))
+  List.filled_by(@things.size, id => Int(id)).filter(thing => {
+    @piece(off, thing) == piece
+      and thing != piece
+      and @ties.any(tie => tie.verb == "holds" and tie.to == thing)
+      and not holding.any(tie => tie.to == thing)
+  })
+}
+
 // Whether she could still make the other moves if these screws stayed on, but held nothing.
 fn Rig.can_leave_in(self, moves: [Move], screws: Int) -> Bool {
   slack = Rig { ..self, ties: @ties.filter(tie => tie.from != screws or tie.verb != "holds") }

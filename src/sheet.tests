@@ -135,8 +135,10 @@ fn Sheet.number_on(self, dot: Shape) -> Int? {
 }
 
 fn Sheet.caption(self, band: Shape, edit turns: Int) -> Handling {
-  lines = @inside(Shape { ..band, end_x: 100 }).filter(shape => shape.class is "name" | "detail")
-  text = lines.map(line => line.text).join(" ")
+  margin = @inside(Shape { ..band, end_x: 100 })
+  lines = margin.filter(shape => shape.class is "name" | "detail" | "remark")
+  caption_size = lines.find_where(line => line.class == "remark") else lines.size
+  text = lines[..caption_size].map(line => line.text).join(" ")
   (side, some(rest)) = text.cut_text(" faces up ") else panic("no side in {text}")
   (action, some(piece)) = rest.cut_text(" the ") else panic("no piece in {text}")
   is_turn = action != "Set down"
@@ -145,7 +147,7 @@ fn Sheet.caption(self, band: Shape, edit turns: Int) -> Handling {
     expect action == "Turn {turns}:"
   }
 
-  Handling { is_turn, piece, side }
+  Handling { is_turn, piece, side, warning: lines[caption_size..].map(line => line.text).join(" ") }
 }
 
 // The notes under the labels of the side spines that start between these two heights.
@@ -227,7 +229,12 @@ pub fn Sheet.reassembly(self) -> List<Instruction> {
     }
 
     if line.class == "remark" {
-      steps[steps.size - 1].add_remark(line.text)
+      if edit handling is some(above) {
+        above.add_warning(line.text)
+      } else {
+        steps[steps.size - 1].add_remark(line.text)
+      }
+
       continue
     }
 
