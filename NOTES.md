@@ -14,6 +14,7 @@
 8. The order in which I name the parts changes nothing in the checklist or the chart.
 9. Every screw that I loosen is tightened exactly once on the way back.
 10. I see an assembly's note before I do anything inside it.
+11. Whenever I turn or set down a piece, I'm told just what's loose on it.
 
 ## Other rules that a user would notice
 - A part that's reached is uncovered and keeps its own screws, unless it or they have to come off for another part's sake.
@@ -37,6 +38,7 @@
 - Turning an assembly on the bench counts as a turn, and so does a turn to face a stop. First setting down the body or an assembly doesn't.
 - A screw stays in through a turn if it can wait until its side comes up again.
 - A part that stays on but loses all of its fasteners gets a warning.
+- `Loose, and may fall` never lists the piece that's being handled. Loosened screws are still on their piece, so it lists them if a clip that held them is off.
 - Parts that are in each other's way only stop the jobs that need one of them off, and the message lists the loop.
 - An assembly and something inside it can't cover or hold each other, a fastener inside an assembly can't hold anything outside it, and screws can't hold screws. Such notes are refused.
 - A name can't have a comma, and no two entries may share one.

@@ -10,6 +10,8 @@
 
 `--remove` takes off all the parts that are named, and `--take PART`, which may be repeated, takes off one. Each named part gets one *stop*, which is a `Reached` or `Removed` line. The body is finished first, and then each assembly on the bench. With two or more parts, the reassembly list says `Check first` under the step that hides any of them again.
 
+Under each `Turn` or `Set down` line, there and back, `Loose, and may fall: prism.` lists whatever is then on that piece with all of its fasteners off or loosened, even if it's covered. What has left in an assembly is on that assembly. The chart has the same words in its left margin and its reassembly list.
+
 `--chart -` prints the SVG in place of the checklist. The exit code is 1 for a mistake in the notes or a job that can't be done, 2 for a wrong command line or unreadable notes, and 3 if the output couldn't be written.
 
 In the chart, the black spine is the body, and each opened assembly has a colored side spine. Screws and small parts branch off to numbered tray compartments, and assemblies that stay whole branch off as green cards. Screws that are only loosened are a hollow diamond on the spine. Each stop is a red mark. The left margin shows which way up the work lies, and the reassembly list is at the bottom.

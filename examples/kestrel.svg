@@ -1,4 +1,4 @@
-<svg xmlns='http://www.w3.org/2000/svg' width='948' height='2470' viewBox='0 0 948 2470'>
+<svg xmlns='http://www.w3.org/2000/svg' width='948' height='2518' viewBox='0 0 948 2518'>
 <title>Reaching the shutter blades</title>
 <style>
 text { font-family: Helvetica, Arial, "Liberation Sans", sans-serif; fill: #23272e }
@@ -36,7 +36,7 @@ text { font-family: Helvetica, Arial, "Liberation Sans", sans-serif; fill: #2327
 .green { color: #1f7a68 }
 .red { color: #c8321e }
 </style>
-<rect class='paper' width='948' height='2470'/>
+<rect class='paper' width='948' height='2518'/>
 <text class='plain' x='28' y='41'>Kestrel 35 rangefinder</text>
 <text class='title' x='28' y='73'>Reaching the shutter blades</text>
 <text class='plain' x='28' y='92'>25 steps, 18 screws, 4 turns (no order of these steps has fewer)</text>
@@ -48,6 +48,8 @@ text { font-family: Helvetica, Arial, "Liberation Sans", sans-serif; fill: #2327
 <g class='picture' transform='translate(28 423)'><path d='M23 22v19h24V22M23 34h24'/><rect x='1' y='2' width='68' height='22' rx='8'/><circle cx='13' cy='13' r='6'/><circle cx='57' cy='13' r='6'/><rect x='29' y='8' width='12' height='10'/></g>
 <text class='name' x='28' y='488'>top faces up</text>
 <text class='detail' x='28' y='504'>Turn 1: the body</text>
+<text class='remark' x='28' y='520'>Loose, and may fall:</text>
+<text class='remark' x='28' y='536'>top cover.</text>
 <rect class='shaded' y='928' width='948' height='250'/>
 <g class='picture' transform='translate(28 940)'><path d='M23 22V3h24v19M23 10h24'/><rect x='1' y='20' width='68' height='22' rx='8'/><circle class='glass' cx='35' cy='31' r='3'/><circle cx='13' cy='31' r='5'/></g>
 <text class='name' x='28' y='1005'>bottom faces up</text>
@@ -61,14 +63,16 @@ text { font-family: Helvetica, Arial, "Liberation Sans", sans-serif; fill: #2327
 <text class='name' x='28' y='1456'>back faces up</text>
 <text class='detail' x='28' y='1472'>Set down the lens</text>
 <text class='detail' x='28' y='1488'>board</text>
-<rect class='paper' y='1508' width='948' height='107'/>
+<rect class='paper' y='1508' width='948' height='139'/>
 <g class='picture' transform='translate(28 1520)'><rect x='6' y='6' width='44' height='36' rx='5'/><rect x='1' y='1' width='44' height='36' rx='5'/><circle cx='23' cy='19' r='9' stroke-width='5' stroke-dasharray='3.5 3.57'/><circle cx='23' cy='19' r='7'/><circle cx='23' cy='19' r='2'/></g>
 <text class='name' x='28' y='1585'>front faces up</text>
 <text class='detail' x='28' y='1601'>Turn 4: the lens board</text>
-<rect class='shaded' y='1615' width='948' height='388'/>
-<g class='picture' transform='translate(28 1627)'><rect x='6' y='6' width='44' height='36' rx='5'/><rect x='1' y='1' width='44' height='36' rx='5'/><circle cx='23' cy='19' r='9' stroke-width='5' stroke-dasharray='3.5 3.57'/><circle cx='23' cy='19' r='7'/><circle cx='23' cy='19' r='2'/></g>
-<text class='name' x='28' y='1692'>front faces up</text>
-<text class='detail' x='28' y='1708'>Set down the shutter</text>
+<text class='remark' x='28' y='1617'>Loose, and may fall:</text>
+<text class='remark' x='28' y='1633'>shutter.</text>
+<rect class='shaded' y='1647' width='948' height='388'/>
+<g class='picture' transform='translate(28 1659)'><rect x='6' y='6' width='44' height='36' rx='5'/><rect x='1' y='1' width='44' height='36' rx='5'/><circle cx='23' cy='19' r='9' stroke-width='5' stroke-dasharray='3.5 3.57'/><circle cx='23' cy='19' r='7'/><circle cx='23' cy='19' r='2'/></g>
+<text class='name' x='28' y='1724'>front faces up</text>
+<text class='detail' x='28' y='1740'>Set down the shutter</text>
 
 <path class='spine black' d='M200 132V157'/>
 <path class='spine black' d='M200 157V232'/>
@@ -93,13 +97,13 @@ text { font-family: Helvetica, Arial, "Liberation Sans", sans-serif; fill: #2327
 <path class='spine blue' d='M200 1391c0 30 48 14 48 44'/>
 <path class='spine blue' d='M248 1435V1460'/>
 <path class='spine blue' d='M248 1460V1545'/>
-<path class='spine blue' d='M248 1545V1627'/>
-<path class='spine purple' d='M248 1627c0 30 48 14 48 44'/>
-<path class='spine purple' d='M296 1671V1696'/>
-<path class='spine purple' d='M296 1696V1771'/>
-<path class='spine purple' d='M296 1771V1848'/>
-<path class='spine purple' d='M296 1848V1886'/>
-<path class='spine purple' d='M296 1886V1954'/>
+<path class='spine blue' d='M248 1545V1659'/>
+<path class='spine purple' d='M248 1659c0 30 48 14 48 44'/>
+<path class='spine purple' d='M296 1703V1728'/>
+<path class='spine purple' d='M296 1728V1803'/>
+<path class='spine purple' d='M296 1803V1880'/>
+<path class='spine purple' d='M296 1880V1918'/>
+<path class='spine purple' d='M296 1918V1986'/>
 <path class='branch green' d='M200 157c28 0 24 13 44 13H264'/>
 <circle class='ring green' cx='200' cy='157' r='12'/>
 <text class='number' x='200' y='161'>1</text>
@@ -215,36 +219,36 @@ text { font-family: Helvetica, Arial, "Liberation Sans", sans-serif; fill: #2327
 <text class='number reversed' x='248' y='1549'>21</text>
 <text class='name' x='272' y='1550'>shutter</text>
 <text class='detail' x='272' y='1566'>Lift out, to open on the bench.</text>
-<g class='fork purple'><text class='plain' x='320' y='1658'>Inside the shutter, opened on the bench</text>
+<g class='fork purple'><text class='plain' x='320' y='1690'>Inside the shutter, opened on the bench</text>
 </g>
-<path class='branch green' d='M296 1696c28 0 24 13 44 13H360'/>
-<circle class='ring green' cx='296' cy='1696' r='12'/>
-<text class='number' x='296' y='1700'>22</text>
-<rect class='card' x='364' y='1695' width='377' height='49' rx='7'/>
-<rect class='card' x='360' y='1691' width='377' height='49' rx='7'/>
-<text class='name' x='372' y='1714'>front lens group</text>
-<text class='detail' x='372' y='1730'>Lift out whole: name ring, front element, second element.</text>
-<path class='branch brass' d='M296 1771c28 0 24 13 44 13H360'/>
-<circle class='ring brass' cx='296' cy='1771' r='12'/>
-<text class='number' x='296' y='1775'>23</text>
-<circle class='solid brass' cx='360' cy='1784' r='4'/>
-<text class='plain' x='372' y='1787'>3 × speed ring screws</text>
-<text class='detail' x='372' y='1803'>Holding: speed ring.</text>
-<text class='remark' x='372' y='1819'>M1.2 × 2.</text>
-<circle class='solid purple' cx='296' cy='1848' r='13'/>
-<text class='number reversed' x='296' y='1852'>24</text>
-<text class='name' x='320' y='1853'>speed ring</text>
-<path class='branch brass' d='M296 1886c28 0 24 13 44 13H360'/>
-<circle class='ring brass' cx='296' cy='1886' r='12'/>
-<text class='number' x='296' y='1890'>25</text>
-<circle class='solid brass' cx='360' cy='1899' r='4'/>
-<text class='plain' x='372' y='1902'>detent ball</text>
-<text class='remark' x='372' y='1918'>It rolls away.</text>
-<circle class='ring red' cx='296' cy='1954' r='16'/>
-<circle class='solid red' cx='296' cy='1954' r='9'/>
-<text class='name' x='324' y='1959'>Reached: shutter blades</text>
-<text class='remark' x='324' y='1975'>Clean with naphtha, and never oil.</text>
-<rect class='tray' x='780' y='203' width='140' height='1720' rx='12'/>
+<path class='branch green' d='M296 1728c28 0 24 13 44 13H360'/>
+<circle class='ring green' cx='296' cy='1728' r='12'/>
+<text class='number' x='296' y='1732'>22</text>
+<rect class='card' x='364' y='1727' width='377' height='49' rx='7'/>
+<rect class='card' x='360' y='1723' width='377' height='49' rx='7'/>
+<text class='name' x='372' y='1746'>front lens group</text>
+<text class='detail' x='372' y='1762'>Lift out whole: name ring, front element, second element.</text>
+<path class='branch brass' d='M296 1803c28 0 24 13 44 13H360'/>
+<circle class='ring brass' cx='296' cy='1803' r='12'/>
+<text class='number' x='296' y='1807'>23</text>
+<circle class='solid brass' cx='360' cy='1816' r='4'/>
+<text class='plain' x='372' y='1819'>3 × speed ring screws</text>
+<text class='detail' x='372' y='1835'>Holding: speed ring.</text>
+<text class='remark' x='372' y='1851'>M1.2 × 2.</text>
+<circle class='solid purple' cx='296' cy='1880' r='13'/>
+<text class='number reversed' x='296' y='1884'>24</text>
+<text class='name' x='320' y='1885'>speed ring</text>
+<path class='branch brass' d='M296 1918c28 0 24 13 44 13H360'/>
+<circle class='ring brass' cx='296' cy='1918' r='12'/>
+<text class='number' x='296' y='1922'>25</text>
+<circle class='solid brass' cx='360' cy='1931' r='4'/>
+<text class='plain' x='372' y='1934'>detent ball</text>
+<text class='remark' x='372' y='1950'>It rolls away.</text>
+<circle class='ring red' cx='296' cy='1986' r='16'/>
+<circle class='solid red' cx='296' cy='1986' r='9'/>
+<text class='name' x='324' y='1991'>Reached: shutter blades</text>
+<text class='remark' x='324' y='2007'>Clean with naphtha, and never oil.</text>
+<rect class='tray' x='780' y='203' width='140' height='1752' rx='12'/>
 <text class='number' x='850' y='220'>TRAY</text>
 <path class='leader' d='M408 245H786'/>
 <rect class='compartment' x='786' y='227' width='128' height='36' rx='8'/>
@@ -286,70 +290,72 @@ text { font-family: Helvetica, Arial, "Liberation Sans", sans-serif; fill: #2327
 <rect class='compartment' x='786' y='1455' width='128' height='36' rx='8'/>
 <text class='name middle' x='805' y='1478'>10</text>
 <g transform='translate(830 1473)'><circle class='metal' r='6'/><circle class='hole' r='2.5'/></g>
-<path class='leader' d='M527 1784H786'/>
-<rect class='compartment' x='786' y='1766' width='128' height='36' rx='8'/>
-<text class='name middle' x='805' y='1789'>11</text>
-<g transform='translate(830 1784)'><path class='metal' d='M-2.5 -6V8L0 11L2.5 8V-6M-5.5 -6V-8Q0 -14 5.5 -8V-6Z'/><path class='thread' d='M-3.5 -1l7 -2M-3.5 3l7 -2M-3.5 7l7 -2'/></g><g transform='translate(844 1784)'><path class='metal' d='M-2.5 -6V8L0 11L2.5 8V-6M-5.5 -6V-8Q0 -14 5.5 -8V-6Z'/><path class='thread' d='M-3.5 -1l7 -2M-3.5 3l7 -2M-3.5 7l7 -2'/></g><g transform='translate(858 1784)'><path class='metal' d='M-2.5 -6V8L0 11L2.5 8V-6M-5.5 -6V-8Q0 -14 5.5 -8V-6Z'/><path class='thread' d='M-3.5 -1l7 -2M-3.5 3l7 -2M-3.5 7l7 -2'/></g>
-<path class='leader' d='M460 1899H786'/>
-<rect class='compartment' x='786' y='1881' width='128' height='36' rx='8'/>
-<text class='name middle' x='805' y='1904'>12</text>
-<g transform='translate(830 1899)'><circle class='metal' r='6'/><circle class='hole' r='2.5'/></g>
-<text class='heading' x='28' y='2043'>Putting it back</text>
-<text class='detail' x='28' y='2069'>Set down the shutter so that its front faces up</text>
-<rect class='tick' x='29' y='2079' width='12' height='12' rx='2'/>
-<text class='plain' x='50' y='2090'>Step 25: detent ball, from tray 12</text>
-<rect class='tick' x='29' y='2100' width='12' height='12' rx='2'/>
-<text class='plain' x='50' y='2111'>Step 24: speed ring</text>
-<rect class='tick' x='29' y='2121' width='12' height='12' rx='2'/>
-<text class='plain' x='50' y='2132'>Step 23: 3 × speed ring screws, from tray 11</text>
-<rect class='tick' x='29' y='2142' width='12' height='12' rx='2'/>
-<text class='plain' x='50' y='2153'>Step 22: front lens group</text>
-<text class='detail' x='28' y='2177'>Set down the lens board so that its front faces up</text>
-<rect class='tick' x='29' y='2187' width='12' height='12' rx='2'/>
-<text class='plain' x='50' y='2198'>Step 21: shutter</text>
-<text class='detail' x='28' y='2222'>Turn the lens board so that its back faces up</text>
-<rect class='tick' x='29' y='2232' width='12' height='12' rx='2'/>
-<text class='plain' x='50' y='2243'>Step 20: shutter retaining ring, from tray 10</text>
-<text class='detail' x='28' y='2267'>Set down the body so that its front faces up</text>
-<rect class='tick' x='29' y='2277' width='12' height='12' rx='2'/>
-<text class='plain' x='50' y='2288'>Step 19: lens board</text>
-<rect class='tick' x='29' y='2298' width='12' height='12' rx='2'/>
-<text class='plain' x='50' y='2309'>Step 18: 4 × board screws, from tray 9</text>
-<rect class='tick' x='29' y='2319' width='12' height='12' rx='2'/>
-<text class='plain' x='50' y='2330'>Step 17: leatherette</text>
-<text class='detail' x='28' y='2354'>Turn the body so that its bottom faces up</text>
-<rect class='tick' x='29' y='2364' width='12' height='12' rx='2'/>
-<text class='plain' x='50' y='2375'>Step 16: cocking rack</text>
-<rect class='tick' x='29' y='2385' width='12' height='12' rx='2'/>
-<text class='plain' x='50' y='2396'>Step 15: cocking rack clip, from tray 8</text>
-<rect class='tick' x='29' y='2406' width='12' height='12' rx='2'/>
-<text class='plain' x='50' y='2417'>Step 14: base plate</text>
-<rect class='tick' x='29' y='2427' width='12' height='12' rx='2'/>
-<text class='plain' x='50' y='2438'>Step 13: 2 × base screws, from tray 7</text>
-<text class='detail' x='488' y='2069'>Turn the body so that its top faces up</text>
-<rect class='tick' x='489' y='2079' width='12' height='12' rx='2'/>
-<text class='plain' x='510' y='2090'>Step 12: coupling arm screw, from tray 6</text>
-<rect class='tick' x='489' y='2100' width='12' height='12' rx='2'/>
-<text class='plain' x='510' y='2111'>Step 11: rangefinder</text>
-<rect class='tick' x='489' y='2121' width='12' height='12' rx='2'/>
-<text class='plain' x='510' y='2132'>Step 10: 3 × rangefinder screws, from tray 5</text>
-<rect class='tick' x='489' y='2142' width='12' height='12' rx='2'/>
-<text class='plain' x='510' y='2153'>Step 9: top cover</text>
-<rect class='tick' x='489' y='2163' width='12' height='12' rx='2'/>
-<text class='plain' x='510' y='2174'>Step 8: rewind knob</text>
-<rect class='tick' x='489' y='2184' width='12' height='12' rx='2'/>
-<text class='plain' x='510' y='2195'>Step 7: wave washer, from tray 4</text>
-<rect class='tick' x='489' y='2205' width='12' height='12' rx='2'/>
-<text class='plain' x='510' y='2216'>Step 6: wind lever</text>
-<rect class='tick' x='489' y='2226' width='12' height='12' rx='2'/>
-<text class='plain' x='510' y='2237'>Step 5: wind lever screw, from tray 3</text>
-<text class='detail' x='488' y='2261'>Turn the body so that its back faces up</text>
-<rect class='tick' x='489' y='2271' width='12' height='12' rx='2'/>
-<text class='plain' x='510' y='2282'>Step 4: 2 × eyepiece screws, from tray 2</text>
-<rect class='tick' x='489' y='2292' width='12' height='12' rx='2'/>
-<text class='plain' x='510' y='2303'>Step 3: light baffle</text>
-<rect class='tick' x='489' y='2313' width='12' height='12' rx='2'/>
-<text class='plain' x='510' y='2324'>Step 2: 2 × baffle screws, from tray 1</text>
-<rect class='tick' x='489' y='2334' width='12' height='12' rx='2'/>
-<text class='plain' x='510' y='2345'>Step 1: film door</text>
+<path class='leader' d='M527 1816H786'/>
+<rect class='compartment' x='786' y='1798' width='128' height='36' rx='8'/>
+<text class='name middle' x='805' y='1821'>11</text>
+<g transform='translate(830 1816)'><path class='metal' d='M-2.5 -6V8L0 11L2.5 8V-6M-5.5 -6V-8Q0 -14 5.5 -8V-6Z'/><path class='thread' d='M-3.5 -1l7 -2M-3.5 3l7 -2M-3.5 7l7 -2'/></g><g transform='translate(844 1816)'><path class='metal' d='M-2.5 -6V8L0 11L2.5 8V-6M-5.5 -6V-8Q0 -14 5.5 -8V-6Z'/><path class='thread' d='M-3.5 -1l7 -2M-3.5 3l7 -2M-3.5 7l7 -2'/></g><g transform='translate(858 1816)'><path class='metal' d='M-2.5 -6V8L0 11L2.5 8V-6M-5.5 -6V-8Q0 -14 5.5 -8V-6Z'/><path class='thread' d='M-3.5 -1l7 -2M-3.5 3l7 -2M-3.5 7l7 -2'/></g>
+<path class='leader' d='M460 1931H786'/>
+<rect class='compartment' x='786' y='1913' width='128' height='36' rx='8'/>
+<text class='name middle' x='805' y='1936'>12</text>
+<g transform='translate(830 1931)'><circle class='metal' r='6'/><circle class='hole' r='2.5'/></g>
+<text class='heading' x='28' y='2075'>Putting it back</text>
+<text class='detail' x='28' y='2101'>Set down the shutter so that its front faces up</text>
+<rect class='tick' x='29' y='2111' width='12' height='12' rx='2'/>
+<text class='plain' x='50' y='2122'>Step 25: detent ball, from tray 12</text>
+<rect class='tick' x='29' y='2132' width='12' height='12' rx='2'/>
+<text class='plain' x='50' y='2143'>Step 24: speed ring</text>
+<rect class='tick' x='29' y='2153' width='12' height='12' rx='2'/>
+<text class='plain' x='50' y='2164'>Step 23: 3 × speed ring screws, from tray 11</text>
+<rect class='tick' x='29' y='2174' width='12' height='12' rx='2'/>
+<text class='plain' x='50' y='2185'>Step 22: front lens group</text>
+<text class='detail' x='28' y='2209'>Set down the lens board so that its front faces up</text>
+<rect class='tick' x='29' y='2219' width='12' height='12' rx='2'/>
+<text class='plain' x='50' y='2230'>Step 21: shutter</text>
+<text class='detail' x='28' y='2254'>Turn the lens board so that its back faces up</text>
+<text class='remark' x='28' y='2270'>Loose, and may fall: shutter.</text>
+<rect class='tick' x='29' y='2280' width='12' height='12' rx='2'/>
+<text class='plain' x='50' y='2291'>Step 20: shutter retaining ring, from tray 10</text>
+<text class='detail' x='28' y='2315'>Set down the body so that its front faces up</text>
+<rect class='tick' x='29' y='2325' width='12' height='12' rx='2'/>
+<text class='plain' x='50' y='2336'>Step 19: lens board</text>
+<rect class='tick' x='29' y='2346' width='12' height='12' rx='2'/>
+<text class='plain' x='50' y='2357'>Step 18: 4 × board screws, from tray 9</text>
+<rect class='tick' x='29' y='2367' width='12' height='12' rx='2'/>
+<text class='plain' x='50' y='2378'>Step 17: leatherette</text>
+<text class='detail' x='28' y='2402'>Turn the body so that its bottom faces up</text>
+<rect class='tick' x='29' y='2412' width='12' height='12' rx='2'/>
+<text class='plain' x='50' y='2423'>Step 16: cocking rack</text>
+<rect class='tick' x='29' y='2433' width='12' height='12' rx='2'/>
+<text class='plain' x='50' y='2444'>Step 15: cocking rack clip, from tray 8</text>
+<rect class='tick' x='29' y='2454' width='12' height='12' rx='2'/>
+<text class='plain' x='50' y='2465'>Step 14: base plate</text>
+<rect class='tick' x='29' y='2475' width='12' height='12' rx='2'/>
+<text class='plain' x='50' y='2486'>Step 13: 2 × base screws, from tray 7</text>
+<text class='detail' x='488' y='2101'>Turn the body so that its top faces up</text>
+<rect class='tick' x='489' y='2111' width='12' height='12' rx='2'/>
+<text class='plain' x='510' y='2122'>Step 12: coupling arm screw, from tray 6</text>
+<rect class='tick' x='489' y='2132' width='12' height='12' rx='2'/>
+<text class='plain' x='510' y='2143'>Step 11: rangefinder</text>
+<rect class='tick' x='489' y='2153' width='12' height='12' rx='2'/>
+<text class='plain' x='510' y='2164'>Step 10: 3 × rangefinder screws, from tray 5</text>
+<rect class='tick' x='489' y='2174' width='12' height='12' rx='2'/>
+<text class='plain' x='510' y='2185'>Step 9: top cover</text>
+<rect class='tick' x='489' y='2195' width='12' height='12' rx='2'/>
+<text class='plain' x='510' y='2206'>Step 8: rewind knob</text>
+<rect class='tick' x='489' y='2216' width='12' height='12' rx='2'/>
+<text class='plain' x='510' y='2227'>Step 7: wave washer, from tray 4</text>
+<rect class='tick' x='489' y='2237' width='12' height='12' rx='2'/>
+<text class='plain' x='510' y='2248'>Step 6: wind lever</text>
+<rect class='tick' x='489' y='2258' width='12' height='12' rx='2'/>
+<text class='plain' x='510' y='2269'>Step 5: wind lever screw, from tray 3</text>
+<text class='detail' x='488' y='2293'>Turn the body so that its back faces up</text>
+<text class='remark' x='488' y='2309'>Loose, and may fall: top cover.</text>
+<rect class='tick' x='489' y='2319' width='12' height='12' rx='2'/>
+<text class='plain' x='510' y='2330'>Step 4: 2 × eyepiece screws, from tray 2</text>
+<rect class='tick' x='489' y='2340' width='12' height='12' rx='2'/>
+<text class='plain' x='510' y='2351'>Step 3: light baffle</text>
+<rect class='tick' x='489' y='2361' width='12' height='12' rx='2'/>
+<text class='plain' x='510' y='2372'>Step 2: 2 × baffle screws, from tray 1</text>
+<rect class='tick' x='489' y='2382' width='12' height='12' rx='2'/>
+<text class='plain' x='510' y='2393'>Step 1: film door</text>
 </svg>

@@ -64,7 +64,7 @@ fn taking_apart(plan: Plan) -> Text {
     item = plan.camera.items[step.item]
     tray = if step.compartment is some(number) { " -> tray {number}" } else { "" }
     page.add_stops(plan, steps_done: at)
-    page.handle(plan, plan.camera.pose_for(step.item))
+    page.handle(plan, plan.camera.pose_for(step.item), steps_done: at)
     page.open_around(plan.camera, step.item)
     spec before = page.text
     page.add("{at + 1}.", "{wording.label_apart(plan.camera, step)}{tray}")
@@ -89,7 +89,7 @@ fn putting_back(plan: Plan) -> Text {
 
     item = plan.camera.items[step.item]
     tray = if step.compartment is some(number) { " <- tray {number}" } else { "" }
-    page.handle(plan, plan.camera.pose_for(step.item))
+    page.handle(plan, plan.camera.pose_for(step.item), steps_done: plan.steps.size - at)
     spec before = page.text
     page.add("{plan.steps.size - at}.", "{wording.label_back(plan.camera, step)}{tray}")
     prove page.text == before + step_line(plan.steps.size - at, item, step, "Tighten", "<-")
@@ -104,8 +104,10 @@ fn putting_back(plan: Plan) -> Text {
 
 type Page { text: Text = "", pose: Pose? = none, opened: Set<Id> = Set() }
 
-fn Page.handle(edit self, plan: Plan, pose: Pose) {
-  if wording.handling(plan.camera, @pose, pose) is some(heading) { @text.add("{heading}.\n") }
+fn Page.handle(edit self, plan: Plan, pose: Pose, steps_done: Size) {
+  heading = wording.handling(plan.camera, @pose, pose) else return
+  @text.add("{heading}.\n")
+  @add_remark(wording.may_fall(plan, pose, steps_done))
   @pose = pose
 }
 
@@ -127,7 +129,7 @@ fn Page.add_stops(edit self, plan: Plan, steps_done: Size) {
   for at, stop in stops {
     invariant every done in stops[..at] { has_stop(@text, plan, done) }
 
-    @handle(plan, plan.camera.pose_for(stop.target.item))
+    @handle(plan, plan.camera.pose_for(stop.target.item), steps_done)
     @open_around(plan.camera, stop.target.item)
     spec before = @text
     @add("*", wording.arrival(plan.camera, stop.target))

@@ -246,4 +246,30 @@ pub fn Plan.leaves_loose(self, id: Id) -> Bool {
   not fasteners.is_empty() and not @removes(id) and fasteners.all(link => @removes(link.blocker))
 }
 
+// What's on the piece with none of its fasteners holding, once this many steps are done. It's in
+// the order of the notes. The piece is an assembly that's been lifted out, or none for the body.
+pub fn Plan.loose_on(self, piece: Id?, steps_done: Size) -> List<Id> {
+  items = @camera.items
+  var is_done = List.filled(items.size, false), is_off = List.filled(items.size, false)
+  for step in @steps[..steps_done] {
+    is_done[step.item] = true
+    if not step.is_loosened { is_off[step.item] = true }
+  }
+
+  var has_fasteners = List.filled(items.size, false), is_held = List.filled(items.size, false)
+  for link in @camera.links {
+    if link.relation is not :holds { continue }
+    has_fasteners[link.blocked] = true
+    if not is_done[link.blocker] { is_held[link.blocked] = true }
+  }
+
+  var loose = List<Id>()
+  for id, item in items {
+    if not has_fasteners[id] or is_held[id] or is_off[id] { continue }
+    if item.within.first_where(assembly => is_off[assembly]) == piece { loose.push(id) }
+  }
+
+  loose
+}
+
 fn Plan.removes(self, id: Id) -> Bool { @steps.any(step => step.item == id) }

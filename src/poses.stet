@@ -1,6 +1,7 @@
 // Draws a band behind each run of steps, with a picture at its left of which way up the work lies.
 import markup
-import ./camera { Camera, Pose, Side, is_turn }
+import ./camera { Pose, Side, is_turn }
+import ./plan { Plan }
 import ./svg { Column }
 import ./wording
 
@@ -11,14 +12,15 @@ const picture_height = 62
 pub type Band { pub readonly pose: Pose, top: Int, turn: Int?, caption: Column }
 
 // Starts the band that comes after `earlier`.
-pub fn Band.new(camera: Camera, earlier: [Band], pose: Pose, top: Int) -> Band {
+pub fn Band.new(plan: Plan, earlier: [Band], pose: Pose, steps_done: Size, top: Int) -> Band {
   is_turned = earlier.last() is some(previous) and is_turn(previous.pose, pose)
   turn: Int? = if is_turned { earlier.count(band => band.turn is not none) + 1 } else { none }
 
   var caption = Column.new(28, top + picture_height, width - 36)
   caption.add(:name, "{pose.side.name} faces up")
   action = if turn is some(number) { "Turn {number}:" } else { "Set down" }
-  caption.add(:detail, "{action} the {wording.piece_name(camera, pose)}")
+  caption.add(:detail, "{action} the {wording.piece_name(plan.camera, pose)}")
+  caption.add(:remark, wording.may_fall(plan, pose, steps_done))
   Band { pose, top, turn, caption }
 }
 

@@ -30,6 +30,7 @@ pub fn draw(plan: Plan, left: Int, top: Int, width: Int) -> Section {
     if wording.handling(plan.camera, previous, pose) is some(handling) {
       var note = Column.new(x, y + 8, column_width)
       note.add(:detail, handling)
+      note.add(:remark, wording.may_fall(plan, pose, steps_done: plan.steps.size - at))
       section.shapes.extend(note.shapes)
       y = note.y
     }

@@ -63,7 +63,7 @@ pub fn draw(plan: Plan, top: Int) -> Drawing {
       == plan.steps[..at].filter_map(each => each.compartment)
 
     drawing.add_stops(plan, steps_done: at)
-    drawing.move_to(plan, step.item)
+    drawing.move_to(plan, step.item, steps_done: at)
     drawing.add_step(plan, at + 1, step)
   }
 
@@ -92,11 +92,11 @@ fn lane_ink(depth: Int) -> Ink {
 fn Drawing.depth(self) -> Int { @spines.size - 1 }
 
 // Ends the side spines that this item isn't on, and starts those that it is.
-fn Drawing.move_to(edit self, plan: Plan, item: Id) {
+fn Drawing.move_to(edit self, plan: Plan, item: Id, steps_done: Size) {
   proved require @spines.size >= 1
   claim @is_at(plan.camera, item) and @branch_ends == old @branch_ends
 
-  @take_pose(plan.camera, plan.camera.pose_for(item))
+  @take_pose(plan, plan.camera.pose_for(item), steps_done)
   path = plan.camera.items[item].within.reversed()
   var kept = 0
   while kept < min(path.size, @depth()) and @spines[kept + 1].assembly == path[kept] { kept += 1 }
@@ -109,10 +109,10 @@ fn Drawing.move_to(edit self, plan: Plan, item: Id) {
   }
 }
 
-fn Drawing.take_pose(edit self, camera: Camera, pose: Pose) {
+fn Drawing.take_pose(edit self, plan: Plan, pose: Pose, steps_done: Size) {
   if @bands.last()?.pose == pose { return }
   @end_band()
-  @bands.push(Band(camera, @bands, pose, @y))
+  @bands.push(Band(plan, @bands, pose, steps_done, @y))
   @y += 2 * row_gap
 }
 
@@ -234,7 +234,7 @@ fn Drawing.add_stops(edit self, plan: Plan, steps_done: Size) {
   claim @spines.size >= 1 and @branch_ends == old @branch_ends
 
   for stop in plan.stops_after(steps_done) {
-    @move_to(plan, stop.target.item)
+    @move_to(plan, stop.target.item, steps_done)
     @add_arrival(plan.camera, stop.target)
   }
 }

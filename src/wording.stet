@@ -62,6 +62,13 @@ pub fn handling(camera: Camera, previous: Pose?, pose: Pose) -> Text? {
   "{verb} the {piece_name(camera, pose)} so that its {pose.side.name} faces up"
 }
 
+// The line that goes under a turn or a setting down. It's empty if nothing on the piece is loose.
+// On the way back, the step that she's about to undo still counts as done.
+pub fn may_fall(plan: Plan, pose: Pose, steps_done: Size) -> Text {
+  loose = plan.loose_on(pose.piece, steps_done)
+  if loose.is_empty() { "" } else { "Loose, and may fall: {names_of(plan.camera, loose)}." }
+}
+
 // The note to show before the first work inside an assembly. One that's opened on the bench has had
 // its note shown already, at the step that lifted it out.
 pub fn opening_remark(assembly: Item) -> Text {
