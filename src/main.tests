@@ -745,6 +745,96 @@ test "a loose part that has left in an assembly is on that, and not on the body"
   )
 }
 
+const run_on_advice =
+  "this looks like more of the note above. Start it with \"note\", or leave a blank line above it"
+
+test "a note that runs on doesn't become a part" with scenarios {
+  text = """
+    assembly head
+      side top
+      opens in place
+    part prism
+      in head
+    part cover
+      in head
+      note Lift gently, there is a
+      small spring under it.
+      side top
+      covers prism
+    """
+  with_notes(text, () => {
+    expect run_command("notes prism") == refusal(1, "line 9: {run_on_advice}")
+  })
+}
+
+test "a note that runs on doesn't become the title" with scenarios {
+  text = """
+    part cover
+      side top
+      covers prism
+      note Wind on first, or the
+           camera will jam.
+    part prism
+      side top
+    """
+  with_notes(text, () => {
+    expect run_command("notes prism") == refusal(1, "line 5: {run_on_advice}")
+  })
+}
+
+test "entries may be indented under their assembly" with scenarios {
+  text = """
+    assembly lens
+      side front
+      note Cap both ends.
+
+      part ring
+        in lens
+        side front
+        note Left-hand thread.
+        covers shim
+      small shim
+        in lens
+        side front
+        covers iris
+        note Keep it flat.
+      part iris
+        in lens
+        side front
+    """
+  expect_checklist(
+    text,
+    "iris",
+    """
+      Reaching the iris
+      3 steps, 0 screws, 0 turns (no order of these steps has fewer)
+
+      TAKE APART
+      Set down the body so that its front faces up.
+         1. lens
+            Lift out, to open on the bench.
+            Cap both ends.
+      Set down the lens so that its front faces up.
+         2. ring
+            Left-hand thread.
+         3. shim -> tray 1
+            Keep it flat.
+          * Reached: iris
+
+      PUT BACK
+      Set down the lens so that its front faces up.
+         3. shim <- tray 1
+            Keep it flat.
+         2. ring
+            Left-hand thread.
+      Set down the body so that its front faces up.
+         1. lens
+            Cap both ends.
+
+      """,
+  )
+}
+
 const kestrel: [u8] = embed "../examples/kestrel.txt"
 
 test "damaged notes are refused or planned, and never cause a panic" (
