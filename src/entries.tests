@@ -1,3 +1,5 @@
+import random
+
 // Returns the mistake in these notes, in the form "3: what's wrong".
 fn mistake_in(text: Str) -> Text {
   _ = parse(text) catch e { return "{e.line}: {e.message}" }
@@ -101,4 +103,50 @@ test "a second value never silently replaces the first" {
   expect mistake_in("part a\nside top\nside back") == "3: \"a\" already has a side"
   expect mistake_in("screw a\ncount 2") == "2: \"a\" already has a count"
   expect mistake_in("part a\nin b\nin c") == "3: \"a\" is already in an assembly"
+}
+
+const first_lines: List<Text> = ["part a", "ASSEMBLY a", "screw a", "Screws a", "small a"]
+const other_lines: List<Text> = ["note a", "Note a", "note a", "covers a", "# note a", ""]
+
+test "indentation changes nothing, except that a note can't run on into an entry or a title" {
+  var seen = Map<Text, Int>()
+  for seed in 0..3000 {
+    var rng = random.new(seed)
+    var lines = List.filled_by(rng.between(2, 10), at => {
+      choices = if at == 0 or rng.chance(0.4) { first_lines } else { other_lines }
+      choices[rng.below(choices.size)]
+    })
+
+    lines.insert(rng.below(lines.size + 1), "camera a")
+    indents = lines.map(_ => List.filled_by(rng.below(4), _ => [" ", "\t"][rng.below(2)]).join(""))
+    indented = List.filled_by(lines.size, at => indents[at] + lines[at])
+    text = indented.join(if rng.chance(0.5) { "\n" } else { "\r\n" })
+
+    run_on = List.filled_by(lines.size, at => at).first_where(at => {
+      entry = lines[..at].find_last_where(line => first_lines.has(line)) else return false
+      not other_lines.has(lines[at])
+        and lines[at - 1].lower_ascii() == "note a"
+        and indents[at].size > indents[entry].size
+    })
+
+    if run_on is some(at) {
+      expect mistake_in(text).starts_with("{at + 1}: this looks like more of the note above")
+      seen.increment(lines[at])
+    } else {
+      expect parse(text) == parse(lines.join("\n"))
+      seen.increment("accepted")
+    }
+  }
+
+  expect seen.size == 7 and seen.all((_, count) => count >= 50)
+}
+
+test "a line that runs on is called that, whatever else is wrong with it" {
+  line = each("small spring, under it.", "camera will jam.")
+  expect mistake_in("camera a\npart b\nnote c\n {line}").starts_with("4: this looks like more")
+}
+
+test "a no-break space indents a line, and a byte order mark doesn't" {
+  expect mistake_in("\u{feff}part a\nnote b\n\u{a0}small c").starts_with("3: this looks like more")
+  expect mistake_in("\u{feff}\u{a0}part a\nnote b\n small c") == "none"
 }
