@@ -33,7 +33,9 @@ In the chart, the black spine is the body, and each opened assembly has a colore
     part blades
       in shutter
 
-Each line is a keyword and a value. Indentation and case don't matter, entries can be in any order, and a line that starts with `#` is a comment.
+Each line is a keyword and a value. Case doesn't matter, entries can be in any order, and a line that starts with `#` is a comment.
+
+Start each line of a long note with `note`. To catch a note that runs on, a line that starts an entry or names the camera is a mistake if it's directly below a `note` line, and is indented further than the first line of that note's entry. Each leading space or tab counts as one. If you did mean a new entry, leave a blank line above it. Indentation matters nowhere else, so **a run-on line that isn't indented that far can't be noticed.**
 
 | An entry starts with | For |
 |-|-|

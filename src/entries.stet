@@ -1,4 +1,5 @@
-// Splits the notes into entries. Each line is a keyword and a value, and indentation means nothing.
+// Splits the notes into entries. Each line is a keyword and a value. Indentation means nothing,
+// except that it gives away a note that runs on to a second line.
 part proofs/entries
 
 import unicode
@@ -86,7 +87,7 @@ spec fn line_at(text: [Str], at: Int) -> [Line] {
 pub fn parse(text: Str) -> Notes {
   claim if succeeds { is_read(text.lines(), result.entries) }
 
-  var notes = Notes {}
+  var notes = Notes {}, last_note: Int? = none  // The number of the latest "note" line.
   lines = text.lines()
   for index, written in lines {
     // The entries so far share out the lines so far.
@@ -94,7 +95,12 @@ pub fn parse(text: Str) -> Notes {
 
     spec before = notes.entries
     if split_line(index + 1, written) is some(line) {
+      if last_note == line.number - 1 {
+        line.refuse_run_on(lines, notes.entries[notes.entries.size - 1])
+      }
+
       notes.add(line)
+      if line.keyword == "note" { last_note = line.number }
       proof line_is_read(lines, before, notes.entries, index, line)
     } else {
       proof blank_is_read(lines, before, index)
@@ -102,6 +108,20 @@ pub fn parse(text: Str) -> Notes {
   }
 
   notes
+}
+
+// This line is directly below a note of this entry. If it's the rest of that note, and only happens
+// to start with a keyword, it mustn't become an entry or the camera's name.
+fn Line.refuse_run_on(self, lines: [Str], entry: Entry) {
+  names_something = @keyword is "camera" | "screw" or Kind.from_name(@keyword) is not none
+  if names_something and indent_of(lines[@number - 1]) > indent_of(lines[entry.line - 1]) {
+    advice = "Start it with \"note\", or leave a blank line above it"
+    fail @mistake("this looks like more of the note above. {advice}")
+  }
+}
+
+fn indent_of(written: Str) -> Int {
+  unicode.split_prefix_where(written, c => c.is_space()).0.char_count()
 }
 
 fn Notes.add(edit self, line: Line) {
