@@ -1,6 +1,8 @@
 // These tests run the real main on a simulated machine.
 import server/scenarios { CommandResult, run_command, start_command }
+import ./helpers { reach }
 import ./needs { Deadlock }
+import ./sheet { Sheet }
 
 const box_camera = """
   part lid
@@ -855,4 +857,11 @@ test "damaged notes are refused or planned, and never cause a panic" (
   teardown = plan.make(damaged, job) catch Deadlock(_) { return }
   expect checklist.write(teardown).contains("TAKE APART")
   expect chart.draw(teardown).ends_with("</svg>\n")
+}
+
+test "the Kestrel's chart says which way up the wave washer goes back" {
+  parsed = notes.parse(kestrel.utf8_lossy())
+  drawn = Sheet(chart.draw(plan.make(parsed, reach(parsed, "shutter blades"))))
+  expect drawn.reassembly().first_where(step => step.label == "wave washer")?.remarks
+    == "Domed side up."
 }
