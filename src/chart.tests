@@ -133,7 +133,7 @@ test "a repairer can follow the chart for a random camera, there and back" {
     expect apart == instructions.taking_apart(rig, moves)
     expect drawn.count("compartment") == apart.count(step => step.tray is not none)
     expect drawn.count("tick") == order.size
-    expect drawn.reassembly() == instructions.putting_back(rig, moves, has_notes: false)
+    expect drawn.reassembly() == instructions.putting_back(rig, moves)
 
     for at, move in moves {
       expect rows[at].forks == forks_to(rig, order, move.thing)

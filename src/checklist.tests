@@ -196,8 +196,7 @@ test "a repairer can follow the checklist for a random camera, there and back" {
     expect top.lines()[1].starts_with("{instructions.totals(rig, moves)} (")
     instructions.expect_forewarned(rig, apart)
     expect apart == instructions.taking_apart(rig, moves)
-    expect read_half(second_half else "", "<-")
-      == instructions.putting_back(rig, moves, has_notes: true)
+    expect read_half(second_half else "", "<-") == instructions.putting_back(rig, moves)
 
     for handling in apart.filter_map(step => step.handling) {
       if not handling.warning.is_empty() {

@@ -144,8 +144,7 @@ fn stop_at(rig: Rig, off: [Int], thing: Int, edit lying: Handling?) -> Instructi
   }
 }
 
-// The chart doesn't repeat the notes on the way back.
-pub fn putting_back(rig: Rig, moves: [Move], has_notes: Bool) -> List<Instruction> {
+pub fn putting_back(rig: Rig, moves: [Move]) -> List<Instruction> {
   order = removed_in(moves)
   loosened = rig.loosened_in(moves)
   var steps = List<Instruction>(), lying: Handling? = none, in_reach = rig.named.sorted()
@@ -158,7 +157,7 @@ pub fn putting_back(rig: Rig, moves: [Move], has_notes: Bool) -> List<Instructio
       step.add_remark("Check first, as this hides: {names(hidden)}.")
     }
 
-    if has_notes { step.add_remark(rig.things[order[at]].note) }
+    step.add_remark(rig.things[order[at]].note)
     steps.push(step)
   }
 
