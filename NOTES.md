@@ -44,4 +44,4 @@
 - A name can't have a comma, and no two entries may share one.
 - Lines end with LF or CR LF. Any other line break in the middle of a line is refused, even in a comment, since it could hide a `covers` line.
 - In the rule on notes that run on, a no-break space or any other Unicode space counts as a space. A line below a comment isn't directly below a note.
-- Steps keep their numbers in the reassembly list, so it counts down. The checklist repeats their notes there, and the chart doesn't.
+- Steps keep their numbers in the reassembly list, so it counts down. The checklist and the chart both repeat their notes there, after any `Check first`.

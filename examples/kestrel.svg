@@ -1,4 +1,4 @@
-<svg xmlns='http://www.w3.org/2000/svg' width='948' height='2518' viewBox='0 0 948 2518'>
+<svg xmlns='http://www.w3.org/2000/svg' width='948' height='2614' viewBox='0 0 948 2614'>
 <title>Reaching the shutter blades</title>
 <style>
 text { font-family: Helvetica, Arial, "Liberation Sans", sans-serif; fill: #23272e }
@@ -36,7 +36,7 @@ text { font-family: Helvetica, Arial, "Liberation Sans", sans-serif; fill: #2327
 .green { color: #1f7a68 }
 .red { color: #c8321e }
 </style>
-<rect class='paper' width='948' height='2518'/>
+<rect class='paper' width='948' height='2614'/>
 <text class='plain' x='28' y='41'>Kestrel 35 rangefinder</text>
 <text class='title' x='28' y='73'>Reaching the shutter blades</text>
 <text class='plain' x='28' y='92'>25 steps, 18 screws, 4 turns (no order of these steps has fewer)</text>
@@ -302,60 +302,73 @@ text { font-family: Helvetica, Arial, "Liberation Sans", sans-serif; fill: #2327
 <text class='detail' x='28' y='2101'>Set down the shutter so that its front faces up</text>
 <rect class='tick' x='29' y='2111' width='12' height='12' rx='2'/>
 <text class='plain' x='50' y='2122'>Step 25: detent ball, from tray 12</text>
-<rect class='tick' x='29' y='2132' width='12' height='12' rx='2'/>
-<text class='plain' x='50' y='2143'>Step 24: speed ring</text>
-<rect class='tick' x='29' y='2153' width='12' height='12' rx='2'/>
-<text class='plain' x='50' y='2164'>Step 23: 3 × speed ring screws, from tray 11</text>
-<rect class='tick' x='29' y='2174' width='12' height='12' rx='2'/>
-<text class='plain' x='50' y='2185'>Step 22: front lens group</text>
-<text class='detail' x='28' y='2209'>Set down the lens board so that its front faces up</text>
-<rect class='tick' x='29' y='2219' width='12' height='12' rx='2'/>
-<text class='plain' x='50' y='2230'>Step 21: shutter</text>
-<text class='detail' x='28' y='2254'>Turn the lens board so that its back faces up</text>
-<text class='remark' x='28' y='2270'>Loose, and may fall: shutter.</text>
-<rect class='tick' x='29' y='2280' width='12' height='12' rx='2'/>
-<text class='plain' x='50' y='2291'>Step 20: shutter retaining ring, from tray 10</text>
-<text class='detail' x='28' y='2315'>Set down the body so that its front faces up</text>
-<rect class='tick' x='29' y='2325' width='12' height='12' rx='2'/>
-<text class='plain' x='50' y='2336'>Step 19: lens board</text>
-<rect class='tick' x='29' y='2346' width='12' height='12' rx='2'/>
-<text class='plain' x='50' y='2357'>Step 18: 4 × board screws, from tray 9</text>
-<rect class='tick' x='29' y='2367' width='12' height='12' rx='2'/>
-<text class='plain' x='50' y='2378'>Step 17: leatherette</text>
-<text class='detail' x='28' y='2402'>Turn the body so that its bottom faces up</text>
-<rect class='tick' x='29' y='2412' width='12' height='12' rx='2'/>
-<text class='plain' x='50' y='2423'>Step 16: cocking rack</text>
-<rect class='tick' x='29' y='2433' width='12' height='12' rx='2'/>
-<text class='plain' x='50' y='2444'>Step 15: cocking rack clip, from tray 8</text>
-<rect class='tick' x='29' y='2454' width='12' height='12' rx='2'/>
-<text class='plain' x='50' y='2465'>Step 14: base plate</text>
-<rect class='tick' x='29' y='2475' width='12' height='12' rx='2'/>
-<text class='plain' x='50' y='2486'>Step 13: 2 × base screws, from tray 7</text>
+<text class='remark' x='50' y='2138'>It rolls away.</text>
+<rect class='tick' x='29' y='2148' width='12' height='12' rx='2'/>
+<text class='plain' x='50' y='2159'>Step 24: speed ring</text>
+<rect class='tick' x='29' y='2169' width='12' height='12' rx='2'/>
+<text class='plain' x='50' y='2180'>Step 23: 3 × speed ring screws, from tray 11</text>
+<text class='remark' x='50' y='2196'>M1.2 × 2.</text>
+<rect class='tick' x='29' y='2206' width='12' height='12' rx='2'/>
+<text class='plain' x='50' y='2217'>Step 22: front lens group</text>
+<text class='detail' x='28' y='2241'>Set down the lens board so that its front faces up</text>
+<rect class='tick' x='29' y='2251' width='12' height='12' rx='2'/>
+<text class='plain' x='50' y='2262'>Step 21: shutter</text>
+<text class='detail' x='28' y='2286'>Turn the lens board so that its back faces up</text>
+<text class='remark' x='28' y='2302'>Loose, and may fall: shutter.</text>
+<rect class='tick' x='29' y='2312' width='12' height='12' rx='2'/>
+<text class='plain' x='50' y='2323'>Step 20: shutter retaining ring, from tray 10</text>
+<text class='detail' x='28' y='2347'>Set down the body so that its front faces up</text>
+<rect class='tick' x='29' y='2357' width='12' height='12' rx='2'/>
+<text class='plain' x='50' y='2368'>Step 19: lens board</text>
+<rect class='tick' x='29' y='2378' width='12' height='12' rx='2'/>
+<text class='plain' x='50' y='2389'>Step 18: 4 × board screws, from tray 9</text>
+<text class='remark' x='50' y='2405'>M2 × 5, brass.</text>
+<rect class='tick' x='29' y='2415' width='12' height='12' rx='2'/>
+<text class='plain' x='50' y='2426'>Step 17: leatherette</text>
+<text class='remark' x='50' y='2442'>Soften the glue with alcohol.</text>
+<text class='detail' x='28' y='2466'>Turn the body so that its bottom faces up</text>
+<rect class='tick' x='29' y='2476' width='12' height='12' rx='2'/>
+<text class='plain' x='50' y='2487'>Step 16: cocking rack</text>
+<text class='remark' x='50' y='2503'>Mark the meshing tooth first.</text>
+<rect class='tick' x='29' y='2513' width='12' height='12' rx='2'/>
+<text class='plain' x='50' y='2524'>Step 15: cocking rack clip, from tray 8</text>
+<rect class='tick' x='29' y='2534' width='12' height='12' rx='2'/>
+<text class='plain' x='50' y='2545'>Step 14: base plate</text>
+<rect class='tick' x='29' y='2555' width='12' height='12' rx='2'/>
+<text class='plain' x='50' y='2566'>Step 13: 2 × base screws, from tray 7</text>
+<text class='remark' x='50' y='2582'>M1.7 × 4, chrome.</text>
 <text class='detail' x='488' y='2101'>Turn the body so that its top faces up</text>
 <rect class='tick' x='489' y='2111' width='12' height='12' rx='2'/>
 <text class='plain' x='510' y='2122'>Step 12: coupling arm screw, from tray 6</text>
-<rect class='tick' x='489' y='2132' width='12' height='12' rx='2'/>
-<text class='plain' x='510' y='2143'>Step 11: rangefinder</text>
-<rect class='tick' x='489' y='2153' width='12' height='12' rx='2'/>
-<text class='plain' x='510' y='2164'>Step 10: 3 × rangefinder screws, from tray 5</text>
-<rect class='tick' x='489' y='2174' width='12' height='12' rx='2'/>
-<text class='plain' x='510' y='2185'>Step 9: top cover</text>
-<rect class='tick' x='489' y='2195' width='12' height='12' rx='2'/>
-<text class='plain' x='510' y='2206'>Step 8: rewind knob</text>
-<rect class='tick' x='489' y='2216' width='12' height='12' rx='2'/>
-<text class='plain' x='510' y='2227'>Step 7: wave washer, from tray 4</text>
-<rect class='tick' x='489' y='2237' width='12' height='12' rx='2'/>
-<text class='plain' x='510' y='2248'>Step 6: wind lever</text>
-<rect class='tick' x='489' y='2258' width='12' height='12' rx='2'/>
-<text class='plain' x='510' y='2269'>Step 5: wind lever screw, from tray 3</text>
-<text class='detail' x='488' y='2293'>Turn the body so that its back faces up</text>
-<text class='remark' x='488' y='2309'>Loose, and may fall: top cover.</text>
-<rect class='tick' x='489' y='2319' width='12' height='12' rx='2'/>
-<text class='plain' x='510' y='2330'>Step 4: 2 × eyepiece screws, from tray 2</text>
-<rect class='tick' x='489' y='2340' width='12' height='12' rx='2'/>
-<text class='plain' x='510' y='2351'>Step 3: light baffle</text>
-<rect class='tick' x='489' y='2361' width='12' height='12' rx='2'/>
-<text class='plain' x='510' y='2372'>Step 2: 2 × baffle screws, from tray 1</text>
-<rect class='tick' x='489' y='2382' width='12' height='12' rx='2'/>
-<text class='plain' x='510' y='2393'>Step 1: film door</text>
+<text class='remark' x='510' y='2138'>Shouldered.</text>
+<rect class='tick' x='489' y='2148' width='12' height='12' rx='2'/>
+<text class='plain' x='510' y='2159'>Step 11: rangefinder</text>
+<rect class='tick' x='489' y='2169' width='12' height='12' rx='2'/>
+<text class='plain' x='510' y='2180'>Step 10: 3 × rangefinder screws, from tray 5</text>
+<text class='remark' x='510' y='2196'>M2 × 4, black.</text>
+<rect class='tick' x='489' y='2206' width='12' height='12' rx='2'/>
+<text class='plain' x='510' y='2217'>Step 9: top cover</text>
+<text class='remark' x='510' y='2233'>The flash wire is short, so lift it gently.</text>
+<rect class='tick' x='489' y='2243' width='12' height='12' rx='2'/>
+<text class='plain' x='510' y='2254'>Step 8: rewind knob</text>
+<rect class='tick' x='489' y='2264' width='12' height='12' rx='2'/>
+<text class='plain' x='510' y='2275'>Step 7: wave washer, from tray 4</text>
+<text class='remark' x='510' y='2291'>Domed side up.</text>
+<rect class='tick' x='489' y='2301' width='12' height='12' rx='2'/>
+<text class='plain' x='510' y='2312'>Step 6: wind lever</text>
+<rect class='tick' x='489' y='2322' width='12' height='12' rx='2'/>
+<text class='plain' x='510' y='2333'>Step 5: wind lever screw, from tray 3</text>
+<text class='remark' x='510' y='2349'>Left-hand thread.</text>
+<text class='detail' x='488' y='2373'>Turn the body so that its back faces up</text>
+<text class='remark' x='488' y='2389'>Loose, and may fall: top cover.</text>
+<rect class='tick' x='489' y='2399' width='12' height='12' rx='2'/>
+<text class='plain' x='510' y='2410'>Step 4: 2 × eyepiece screws, from tray 2</text>
+<text class='remark' x='510' y='2426'>M1.7 × 3, chrome.</text>
+<rect class='tick' x='489' y='2436' width='12' height='12' rx='2'/>
+<text class='plain' x='510' y='2447'>Step 3: light baffle</text>
+<rect class='tick' x='489' y='2457' width='12' height='12' rx='2'/>
+<text class='plain' x='510' y='2468'>Step 2: 2 × baffle screws, from tray 1</text>
+<text class='remark' x='510' y='2484'>M1.4 × 2, black.</text>
+<rect class='tick' x='489' y='2494' width='12' height='12' rx='2'/>
+<text class='plain' x='510' y='2505'>Step 1: film door</text>
 </svg>

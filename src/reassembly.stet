@@ -42,6 +42,7 @@ pub fn draw(plan: Plan, left: Int, top: Int, width: Int) -> Section {
       "Step {plan.steps.size - at}: {wording.label_back(plan.camera, step)}{source}",
     )
     label.add(:remark, wording.check_first(plan, plan.steps.size - at))
+    label.add(:remark, plan.camera.items[step.item].remark)
     section.shapes.push(
       "<rect class='tick' x='{x + 1}' y='{y + 6}' width='12' height='12' rx='2'/>\n"
     )
