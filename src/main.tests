@@ -837,6 +837,19 @@ test "entries may be indented under their assembly" with scenarios {
   )
 }
 
+test "a refusal says what's in an assembly, where that joins up the loop" with scenarios {
+  text = """
+    assembly lens; side front; covers baffle
+    part element; in lens
+    part baffle; side back; covers element
+    """
+  reasons = `"element" is in "lens"; "baffle" covers "element"; "lens" covers "baffle"`
+  with_notes(text, () => {
+    expect run_command("notes lens --remove")
+      == refusal(1, "these are in each other's way: {reasons}")
+  })
+}
+
 const kestrel: [u8] = embed "../examples/kestrel.txt"
 
 test "damaged notes are refused or planned, and never cause a panic" (

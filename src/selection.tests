@@ -117,6 +117,22 @@ test "a deadlock is explained" {
       + "\"cap\" covers \"mount screw\"; \"cap\" is in \"lens\", which isn't marked \"opens in place\""
 }
 
+test "a deadlock goes into and out of assemblies one level at a time" {
+  nest = "part c; in b; covers d; assembly b; in a; opens in place; assembly a; side top"
+  d = "part d; side top"
+  start = "these are in each other's way: "
+  expect to_reach("{nest}; opens in place; {d}; covers a", "d")
+    == start + `"c" is in "b"; "b" is in "a"; "d" covers "a"; "c" covers "d"`
+  expect to_reach("{nest}; {d}; holds a", "d")
+    == start
+      + `"c" is in "b"; "b" is in "a", which isn't marked "opens in place"; `
+      + `"d" holds "a"; "c" covers "d"`
+  expect to_remove("{nest}; {d}; holds c", "a")
+    == start
+      + `"b" is in "a"; "c" is in "b"; "d" holds "c"; "c" covers "d"; `
+      + `"c" is in "b"; "b" is in "a", which isn't marked "opens in place"`
+}
+
 test "a deadlock only stops the jobs that run into it" {
   tangled = "{body}; part a; side top; covers b; part b; side top; covers a"
   expect to_reach(tangled, "gear") == "lid, lid screw"
