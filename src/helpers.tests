@@ -24,11 +24,14 @@ pub fn remove(camera: Camera, names: Str) -> Job { job_of(camera, "", names) }
 
 pub fn job_of_one(item: Id, is_taken: Bool) -> Job { Job { targets: [Target { item, is_taken }] } }
 
+pub fn job_named_in(camera: Camera, rig: Rig) -> Job {
+  Job(camera, rig.named.map(thing => Id(thing)), rig.taken.map(thing => Id(thing)))
+}
+
 // Returns none if the job is refused.
 pub fn plan_for(rig: Rig) -> Plan? {
   parsed = camera_of(rig.notes())
-  job = Job(parsed, rig.named.map(thing => Id(thing)), rig.taken.map(thing => Id(thing)))
-  plan.make(parsed, job) catch Deadlock(_) { none }
+  plan.make(parsed, job_named_in(parsed, rig)) catch Deadlock(_) { none }
 }
 
 // Puts steps and stops into one list, for the model to follow.
