@@ -15,6 +15,7 @@
 9. Every screw that I loosen is tightened exactly once on the way back.
 10. I see an assembly's note before I do anything inside it.
 11. Whenever I turn or set down a piece, I'm told just what's loose on it.
+12. A refusal's loop has no missing link.
 
 ## Other rules that a user would notice
 - A part that's reached is uncovered and keeps its own screws, unless it or they have to come off for another part's sake.
@@ -39,7 +40,7 @@
 - A screw stays in through a turn if it can wait until its side comes up again.
 - A part that stays on but loses all of its fasteners gets a warning.
 - `Loose, and may fall` never lists the piece that's being handled. Loosened screws are still on their piece, so it lists them if a clip that held them is off.
-- Parts that are in each other's way only stop the jobs that need one of them off, and the message lists the loop.
+- Parts that are in each other's way only stop the jobs that need one of them off, and the message lists the loop in order. It goes into and out of assemblies by one `is in` for each level, and repeats one that the loop crosses twice.
 - An assembly and something inside it can't cover or hold each other, a fastener inside an assembly can't hold anything outside it, and screws can't hold screws. Such notes are refused.
 - A name can't have a comma, and no two entries may share one.
 - Lines end with LF or CR LF. Any other line break in the middle of a line is refused, even in a comment, since it could hide a `covers` line.

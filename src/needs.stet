@@ -145,17 +145,35 @@ pub fn Needs.deadlock(self, is_free: [Bool]) -> Deadlock {
 }
 
 pub fn Deadlock.explain(self, camera: Camera) -> Text {
-  reasons = @waits.map(wait => {
-    match wait.need.link {
-      some(link) => {
-        "\"{camera.items[link.blocker].name}\" {link.relation.name} \"{camera.items[link.blocked].name}\""
-      }
-      none => {
-        assembly = camera.items[wait.need.any_of[0]].name
-        "\"{camera.items[wait.item].name}\" is in \"{assembly}\", which isn't marked \"opens in place\""
-      }
-    }
-  })
-
+  reasons = @waits.flat_map(wait => wait.reasons(camera))
   "these are in each other's way: {reasons.join("; ")}"
+}
+
+// Leads from the item to the one that it waits for, so each reason shares a name with the next.
+fn Wait.reasons(self, camera: Camera) -> List<Text> {
+  link = @need.link else {
+    var levels = nesting(camera, @item, @need.any_of[0])
+    levels[levels.size - 1].add(", which isn't marked \"opens in place\"")
+    return levels
+  }
+
+  // What's blocked is the item itself, an assembly around it, or something inside it.
+  levels = if camera.carries(link.blocked, @item) {
+    nesting(camera, @item, link.blocked)
+  } else {
+    nesting(camera, link.blocked, @item).reversed()
+  }
+
+  levels + [reason(camera, link.blocker, link.relation.name, link.blocked)]
+}
+
+// Says what's in what, one level at a time, from the inner item out to the outer one.
+fn nesting(camera: Camera, inner: Id, outer: Id) -> List<Text> {
+  path: List<Id> = [inner] + camera.items[inner].within
+  depth = path.find(outer) else panic("the outer item carries the inner one")
+  List.filled_by(depth, at => reason(camera, path[at], "is in", path[at + 1]))
+}
+
+fn reason(camera: Camera, subject: Id, verb: Str, object: Id) -> Text {
+  "\"{camera.items[subject].name}\" {verb} \"{camera.items[object].name}\""
 }
