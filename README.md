@@ -83,6 +83,7 @@ The checks are proved to match those rules, and no plan can skip them. If one ev
 - *What a step hides.* The parts to check at a step are just the named parts that are in view before it's put back, and not after.
 - *What's loose.* After any number of steps, the parts that count as loose on a piece are just those that are on it and have fasteners, with every one off or loosened. They're in the order of the notes. That each turn and setting down prints the list for its own piece and moment is only tested.
 - *The checklist* has a line for each stop, and one for each step, with its number, count and name. Screws and small parts have a line to their compartment and a line back from it, with the same numbers. Loosened screws have a `Loosen` line and a `Tighten` line.
+- *Notes before opening.* If an assembly that opens in place has a note, the checklist has its `Before opening` line somewhere above each step and stop inside it.
 - *The chart* is never saved without first finding that the file isn't the notes, and no other file is written. Of the drawing, only the numbers and side spines that it starts from are proved, and not what ends up in the picture.
 
 **Only tested,** mostly against a model that shares no code with the program:

@@ -38,11 +38,51 @@ spec fn stop_line(item: Item, is_taken: Bool) -> [u8] {
     + "\n"
 }
 
+// The text has the line for the step at this position, and the notes around its item come earlier.
+spec fn warns_of_step(text: [u8], plan: Plan, at: Size) -> Bool {
+  step = plan.steps.get(at) else return false
+  item = plan.camera.items.get(step.item) else return false
+  has_notes_before(text, plan.camera, step.item, step_line(at + 1, item, step, "Loosen", "->"))
+}
+
+spec fn warns_of_stop(text: [u8], plan: Plan, stop: Stop) -> Bool {
+  item = plan.camera.items.get(stop.target.item) else return false
+  has_notes_before(text, plan.camera, stop.target.item, stop_line(item, stop.target.is_taken))
+}
+
+spec fn has_notes_before(text: [u8], camera: Camera, item: Id, line: [u8]) -> Bool {
+  any earlier: [u8] {
+    has_notes_around(earlier, camera, item) and text.contains(earlier + line)
+  }
+}
+
+// The text has the note on each assembly around the item that opens in place.
+spec fn has_notes_around(text: [u8], camera: Camera, item: Id) -> Bool {
+  camera.items.get(item) is some(found) and every id in found.within { has_note(text, camera, id) }
+}
+
+spec fn has_note(text: [u8], camera: Camera, id: Id) -> Bool {
+  assembly = camera.items.get(id) else return false
+  not assembly.opens_in_place
+    or assembly.remark.is_empty()
+    or text.contains("Before opening the ".bytes + assembly.name + ": " + assembly.remark + "\n")
+}
+
+proof fn line_follows_notes(earlier: [u8], camera: Camera, item: Id, line: [u8]) {
+  require has_notes_around(earlier, camera, item)
+  claim has_notes_before(earlier + line, camera, item, line)
+
+  prove (earlier + line).contains(earlier + line)
+}
+
 pub fn write(plan: Plan) -> Text {
   claim every stop in plan.stops { has_stop(result, plan, stop) }
   claim every at in 0..plan.steps.size {
     has_step(result, plan, at, "Loosen", "->") and has_step(result, plan, at, "Tighten", "<-")
   }
+
+  claim every at in 0..plan.steps.size { warns_of_step(result, plan, at) }
+  claim every stop in plan.stops { warns_of_stop(result, plan, stop) }
 
   var text = ""
   if plan.camera.title is some(title) { text.add("{title}\n") }
@@ -55,11 +95,18 @@ pub fn write(plan: Plan) -> Text {
 fn taking_apart(plan: Plan) -> Text {
   claim every at in 0..plan.steps.size { has_step(result, plan, at, "Loosen", "->") }
   claim every stop in plan.stops { has_stop(result, plan, stop) }
+  claim every at in 0..plan.steps.size { warns_of_step(result, plan, at) }
+  claim every stop in plan.stops { warns_of_stop(result, plan, stop) }
 
   var page = Page {}
   for at, step in plan.steps {
     invariant every done in 0..at { has_step(page.text, plan, done, "Loosen", "->") }
     invariant every stop in plan.stops { stop.steps_done >= at or has_stop(page.text, plan, stop) }
+    invariant every id in page.opened { has_note(page.text, plan.camera, id) }
+    invariant every done in 0..at { warns_of_step(page.text, plan, done) }
+    invariant every stop in plan.stops {
+      stop.steps_done >= at or warns_of_stop(page.text, plan, stop)
+    }
 
     item = plan.camera.items[step.item]
     tray = if step.compartment is some(number) { " -> tray {number}" } else { "" }
@@ -69,6 +116,13 @@ fn taking_apart(plan: Plan) -> Text {
     spec before = page.text
     page.add("{at + 1}.", "{wording.label_apart(plan.camera, step)}{tray}")
     prove page.text == before + step_line(at + 1, item, step, "Loosen", "->")
+    proof line_follows_notes(
+      before,
+      plan.camera,
+      step.item,
+      step_line(at + 1, item, step, "Loosen", "->"),
+    )
+    prove warns_of_step(page.text, plan, at)
     for detail in wording.details(plan, step.item) { page.add_remark(detail) }
     page.add_remark(item.remark)
   }
@@ -113,6 +167,10 @@ fn Page.handle(edit self, plan: Plan, pose: Pose, steps_done: Size) {
 
 // Gives the notes on the assemblies around this item that she hasn't been in yet, outermost first.
 fn Page.open_around(edit self, camera: Camera, item: Id) {
+  proved require every id in @opened { has_note(@text, camera, id) }
+  claim every id in @opened { has_note(@text, camera, id) }
+  claim @text.starts_with(old @text) and has_notes_around(@text, camera, item)
+
   for id in reverse camera.items[item].within {
     if not @opened.add(id) { continue }
     assembly = camera.items[id]
@@ -122,18 +180,29 @@ fn Page.open_around(edit self, camera: Camera, item: Id) {
 }
 
 fn Page.add_stops(edit self, plan: Plan, steps_done: Size) {
+  proved require every id in @opened { has_note(@text, plan.camera, id) }
+  claim every id in @opened { has_note(@text, plan.camera, id) }
+  claim every stop in plan.stops {
+    stop.steps_done != steps_done or warns_of_stop(@text, plan, stop)
+  }
+
   claim @text.starts_with(old @text)
   claim every stop in plan.stops { stop.steps_done != steps_done or has_stop(@text, plan, stop) }
 
   stops = plan.stops_after(steps_done)
   for at, stop in stops {
     invariant every done in stops[..at] { has_stop(@text, plan, done) }
+    invariant every done in stops[..at] { warns_of_stop(@text, plan, done) }
+    invariant every id in @opened { has_note(@text, plan.camera, id) }
 
     @handle(plan, plan.camera.pose_for(stop.target.item), steps_done)
     @open_around(plan.camera, stop.target.item)
     spec before = @text
     @add("*", wording.arrival(plan.camera, stop.target))
-    prove @text == before + stop_line(plan.camera.items[stop.target.item], stop.target.is_taken)
+    spec line = stop_line(plan.camera.items[stop.target.item], stop.target.is_taken)
+    prove @text == before + line
+    proof line_follows_notes(before, plan.camera, stop.target.item, line)
+    prove warns_of_stop(@text, plan, stop)
     @add_remark(wording.arrival_remark(plan.camera, stop.target))
   }
 }
