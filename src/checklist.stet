@@ -71,8 +71,6 @@ spec fn has_note(text: [u8], camera: Camera, id: Id) -> Bool {
 proof fn line_follows_notes(earlier: [u8], camera: Camera, item: Id, line: [u8]) {
   require has_notes_around(earlier, camera, item)
   claim has_notes_before(earlier + line, camera, item, line)
-
-  prove (earlier + line).contains(earlier + line)
 }
 
 pub fn write(plan: Plan) -> Text {
@@ -102,7 +100,6 @@ fn taking_apart(plan: Plan) -> Text {
   for at, step in plan.steps {
     invariant every done in 0..at { has_step(page.text, plan, done, "Loosen", "->") }
     invariant every stop in plan.stops { stop.steps_done >= at or has_stop(page.text, plan, stop) }
-    invariant every id in page.opened { has_note(page.text, plan.camera, id) }
     invariant every done in 0..at { warns_of_step(page.text, plan, done) }
     invariant every stop in plan.stops {
       stop.steps_done >= at or warns_of_stop(page.text, plan, stop)
@@ -122,7 +119,6 @@ fn taking_apart(plan: Plan) -> Text {
       step.item,
       step_line(at + 1, item, step, "Loosen", "->"),
     )
-    prove warns_of_step(page.text, plan, at)
     for detail in wording.details(plan, step.item) { page.add_remark(detail) }
     page.add_remark(item.remark)
   }
@@ -193,7 +189,6 @@ fn Page.add_stops(edit self, plan: Plan, steps_done: Size) {
   for at, stop in stops {
     invariant every done in stops[..at] { has_stop(@text, plan, done) }
     invariant every done in stops[..at] { warns_of_stop(@text, plan, done) }
-    invariant every id in @opened { has_note(@text, plan.camera, id) }
 
     @handle(plan, plan.camera.pose_for(stop.target.item), steps_done)
     @open_around(plan.camera, stop.target.item)

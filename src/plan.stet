@@ -259,7 +259,6 @@ pub fn Plan.loose_on(self, piece: Id?, steps_done: Size) -> List<Id> {
   done = @steps[..steps_done]
   var is_done = List.filled(items.size, false), is_off = List.filled(items.size, false)
   for at, step in done {
-    invariant is_done.size == is_off.size == items.size
     invariant every id, flag in is_done { flag == done[..at].any(each => each.item == id) }
     invariant every id, flag in is_off { flag == has_come_off(done[..at], id) }
 
@@ -269,7 +268,6 @@ pub fn Plan.loose_on(self, piece: Id?, steps_done: Size) -> List<Id> {
 
   var has_fasteners = List.filled(items.size, false), is_held = List.filled(items.size, false)
   for at, link in @camera.links {
-    invariant has_fasteners.size == is_held.size == items.size
     invariant every id, flag in has_fasteners { flag == is_fastened(@camera.links[..at], [], id) }
     invariant every id, flag in is_held { flag == is_fastened(@camera.links[..at], done, id) }
 
