@@ -100,6 +100,16 @@ test "a part that loses its last screw but stays on gets a warning" {
   expect text.contains("Holding: lid, shoe, lug.\n      Stays on, but will be loose: shoe.\n")
 }
 
+test "a loosened screw is still on the piece, and is loose if its own clip is off" {
+  parsed = camera_of("""
+    part dial; side top
+    screw grub; side left; holds dial; loosens in place
+    small clip; side left; holds grub
+    """)
+  text = write(plans.make(parsed, remove(parsed, "dial")))
+  expect text.contains("top faces up.\n      Loose, and may fall: dial, grub.\n   3. dial\n")
+}
+
 test "she's told to check a part at the step that first hides it, even if it was taken off" {
   parsed = camera_of("""
     part lid; side top; covers plate, gear; note Gently.

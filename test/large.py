@@ -44,6 +44,22 @@ assert classes.count("compartment") == PART_COUNT - 1
 assert classes.count("thread") == 2 * (PART_COUNT - 1)
 assert classes.count("tick") == len(apart)
 
+# Under each turn, there and back, are just the parts that are on and have their screws out.
+freed, warnings = set(), 0
+for half_is_apart, half in zip([True, False], printed.split("PUT BACK")):
+    lines = half.splitlines()
+    for above, below in zip(lines, lines[1:]):
+        if above.startswith(("Turn ", "Set down ")):
+            names = ", ".join(f"p{part}" for part in sorted(freed))
+            assert below == f"      Loose, and may fall: {names}." if freed else "Loose" not in below
+            warnings += bool(freed)
+        if (found := step.match(below)) and found[2] != "p0":
+            part = int(found[2][1:])
+            (freed.add if (found[2][0] == "s") == half_is_apart else freed.remove)(part)
+
+drawn = [element.text or "" for element in xml.parse("chart.svg").iter()]
+assert sum(text.startswith("Loose, and may fall:") for text in drawn) == warnings > 0
+
 # The same camera with every part named, in no order, and every tenth one taken off.
 named = [f"p{part}" for part in range(PART_COUNT)]
 taken = named[::10]
