@@ -1,7 +1,7 @@
 # Notes
 
 ## Open questions about the spec
-- Should screws marked `loosens in place` ever come right out? The ticket only speaks of freeing what they hold. For now they go to the tray if I ask to take them off, or if they cover something that the job needs, since rules 1 and 7 would break otherwise. The step doesn't say why, even if my note on it says "Loosen only".
+None.
 
 ## Rules that must always hold
 1. No part comes off while something still blocks or fastens it. Loosened screws no longer fasten, but they still block what they cover.
@@ -26,8 +26,10 @@
 - An assembly that has to be opened anyway is left in place if it can be, and an outer one before an inner one, even if lifting it out would be quicker.
 - A tray compartment holds one entry of the notes. Screws that look alike but were listed apart are never mixed.
 - `loosens in place` never changes which steps a job has, or their order, even if another order would let more screws stay in.
+- A step that takes marked screws right out doesn't say why, even if my note on it says "Loosen only".
 - Loosened screws leave with an assembly that they're in. So they needn't come out for something outside it that they cover, if it's lifted out before that's needed. `Check first` then goes under the assembly's step.
 - Loosened screws count as gone for the warning that a part will be loose. If they're named, their `Reached` stop comes before they're loosened.
+- Screws that hold an assembly, or anything outside it, aren't inside it. So their step may come before its `Before opening` line.
 - Stops have no step number. `Removed` directly follows the part's own step. `Reached` comes while the part is uncovered, has its side up and hasn't itself come off.
 - `Reached` stops with no step, turn or setting down between them are in the order of the notes.
 - All steps and stops on the body come first. Then each assembly that's opened on the bench is set down once and finished. Of those waiting, the one lifted out last goes first.

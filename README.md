@@ -14,7 +14,7 @@ Under each `Turn` or `Set down` line, there and back, `Loose, and may fall: pris
 
 `--chart -` prints the SVG in place of the checklist. The exit code is 1 for a mistake in the notes or a job that can't be done, 2 for a wrong command line or unreadable notes, and 3 if the output couldn't be written.
 
-In the chart, the black spine is the body, and each opened assembly has a colored side spine. Screws and small parts branch off to numbered tray compartments, and assemblies that stay whole branch off as green cards. Screws that are only loosened are a hollow diamond on the spine. Each stop is a red mark. The left margin shows which way up the work lies, and the reassembly list is at the bottom.
+In the chart, the black spine is the body, and each opened assembly has a colored side spine. Screws and small parts branch off to numbered tray compartments, and assemblies that stay whole branch off as green cards. Screws that are only loosened are a hollow diamond on the spine. Each stop is a red mark. The left margin shows which way up the work lies, and the reassembly list is at the bottom, with each step's note.
 
 ## Writing the notes
 
@@ -61,7 +61,7 @@ The step for screws that loosen in place reads `Loosen 2 × grub screws`, and `T
 
 ## What's proved, checked and tested
 
-The program first makes a *plan*: the steps, the stops, the tray and the order for putting it all back. It then writes the checklist and draws the chart from that plan. The checks and proofs are about the plan, unless they say otherwise. **That the checklist and the chart show the plan in the right order, with nothing added or repeated, is only tested.**
+The program first makes a *plan*: the steps, the stops, the tray and the order for putting it all back. It then writes the checklist and draws the chart from that plan. The checks and proofs are about the plan, unless they say otherwise. **That the checklist and the chart show the plan's steps and stops in the right order, with nothing added or repeated, is only tested.**
 
 A *safe order* takes nothing off twice, or while something still covers or holds it. It ends with every part that you named uncovered, and off if you asked for that. src/safety.stet states that exactly. In these rules, loosening a screw counts as taking it off, except in the rules on loosening, the tray and what a step hides.
 
@@ -87,12 +87,12 @@ The checks are proved to match those rules, and no plan can skip them. If one ev
 - *The chart* is never saved without first finding that the file isn't the notes, and no other file is written. Of the drawing, only the numbers and side spines that it starts from are proved, and not what ends up in the picture.
 
 **Only tested,** mostly against a model that shares no code with the program:
-- *Reading the notes:* that good notes are accepted, that a wrong `loosens` line is refused, which spellings count as the same name, and the `side`, `count` and `note` lines. 600 random cameras of up to 60 entries are written out and read back.
-- That a job that can be done gets a plan that passes the checks, and that a refusal lists the right loop.
+- *Reading the notes:* that good notes are accepted, that a wrong `loosens` line or a note that runs on is refused, which spellings count as the same name, and the `side`, `count` and `note` lines. 600 random cameras of up to 60 entries are written out and read back, and 3,000 random texts try the rule on indentation.
+- That a job that can be done gets a plan that passes the checks, and that a refusal lists a true loop with no missing link. Random refusals are read back and followed around.
 - That `loosens in place` moves no step or stop.
 - *The order of work:* the body comes first, and then the assembly that was lifted out last. Nothing is done in an assembly that opens in place once it's been lifted out. Stops that come together are in the order of the notes.
 - That an opened assembly is left in place if it can be, and that no order of the same steps and stops has fewer turns. These are compared with trying every way, for 4,000 jobs of one part and 3,000 of two to four, on cameras of up to ten entries, and the turns on 300 tangles of 15 parts too. On a very tangled job the search can't try every order, and the summary then says "another order may have fewer".
-- *The rest of the checklist:* the order of its lines, the sides and turns, the title, the summary, the warnings, the `Check first` lines, and that a part or an assembly has its line under `PUT BACK`.
-- *All that the chart shows,* including that each step, stop and compartment is drawn, and its reassembly list. The pictures of the camera are only compared with examples/kestrel.svg.
+- *The rest of the checklist:* the order of its lines, the sides and turns, the title, the summary, the warnings, the notes at steps and stops, that `Before opening` comes just once and directly before the first work inside, the `Check first` lines, and that a part or an assembly has its line under `PUT BACK`.
+- *All that the chart shows,* including that each step, stop, note, warning and compartment is drawn, and its reassembly list. The pictures of the camera are only compared with examples/kestrel.svg.
 
 To test the checklist and the chart, both are read back as a repairer would read them, and followed in the model. That's done for over 500 random jobs of one to nine parts, with and without `loosens in place`.

@@ -1,5 +1,7 @@
 # Reviews
 
+The owner has decided the ten cases below. Cases 3, 4, 6, 7, 8 and 10 are fixed, and the others stay as they are.
+
 ## 2027-01-09, of 2e62b30: no bug found
 
 Tried on the built program:
