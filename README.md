@@ -33,7 +33,7 @@ In the chart, the black spine is the body, and each opened assembly has a colore
     part blades
       in shutter
 
-Each line is a keyword and a value. Case doesn't matter, entries can be in any order, and a line that starts with `#` is a comment.
+Each line is a keyword and a value. Case doesn't matter, entries can be in any order, and a line that starts with `#` is a comment. **To comment out an entry, comment out all of its lines.** If you comment out just the first, the others go to the entry above.
 
 Start each line of a long note with `note`. To catch a note that runs on, a line that starts an entry or names the camera is a mistake if it's directly below a `note` line, and is indented further than the first line of that note's entry. Each leading space or tab counts as one. If you did mean a new entry, leave a blank line above it. Indentation matters nowhere else, so **a run-on line that isn't indented that far can't be noticed.**
 
@@ -57,7 +57,7 @@ Start each line of a long note with `note`. To catch a note that runs on, a line
 
 An assembly that opens in place may have no step, so its note also comes once, directly before the first step or stop inside it, as `Before opening the flash: Discharge the capacitor first.` Outer assemblies go first. The chart has the note where that side spine first starts.
 
-The step for screws that loosen in place reads `Loosen 2 × grub screws`, and `Tighten 2 × grub screws` on the way back. They take no compartment, and aren't among the summary's screws. They still come out and go to the tray if you ask to take them off, or if they cover something that the job needs.
+The step for screws that loosen in place reads `Loosen 2 × grub screws`, and `Tighten 2 × grub screws` on the way back. They take no compartment, and aren't among the summary's screws. They still come out and go to the tray if you ask to take them off, or if they cover something that the job needs. Their step doesn't say why, even if your note on them says "Loosen only". Marking screws never changes which steps a job has, or their order, even if another order would let more of them stay in.
 
 ## What's proved, checked and tested
 
