@@ -850,6 +850,173 @@ test "a refusal says what's in an assembly, where that joins up the loop" with s
   })
 }
 
+const plate_and_key = """
+  camera Box camera
+  part front plate; side front; covers shutter blades
+  screws plate screws; count 4; holds front plate
+  part shutter blades; side front
+  part wind key; side right
+  """
+
+test "the list of parts has each entry, and not the camera's name" with scenarios {
+  with_notes(plate_and_key, () => {
+    expect run_command("notes")
+      == CommandResult { stdout: "front plate\nplate screws\nshutter blades\nwind key\n" }
+  })
+}
+
+test "a part in plain view has a stop, and nothing to put back" with scenarios {
+  expect_checklist(
+    plate_and_key,
+    "'wind key'",
+    """
+      Box camera
+      Reaching the wind key
+      0 steps, 0 screws, 0 turns (no order of these steps has fewer)
+
+      TAKE APART
+      Set down the body so that its right faces up.
+          * Reached: wind key
+
+      """,
+  )
+}
+
+test "screws come right out if they cover a part that has to come off" with scenarios {
+  text = """
+    part speed dial; side top; covers speed cam
+    screws grub screws; count 2; holds speed dial; covers detent; loosens in place
+    part detent; side top; covers speed dial
+    part speed cam; side top
+    """
+  expect_checklist(
+    text,
+    "'speed cam'",
+    """
+      Reaching the speed cam
+      3 steps, 2 screws, 0 turns (no order of these steps has fewer)
+
+      TAKE APART
+      Set down the body so that its top faces up.
+         1. 2 × grub screws -> tray 1
+            Holding: speed dial.
+         2. detent
+         3. speed dial
+          * Reached: speed cam
+
+      PUT BACK
+      Set down the body so that its top faces up.
+         3. speed dial
+         2. detent
+         1. 2 × grub screws <- tray 1
+
+      """,
+  )
+}
+
+test "a loosened screw whose clip is off may fall, there and back" with scenarios {
+  text = """
+    part dial; side top
+    screw grub screw; side left; holds dial; loosens in place
+    small clip; side left; holds grub screw
+    """
+  expect_checklist(
+    text,
+    "dial --remove",
+    """
+      Removing the dial
+      3 steps, 0 screws, 1 turn (no order of these steps has fewer)
+
+      TAKE APART
+      Set down the body so that its left faces up.
+         1. clip -> tray 1
+            Holding: grub screw.
+         2. Loosen grub screw
+            Holding: dial.
+      Turn the body so that its top faces up.
+            Loose, and may fall: dial, grub screw.
+         3. dial
+          * Removed: dial
+
+      PUT BACK
+      Set down the body so that its top faces up.
+            Loose, and may fall: grub screw.
+         3. dial
+      Turn the body so that its left faces up.
+            Loose, and may fall: dial, grub screw.
+         2. Tighten grub screw
+         1. clip <- tray 1
+
+      """,
+  )
+}
+
+test "notes may have capitals, comments and CR LF, and a note may take two lines" with scenarios {
+  lines = """
+    # Sides come from the assembly.
+    ASSEMBLY Shutter
+      Side Front
+      opens in place
+      note Release it first.
+      note Set it to B.
+    small Shims
+      count 3
+      in shutter
+      covers BLADES
+    part Blades
+      in SHUTTER
+    """
+  expect_checklist(
+    "{lines}\n".replace("\n", "\r\n"),
+    "blades",
+    """
+      Reaching the Blades
+      1 step, 0 screws, 0 turns (no order of these steps has fewer)
+
+      TAKE APART
+      Set down the body so that its front faces up.
+      Before opening the Shutter: Release it first. Set it to B.
+         1. 3 × Shims -> tray 1
+          * Reached: Blades
+
+      PUT BACK
+      Set down the body so that its front faces up.
+         1. 3 × Shims <- tray 1
+
+      """,
+  )
+}
+
+test "a refusal says which assembly isn't marked to open in place" with scenarios {
+  text = """
+    assembly lens; side front
+    screw mount screw; holds lens
+    part cap; in lens; covers mount screw
+    part glass; in lens
+    """
+  reasons = `"mount screw" holds "lens"; "cap" covers "mount screw"; `
+    + `"cap" is in "lens", which isn't marked "opens in place"`
+  with_notes(text, () => {
+    expect run_command("notes glass") == refusal(1, "these are in each other's way: {reasons}")
+  })
+}
+
+test "an unknown name is answered with each name that has it inside" with scenarios {
+  with_notes(plate_and_key, () => {
+    expect run_command("notes plate")
+      == refusal(1, `the notes have no "plate". Did you mean "front plate" or "plate screws"?`)
+  })
+}
+
+test "--chart doesn't save over the notes by another spelling of their path" with scenarios {
+  with_notes(plate_and_key, () => {
+    before = scenarios.read_file("notes")
+    expect run_command("notes 'shutter blades' --chart ./notes")
+      == refusal(2, "the chart would overwrite the notes")
+    expect scenarios.read_file("notes") == before
+  })
+}
+
 const kestrel: [u8] = embed "../examples/kestrel.txt"
 
 test "damaged notes are refused or planned, and never cause a panic" (
