@@ -26,7 +26,7 @@ pub data Item {
   within: List<Id> = [],  // The assemblies around it, innermost first.
   opens_in_place: Bool = false,
   loosens_in_place: Bool = false,
-  remark: Text = "",
+  note: Text = "",  // Its "note" lines, joined.
 }
 
 pub type Relation = covers | holds

@@ -64,8 +64,8 @@ spec fn has_notes_around(text: [u8], camera: Camera, item: Id) -> Bool {
 spec fn has_note(text: [u8], camera: Camera, id: Id) -> Bool {
   assembly = camera.items.get(id) else return false
   not assembly.opens_in_place
-    or assembly.remark.is_empty()
-    or text.contains("Before opening the ".bytes + assembly.name + ": " + assembly.remark + "\n")
+    or assembly.note.is_empty()
+    or text.contains("Before opening the ".bytes + assembly.name + ": " + assembly.note + "\n")
 }
 
 proof fn line_follows_notes(earlier: [u8], camera: Camera, item: Id, line: [u8]) {
@@ -119,8 +119,8 @@ fn taking_apart(plan: Plan) -> Text {
       step.item,
       step_line(at + 1, item, step, "Loosen", "->"),
     )
-    for detail in wording.details(plan, step.item) { page.add_remark(detail) }
-    page.add_remark(item.remark)
+    for detail in wording.details(plan, step.item) { page.add_indented(detail) }
+    page.add_indented(item.note)
   }
 
   page.add_stops(plan, steps_done: plan.steps.size)
@@ -145,8 +145,8 @@ fn putting_back(plan: Plan) -> Text {
     prove page.text == before + step_line(plan.steps.size - at, item, step, "Tighten", "<-")
     prove step == plan.steps[plan.steps.size - 1 - at]
     prove has_step(page.text, plan, plan.steps.size - 1 - at, "Tighten", "<-")
-    page.add_remark(wording.check_first(plan, plan.steps.size - at))
-    page.add_remark(item.remark)
+    page.add_indented(wording.check_first(plan, plan.steps.size - at))
+    page.add_indented(item.note)
   }
 
   page.text
@@ -157,7 +157,7 @@ type Page { text: Text = "", pose: Pose? = none, opened: Set<Id> = Set() }
 fn Page.handle(edit self, plan: Plan, pose: Pose, steps_done: Size) {
   heading = wording.handling(plan.camera, @pose, pose) else return
   @text.add("{heading}.\n")
-  @add_remark(wording.may_fall(plan, pose, steps_done))
+  @add_indented(wording.may_fall(plan, pose, steps_done))
   @pose = pose
 }
 
@@ -170,8 +170,8 @@ fn Page.open_around(edit self, camera: Camera, item: Id) {
   for id in reverse camera.items[item].within {
     if not @opened.add(id) { continue }
     assembly = camera.items[id]
-    remark = wording.opening_remark(assembly)
-    if not remark.is_empty() { @text.add("Before opening the {assembly.name}: {remark}\n") }
+    note = wording.opening_note(assembly)
+    if not note.is_empty() { @text.add("Before opening the {assembly.name}: {note}\n") }
   }
 }
 
@@ -193,17 +193,17 @@ fn Page.add_stops(edit self, plan: Plan, steps_done: Size) {
     @handle(plan, plan.camera.pose_for(stop.target.item), steps_done)
     @open_around(plan.camera, stop.target.item)
     spec before = @text
-    @add("*", wording.arrival(plan.camera, stop.target))
+    @add("*", wording.stop_label(plan.camera, stop.target))
     spec line = stop_line(plan.camera.items[stop.target.item], stop.target.is_taken)
     prove @text == before + line
     proof line_follows_notes(before, plan.camera, stop.target.item, line)
     prove warns_of_stop(@text, plan, stop)
-    @add_remark(wording.arrival_remark(plan.camera, stop.target))
+    @add_indented(wording.stop_note(plan.camera, stop.target))
   }
 }
 
 fn Page.add(edit self, marker: Str, line: Str) { @text.add("{marker.pad_start(5)} {line}\n") }
 
-fn Page.add_remark(edit self, remark: Str) {
-  if not remark.is_empty() { @add("", remark) }
+fn Page.add_indented(edit self, line: Str) {
+  if not line.is_empty() { @add("", line) }
 }

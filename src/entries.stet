@@ -21,7 +21,7 @@ pub data Entry {
   holds: List<Mention> = [],
   opens_in_place: Bool = false,
   loosens_in_place: Bool = false,
-  remarks: List<Text> = [],
+  note_lines: List<Text> = [],
 }
 
 pub data Notes { title: Text? = none, entries: List<Entry> = [] }
@@ -238,7 +238,7 @@ fn Entry.add_detail(edit self, line: Line) {
     }
     "covers" => @covers.append(line.mentions())
     "holds" => @holds.append(line.mentions())
-    "note" => @remarks.push(line.value)
+    "note" => @note_lines.push(line.value)
     else => fail line.mistake("\"{line.keyword}\" isn't a keyword")
   }
 }

@@ -45,7 +45,7 @@ test "every keyword is read" {
       count: 3,
       holds: [Mention { name: "lens", line: 12 }],
       loosens_in_place: true,
-      remarks: ["Use a #00 driver."],
+      note_lines: ["Use a #00 driver."],
     },
   ]
 }

@@ -102,7 +102,7 @@ fn Index.item(self, id: Id) -> Item {
     within,
     opens_in_place: entry.opens_in_place,
     loosens_in_place: entry.loosens_in_place,
-    remark: entry.remarks.join(" "),
+    note: entry.note_lines.join(" "),
   }
 }
 

@@ -28,11 +28,11 @@ pub fn draw(plan: Plan, left: Int, top: Int, width: Int) -> Section {
 
     pose = plan.camera.pose_for(step.item)
     if wording.handling(plan.camera, previous, pose) is some(handling) {
-      var note = Column.new(x, y + 8, column_width)
-      note.add(:detail, handling)
-      note.add(:remark, wording.may_fall(plan, pose, steps_done: plan.steps.size - at))
-      section.shapes.extend(note.shapes)
-      y = note.y
+      var caption = Column.new(x, y + 8, column_width)
+      caption.add(:detail, handling)
+      caption.add(:remark, wording.may_fall(plan, pose, steps_done: plan.steps.size - at))
+      section.shapes.extend(caption.shapes)
+      y = caption.y
     }
 
     source = if step.compartment is some(number) { ", from tray {number}" } else { "" }
@@ -42,7 +42,7 @@ pub fn draw(plan: Plan, left: Int, top: Int, width: Int) -> Section {
       "Step {plan.steps.size - at}: {wording.label_back(plan.camera, step)}{source}",
     )
     label.add(:remark, wording.check_first(plan, plan.steps.size - at))
-    label.add(:remark, plan.camera.items[step.item].remark)
+    label.add(:remark, plan.camera.items[step.item].note)
     section.shapes.push(
       "<rect class='tick' x='{x + 1}' y='{y + 6}' width='12' height='12' rx='2'/>\n"
     )

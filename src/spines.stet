@@ -1,6 +1,7 @@
-// Draws the removals from top to bottom. The main spine is the body, and each opened assembly has a
-// side spine one lane to the right of its parent's. Everything else branches off to the right, and
-// a side spine ends before its parent has another row, so no lines cross.
+// Draws the steps and stops from top to bottom. The main spine is the body, and each opened
+// assembly has a side spine one lane to the right of its parent's. What goes to the tray or stays
+// whole branches off to the right. Plain parts, opened assemblies, loosened screws and stops sit on
+// the spine. A side spine ends before its parent has another row, so no lines cross.
 import markup
 import ./camera { Camera, Id, Pose, Target }
 import ./plan { Plan, Step }
@@ -52,7 +53,7 @@ pub fn draw(plan: Plan, top: Int) -> Drawing {
     plan.steps.get(number - 1) == drawn and sheet.is_at(plan.camera, drawn.item)
   }
 
-  claim before Drawing.add_arrival(sheet, _, target) { sheet.is_at(plan.camera, target.item) }
+  claim before Drawing.add_stop(sheet, _, target) { sheet.is_at(plan.camera, target.item) }
   claim result.branch_ends.map(end => end.compartment)
     == plan.steps.filter_map(step => step.compartment)
 
@@ -148,7 +149,7 @@ fn Drawing.fork(edit self, plan: Plan, assembly: Id) {
 
   // The note is outside the group, so that it looks like the others and not like its spine.
   var note = Column.new(to_x + 24, label.y, label_width)
-  if @opened.add(assembly) { note.add(:remark, wording.opening_remark(item)) }
+  if @opened.add(assembly) { note.add(:remark, wording.opening_note(item)) }
   @marks.extend(note.shapes)
   @y = max(note.y, tip) + row_gap
 }
@@ -195,7 +196,7 @@ fn describe(plan: Plan, step: Step, x: Int, y: Int) -> Column {
   var label = Column.new(x, y, label_width)
   label.add(if item.kind.is_tiny { :plain } else { :name }, wording.label_apart(plan.camera, step))
   label.add(:detail, wording.details(plan, step.item).join(" "))
-  label.add(:remark, item.remark)
+  label.add(:remark, item.note)
   label
 }
 
@@ -235,11 +236,11 @@ fn Drawing.add_stops(edit self, plan: Plan, steps_done: Size) {
 
   for stop in plan.stops_after(steps_done) {
     @move_to(plan, stop.target.item, steps_done)
-    @add_arrival(plan.camera, stop.target)
+    @add_stop(plan.camera, stop.target)
   }
 }
 
-fn Drawing.add_arrival(edit self, camera: Camera, target: Target) {
+fn Drawing.add_stop(edit self, camera: Camera, target: Target) {
   x = lane_x(@depth())
   y = @y + 20
   @extend_spine(y)
@@ -250,8 +251,8 @@ fn Drawing.add_arrival(edit self, camera: Camera, target: Target) {
     """)
 
   var label = Column.new(x + 28, y - 10, label_width)
-  label.add(:name, wording.arrival(camera, target))
-  label.add(:remark, wording.arrival_remark(camera, target))
+  label.add(:name, wording.stop_label(camera, target))
+  label.add(:remark, wording.stop_note(camera, target))
   @end_row(label, 12)
 }
 

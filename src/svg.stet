@@ -2,7 +2,8 @@
 import markup
 import unicode
 
-// Each case is also a class in style.html, which has the same sizes.
+// Each case is also a class in style.html, which has the same sizes. `remark` is the red italic of
+// notes and warnings alike.
 pub table Font | size: Int | line_height: Int {
   title        | 28        | 34
   heading      | 20        | 26

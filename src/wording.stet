@@ -71,8 +71,8 @@ pub fn may_fall(plan: Plan, pose: Pose, steps_done: Size) -> Text {
 
 // The note to show before the first work inside an assembly. One that's opened on the bench has had
 // its note shown already, at the step that lifted it out.
-pub fn opening_remark(assembly: Item) -> Text {
-  if assembly.opens_in_place { assembly.remark } else { "" }
+pub fn opening_note(assembly: Item) -> Text {
+  if assembly.opens_in_place { assembly.note } else { "" }
 }
 
 // Says what an item is holding, and what's to become of an assembly.
@@ -113,12 +113,12 @@ pub fn check_first(plan: Plan, number: Int) -> Text {
 
 fn names_of(camera: Camera, ids: [Id]) -> Text { ids.map(id => camera.items[id].name).join(", ") }
 
-pub fn arrival(camera: Camera, target: Target) -> Text {
+pub fn stop_label(camera: Camera, target: Target) -> Text {
   verb = if target.is_taken { "Removed" } else { "Reached" }
   "{verb}: {label(camera.items[target.item])}"
 }
 
-// A target that came off has had its remark shown already, at its own step.
-pub fn arrival_remark(camera: Camera, target: Target) -> Text {
-  if target.is_taken { "" } else { camera.items[target.item].remark }
+// A target that came off has had its note shown already, at its own step.
+pub fn stop_note(camera: Camera, target: Target) -> Text {
+  if target.is_taken { "" } else { camera.items[target.item].note }
 }
