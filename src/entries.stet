@@ -28,6 +28,9 @@ pub data Notes { title: Text? = none, entries: List<Entry> = [] }
 
 type Line { number: Int, keyword: Text, value: Text }
 
+// A line names the camera, starts an entry, or adds a detail to the entry above it.
+type Role = title | entry(Kind) | detail
+
 // The entries share out the lines, in order. Only the camera's name may come before the first.
 pub spec fn is_read(text: [Str], listed: [Entry]) -> Bool {
   (every line in lines_in(text, 0, listed.first().map(entry => entry.line - 1) else text.size) {
@@ -113,8 +116,8 @@ pub fn parse(text: Str) -> Notes {
 // This line is directly below a note of this entry. If it's the rest of that note, and only happens
 // to start with a keyword, it mustn't become an entry or the camera's name.
 fn Line.refuse_run_on(self, lines: [Str], entry: Entry) {
-  names_something = @keyword is "camera" | "screw" or Kind.from_name(@keyword) is not none
-  if names_something and indent_of(lines[@number - 1]) > indent_of(lines[entry.line - 1]) {
+  if @role() is :detail { return }
+  if indent_of(lines[@number - 1]) > indent_of(lines[entry.line - 1]) {
     advice = "Start it with \"note\", or leave a blank line above it"
     fail @mistake("this looks like more of the note above. {advice}")
   }
@@ -127,17 +130,19 @@ fn indent_of(written: Str) -> Int {
 fn Notes.add(edit self, line: Line) {
   claim if succeeds { is_added(old @entries, line, @entries) }
 
-  if line.keyword == "camera" {
-    if @title is not none { fail line.mistake("the camera already has a name") }
-    @title = line.value
-  } else if line.keyword == "screw" {
-    @entries.push(Entry { ..line.entry(:screws), count: 1 })
-  } else if Kind.from_name(line.keyword) is some(kind) {
-    @entries.push(line.entry(kind))
-  } else if @entries.is_empty() {
-    fail line.mistake("expected camera, part, assembly, screw, screws or small")
-  } else {
-    @entries[@entries.size - 1].add_detail(line)
+  match line.role() {
+    :title => {
+      if @title is not none { fail line.mistake("the camera already has a name") }
+      @title = line.value
+    }
+    :entry(kind) => @entries.push(line.entry(kind))
+    :detail => {
+      if @entries.is_empty() {
+        fail line.mistake("expected camera, part, assembly, screw, screws or small")
+      }
+
+      @entries[@entries.size - 1].add_detail(line)
+    }
   }
 }
 
@@ -177,6 +182,12 @@ fn is_line_break(c: Char) -> Bool {
   c is '\r' | '\u{b}' | '\u{c}' | '\u{85}' | '\u{2028}' | '\u{2029}'
 }
 
+fn Line.role(self) -> Role {
+  if @keyword == "camera" { return :title }
+  if @keyword == "screw" { return :entry(:screws) }
+  if Kind.from_name(@keyword) is some(kind) { :entry(kind) } else { :detail }
+}
+
 fn Line.mistake(self, message: Str) -> Mistake { Mistake { line: @number, message } }
 
 fn Line.entry(self, kind: Kind) -> Entry {
@@ -184,7 +195,7 @@ fn Line.entry(self, kind: Kind) -> Entry {
     fail @mistake("a name can't have a comma, since commas separate names")
   }
 
-  Entry { name: @value, line: @number, kind }
+  Entry { name: @value, line: @number, kind, count: if @keyword == "screw" { 1 } else { none } }
 }
 
 fn Line.mentions(self) -> List<Mention> {
