@@ -1,6 +1,7 @@
 // Writes a plan as plain text.
 import ./camera { Camera, Id, Item, Pose, Stop }
-import ./plan { Plan, Step }
+import ./plan { Plan }
+import ./steps { Step }
 import ./wording
 
 // The text has a line for the step at this position, with its number and its compartment. If its
@@ -111,7 +112,7 @@ fn taking_apart(plan: Plan) -> Text {
     page.handle(plan, plan.camera.pose_for(step.item), steps_done: at)
     page.open_around(plan.camera, step.item)
     spec before = page.text
-    page.add("{at + 1}.", "{wording.label_apart(plan.camera, step)}{tray}")
+    page.add("{step.number}.", "{wording.label_apart(plan.camera, step)}{tray}")
     prove page.text == before + step_line(at + 1, item, step, "Loosen", "->")
     proof line_follows_notes(
       before,
@@ -141,11 +142,11 @@ fn putting_back(plan: Plan) -> Text {
     tray = if step.compartment is some(number) { " <- tray {number}" } else { "" }
     page.handle(plan, plan.camera.pose_for(step.item), steps_done: plan.steps.size - at)
     spec before = page.text
-    page.add("{plan.steps.size - at}.", "{wording.label_back(plan.camera, step)}{tray}")
+    page.add("{step.number}.", "{wording.label_back(plan.camera, step)}{tray}")
     prove page.text == before + step_line(plan.steps.size - at, item, step, "Tighten", "<-")
     prove step == plan.steps[plan.steps.size - 1 - at]
     prove has_step(page.text, plan, plan.steps.size - 1 - at, "Tighten", "<-")
-    page.add_indented(wording.check_first(plan, plan.steps.size - at))
+    page.add_indented(wording.check_first(plan, step.number))
     page.add_indented(item.note)
   }
 

@@ -17,25 +17,25 @@ pub spec fn is_in_view(camera: Camera, done: [Id], loosened: [Id], item: Id) -> 
 // putting that step back. The number is 0 if it's in view on the whole camera.
 pub spec fn is_uncovered_by(
   camera: Camera,
-  removals: [Id],
+  order: [Id],
   loosened: [Id],
   item: Id,
   number: Int,
 ) -> Bool {
   opaque
-  every done in 0..=removals.size {
-    is_in_view(camera, removals[..done], loosened, item) == (done >= number)
+  every done in 0..=order.size {
+    is_in_view(camera, order[..done], loosened, item) == (done >= number)
   }
 }
 
-pub fn uncovering_step(camera: Camera, removals: [Id], loosened: [Id], item: Id) -> Size {
-  proved require is_in_view(camera, removals, loosened, item)
-  claim is_uncovered_by(camera, removals, loosened, item, result)
+pub fn uncovering_step(camera: Camera, order: [Id], loosened: [Id], item: Id) -> Size {
+  proved require is_in_view(camera, order, loosened, item)
+  claim is_uncovered_by(camera, order, loosened, item, result)
 
-  var low: Size = 0, high = removals.size
+  var low: Size = 0, high = order.size
   while low < high {
     middle = (low + high) / 2
-    if check_in_view(camera, removals[..middle], loosened, item) {
+    if check_in_view(camera, order[..middle], loosened, item) {
       high = middle
     } else {
       low = middle + 1

@@ -28,7 +28,7 @@ pub fn random_jobs() -> List<(Rig, Plan)> {
   // Few jobs open an assembly that the target isn't in, so those have to be searched for.
   for seed in 800..8000 {
     (rig, plan) = job_for(rigs.small(seed)) else continue
-    opened = rig.opened_by(plan.steps.map(step => Int(step.item)))
+    opened = rig.opened_by(plan.order.map(item => Int(item)))
     if opened.any(assembly => not rig.opened_by([]).has(assembly)) { jobs.push((rig, plan)) }
   }
 

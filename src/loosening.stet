@@ -4,34 +4,28 @@ import ./camera { Camera, Id, Job, Link, Stop, Target }
 import ./safety { is_part_of, is_parted_by }
 
 // The notes allow it, she didn't ask to take the screws off, and they cover nothing that's needed.
-pub spec fn can_stay_in(
-  camera: Camera,
-  job: Job,
-  removals: [Id],
-  stops: [Stop],
-  screws: Id,
-) -> Bool {
+pub spec fn can_stay_in(camera: Camera, job: Job, order: [Id], stops: [Stop], screws: Id) -> Bool {
   opaque
   found = camera.items.get(screws) else return false
   found.loosens_in_place
     and not job.targets.has(Target { item: screws, is_taken: true })
     and every link in camera.links {
       if link.blocker == screws and link.relation is :covers {
-        not gets_in_the_way(camera, removals, stops, link)
+        not gets_in_the_way(camera, order, stops, link)
       }
     }
 }
 
 // If the cover were left on, a step or a stop would need what's under it.
-spec fn gets_in_the_way(camera: Camera, removals: [Id], stops: [Stop], cover: Link) -> Bool {
-  (any at, item in removals {
-    not is_carried_off(camera, removals[..at], cover)
+spec fn gets_in_the_way(camera: Camera, order: [Id], stops: [Stop], cover: Link) -> Bool {
+  (any at, item in order {
+    not is_carried_off(camera, order[..at], cover)
       and (is_part_of(camera, item, cover.blocked)
         or is_parted_by(camera, item, cover.blocked, cover.blocker))
   })
     or any stop in stops {
-      stop.steps_done <= removals.size
-        and not is_carried_off(camera, removals[..stop.steps_done], cover)
+      stop.steps_done <= order.size
+        and not is_carried_off(camera, order[..stop.steps_done], cover)
         and is_part_of(camera, stop.target.item, cover.blocked)
     }
 }
@@ -43,22 +37,22 @@ pub spec fn is_carried_off(camera: Camera, off: [Id], cover: Link) -> Bool {
   }
 }
 
-pub fn is_enough(camera: Camera, job: Job, removals: [Id], stops: [Stop], screws: Id) -> Bool {
-  claim result == can_stay_in(camera, job, removals, stops, screws)
+pub fn is_enough(camera: Camera, job: Job, order: [Id], stops: [Stop], screws: Id) -> Bool {
+  claim result == can_stay_in(camera, job, order, stops, screws)
 
   if not camera.items[screws].loosens_in_place or job.takes(screws) { return false }
   not camera.links.any(link => {
     link.blocker == screws
       and link.relation is :covers
-      and check_in_the_way(camera, removals, stops, link)
+      and check_in_the_way(camera, order, stops, link)
   })
 }
 
-fn check_in_the_way(camera: Camera, removals: [Id], stops: [Stop], cover: Link) -> Bool {
-  claim result == gets_in_the_way(camera, removals, stops, cover)
+fn check_in_the_way(camera: Camera, order: [Id], stops: [Stop], cover: Link) -> Bool {
+  claim result == gets_in_the_way(camera, order, stops, cover)
 
-  lift = removals.find_where(item => carries_off(camera, item, cover)) else removals.size
-  blocks_a_step = removals.first_items(lift + 1).any(item => {
+  lift = order.find_where(item => carries_off(camera, item, cover)) else order.size
+  blocks_a_step = order.first_items(lift + 1).any(item => {
     camera.carries(cover.blocked, item)
       or (camera.carries(item, cover.blocked) and not camera.carries(item, cover.blocker))
   })

@@ -67,8 +67,8 @@ test "marking screws moves no step or stop, and loosens just those that the mode
     before = plan_for(unmarked) else continue
     rig = rigs.with_grub_screws(unmarked, seed)
     after = plan_for(rig) else panic("it could be done unmarked")
-    order = after.steps.map(step => step.item)
-    expect order == before.steps.map(step => step.item) and after.stops == before.stops
+    order = after.order
+    expect order == before.order and after.stops == before.stops
 
     loosened = rig.loosened_in(moves_of(order, after.stops))
     for step in after.steps {

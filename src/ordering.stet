@@ -9,6 +9,7 @@ import ./camera { Camera, Id, Job, Pose, Stop, Target }
 import ./necessity { is_among }
 import ./selection { Task, removals_in }
 
+// `removals` includes the screws that will turn out only to need loosening.
 // `has_fewest_turns` is false if the search had to skip some orders, one of which may be better.
 pub data Order { removals: List<Id>, stops: List<Stop>, has_fewest_turns: Bool }
 

@@ -1,4 +1,4 @@
-// Puts a whole job together: the removals, the tray and the way back.
+// Puts a whole job together: the steps, the stops, the tray and the way back.
 import ./camera { Camera, Id, Job, Link, Pose, Stop, is_turn }
 import ./hiding { is_in_view, is_uncovered_by }
 import ./loosening { can_stay_in }
@@ -6,37 +6,32 @@ import ./necessity { has_no_spare_opening, has_no_spare_removal, opens, same_rem
 import ./ordering
 import ./safety { has_good_stops, is_safe }
 import ./selection
-
-// A step takes its item off, unless it only loosens it. Tray compartments are numbered from 1.
-pub data Step { item: Id, compartment: Size?, is_loosened: Bool = false }
+import ./steps { Step, each_counts_once, goes_in_tray, is_stored, loosened_in, with_tray }
 
 pub type Plan {
   pub readonly camera: Camera,
   pub readonly job: Job,
   pub readonly steps: List<Step>,
+  pub readonly order: List<Id>,  // Each step's item, including screws that are only loosened.
   pub readonly stops: List<Stop>,
   pub readonly tray: List<Id>,  // What's in each compartment.
   pub readonly reassembly: List<Step>,
   pub readonly has_fewest_turns: Bool,
   uncovering_steps: List<Size>,  // By target, the number of the step that brings it into view.
 }
-  claim is_safe(@camera, @job, @steps.map(step => step.item))
-  claim has_good_stops(@camera, @job, @steps.map(step => step.item), @stops)
-  claim has_no_spare_opening(@camera, @job, @steps.map(step => step.item))
-  claim has_no_spare_removal(@camera, @job, @steps.map(step => step.item))
+  claim @order == @steps.map(step => step.item)
+  claim every at, step in @steps { step.number == at + 1 }
+  claim is_safe(@camera, @job, @order)
+  claim has_good_stops(@camera, @job, @order, @stops)
+  claim has_no_spare_opening(@camera, @job, @order)
+  claim has_no_spare_removal(@camera, @job, @order)
   claim every step in @steps {
-    step.is_loosened == can_stay_in(@camera, @job, @steps.map(each => each.item), @stops, step.item)
+    step.is_loosened == can_stay_in(@camera, @job, @order, @stops, step.item)
   }
   claim every step in @steps { is_stored(@camera, @tray, step) }
   claim @reassembly == @steps.reversed()
   claim @uncovering_steps.size == @job.targets.size and every at, target in @job.targets {
-    is_uncovered_by(
-      @camera,
-      @steps.map(step => step.item),
-      loosened_in(@steps),
-      target.item,
-      @uncovering_steps[at],
-    )
+    is_uncovered_by(@camera, @order, loosened_in(@steps), target.item, @uncovering_steps[at])
   }
 
   // The harms: a screw that's lost, counted twice, put back twice or left over at the end.
@@ -56,126 +51,65 @@ pub type Plan {
 
   // Or a step or a stop at something that a loosened screw still covers.
   claim every at, step in @steps {
-    is_in_view(@camera, @steps.map(each => each.item)[..at], loosened_in(@steps), step.item)
+    is_in_view(@camera, @order[..at], loosened_in(@steps), step.item)
   }
   claim every stop in @stops {
     stop.steps_done <= @steps.size
-      and is_in_view(
-        @camera,
-        @steps.map(step => step.item)[..stop.steps_done],
-        loosened_in(@steps),
-        stop.target.item,
-      )
+      and is_in_view(@camera, @order[..stop.steps_done], loosened_in(@steps), stop.target.item)
   }
-
-spec fn loosened_in(steps: [Step]) -> [Id] {
-  steps.filter(step => step.is_loosened).map(step => step.item)
-}
-
-spec fn goes_in_tray(camera: Camera, step: Step) -> Bool {
-  not step.is_loosened
-    and camera.items.get(step.item) is some(found)
-    and found.kind is :screws | :small
-}
-
-// A step names a compartment just when it removes something small, and that's where the thing is.
-spec fn is_stored(camera: Camera, tray: [Id], step: Step) -> Bool {
-  match step.compartment {
-    some(number) => goes_in_tray(camera, step) and tray.get(number - 1) == step.item
-    none => not goes_in_tray(camera, step)
-  }
-}
 
 pub fn make(take camera: Camera, job: Job) -> Plan {
   claim if succeeds { result.camera == old camera and result.job == job }
 
   // A job is only refused if it can't be done.
   claim if fails {
-    every order: List<Id> { not is_safe(old camera, job, order) }
+    every other: List<Id> { not is_safe(old camera, job, other) }
   }
 
   tasks = selection.choose(camera, job)
-  order = ordering.arrange(camera, job, tasks, ordering.search_width(job, tasks))
-  if not safety.check(camera, job, order.removals) { panic("the planner chose an unsafe order") }
-  if not safety.check_stops(camera, job, order.removals, order.stops) {
-    panic("the planner misplaced a stop")
-  }
+  arranged = ordering.arrange(camera, job, tasks, ordering.search_width(job, tasks))
+  (order, stops) = (arranged.removals, arranged.stops)
+  if not safety.check(camera, job, order) { panic("the planner chose an unsafe order") }
+  if not safety.check_stops(camera, job, order, stops) { panic("the planner misplaced a stop") }
 
-  proof same_removals_do_as_well(camera, job, selection.removals_in(tasks), order.removals)
+  proof same_removals_do_as_well(camera, job, selection.removals_in(tasks), order)
 
-  (steps, tray) = fill_tray(camera, job, order.removals, order.stops)
-  proof each_counts_once(camera, job, order.removals, steps, tray)
-  proof loosened_screws_hide_nothing(camera, job, order.removals, order.stops, steps)
+  (steps, tray) = with_tray(camera, job, order, stops)
+  proof each_counts_once(camera, job, order, steps, tray)
+  proof loosened_screws_hide_nothing(camera, job, order, stops, steps)
   loosened = steps.filter(step => step.is_loosened).map(step => step.item)
   prove loosened == loosened_in(steps)
   uncovering_steps =
-    job.targets.map(target => hiding.uncovering_step(camera, order.removals, loosened, target.item))
+    job.targets.map(target => hiding.uncovering_step(camera, order, loosened, target.item))
   Plan {
     camera,
     job,
     steps,
-    stops: order.stops,
+    order,
+    stops,
     tray,
     reassembly: steps.reversed(),
-    has_fewest_turns: order.has_fewest_turns,
+    has_fewest_turns: arranged.has_fewest_turns,
     uncovering_steps,
   }
-}
-
-fn fill_tray(camera: Camera, job: Job, removals: [Id], stops: [Stop]) -> (List<Step>, List<Id>) {
-  claim result.0.map(step => step.item) == removals
-  claim every step in result.0 { is_stored(camera, result.1, step) }
-  claim result.1 == result.0.filter(step => goes_in_tray(camera, step)).map(step => step.item)
-  claim every step in result.0 {
-    step.is_loosened == can_stay_in(camera, job, removals, stops, step.item)
-  }
-
-  var steps = List<Step>(), tray = List<Id>()
-  for item in removals {
-    if loosening.is_enough(camera, job, removals, stops, item) {
-      steps.push(Step { item, compartment: none, is_loosened: true })
-    } else if camera.items[item].kind.is_tiny {
-      tray.push(item)
-      steps.push(Step { item, compartment: tray.size })
-    } else {
-      steps.push(Step { item, compartment: none })
-    }
-  }
-
-  (steps, tray)
-}
-
-// Nothing comes off twice, so nothing is in the tray or the reassembly list twice.
-proof fn each_counts_once(camera: Camera, job: Job, removals: [Id], steps: [Step], tray: [Id]) {
-  require is_safe(camera, job, removals), steps.map(step => step.item) == removals
-  require tray == steps.filter(step => goes_in_tray(camera, step)).map(step => step.item)
-  claim every step in steps {
-    tray.count(item => item == step.item) == if goes_in_tray(camera, step) { 1 } else { 0 }
-  }
-
-  claim every step in steps { steps.reversed().count(back => back.item == step.item) == 1 }
-
-  safety.nothing_comes_off_twice(camera, job, removals)
 }
 
 proof fn loosened_screws_hide_nothing(
   camera: Camera,
   job: Job,
-  removals: [Id],
+  order: [Id],
   stops: [Stop],
   steps: [Step],
 ) {
-  require is_safe(camera, job, removals), has_good_stops(camera, job, removals, stops)
-  require every screws in loosened_in(steps) { can_stay_in(camera, job, removals, stops, screws) }
-  claim every at, item in removals { is_in_view(camera, removals[..at], loosened_in(steps), item) }
+  require is_safe(camera, job, order), has_good_stops(camera, job, order, stops)
+  require every screws in loosened_in(steps) { can_stay_in(camera, job, order, stops, screws) }
+  claim every at, item in order { is_in_view(camera, order[..at], loosened_in(steps), item) }
   claim every stop in stops {
-    stop.steps_done <= removals.size
-      and is_in_view(camera, removals[..stop.steps_done], loosened_in(steps), stop.target.item)
+    stop.steps_done <= order.size
+      and is_in_view(camera, order[..stop.steps_done], loosened_in(steps), stop.target.item)
   }
 
-  claim every target in job.targets {
-    is_in_view(camera, removals, loosened_in(steps), target.item)
-  }
+  claim every target in job.targets { is_in_view(camera, order, loosened_in(steps), target.item) }
 }
 
 // The stops that come after just this many steps, in order.
@@ -205,10 +139,9 @@ pub fn Plan.hidden_by(self, number: Int) -> List<Id> {
 
 // The item is in view while this step's removal is off, and isn't once that's back on.
 spec fn is_hidden_by(plan: Plan, number: Int, item: Id) -> Bool {
-  removals = plan.steps.map(step => step.item)
-  1 <= number <= removals.size
-    and is_in_view(plan.camera, removals[..number], loosened_in(plan.steps), item)
-    and not is_in_view(plan.camera, removals[..number - 1], loosened_in(plan.steps), item)
+  1 <= number <= plan.order.size
+    and is_in_view(plan.camera, plan.order[..number], loosened_in(plan.steps), item)
+    and not is_in_view(plan.camera, plan.order[..number - 1], loosened_in(plan.steps), item)
 }
 
 // Includes the turns that only bring a target into view.
@@ -233,7 +166,7 @@ pub fn Plan.stays_whole(self, id: Id) -> Bool {
   claim result
     == (@camera.items.get(id) is some(item)
       and item.kind is :assembly
-      and not opens(@camera, @job, @steps.map(step => step.item), id))
+      and not opens(@camera, @job, @order, id))
 
   @camera.items[id].kind is :assembly
     and not @job.has_target_in(@camera, id)
@@ -243,7 +176,9 @@ pub fn Plan.stays_whole(self, id: Id) -> Bool {
 // Whether an item stays on though all of its fasteners come off, as when it shares its screws.
 pub fn Plan.leaves_loose(self, id: Id) -> Bool {
   fasteners = @camera.links.filter(link => link.blocked == id and link.relation is :holds)
-  not fasteners.is_empty() and not @removes(id) and fasteners.all(link => @removes(link.blocker))
+  not fasteners.is_empty()
+    and not @order.has(id)
+    and fasteners.all(link => @order.has(link.blocker))
 }
 
 // What's on the piece with none of its fasteners holding, once this many steps are done. It's in
@@ -310,5 +245,3 @@ spec fn is_fastened(links: [Link], done: [Step], id: Int) -> Bool {
 spec fn has_come_off(done: [Step], id: Int) -> Bool {
   any step in done { step.item == id and not step.is_loosened }
 }
-
-fn Plan.removes(self, id: Id) -> Bool { @steps.any(step => step.item == id) }

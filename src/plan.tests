@@ -11,9 +11,9 @@ test "small things fill the tray in order, and come back in reverse" {
     screw spare; holds goal
     """)
   plan = make(parsed, reach(parsed, "goal"))
-  pins = Step { item: id_of(parsed, "pins"), compartment: 1 }
-  lid = Step { item: id_of(parsed, "lid"), compartment: none }
-  shim = Step { item: id_of(parsed, "shim"), compartment: 2 }
+  pins = Step { number: 1, item: id_of(parsed, "pins"), compartment: 1 }
+  lid = Step { number: 2, item: id_of(parsed, "lid"), compartment: none }
+  shim = Step { number: 3, item: id_of(parsed, "shim"), compartment: 2 }
 
   expect plan.steps == [pins, lid, shim] and plan.reassembly == [shim, lid, pins]
   expect plan.tray == ids_of(parsed, "pins, shim")
@@ -43,7 +43,7 @@ test "screws inside an assembly that stays whole aren't in the tray" {
   expect make(parsed, reach(parsed, "goal")).tray.is_empty()
 }
 
-fn Plan.moves(self) -> List<Move> { moves_of(@steps.map(step => step.item), @stops) }
+fn Plan.moves(self) -> List<Move> { moves_of(@order, @stops) }
 
 // Plans a random job, and compares it with every other way of doing it. Returns what the job turned
 // out to involve.
@@ -54,7 +54,7 @@ fn compare_with_model(rig: Rig) -> List<Text> {
     return ["deadlock"]
   }
 
-  order = plan.steps.map(step => Int(step.item))
+  order = plan.order.map(item => Int(item))
   off = order.sorted()
   opened = rig.opened_by(off)
   expect plan.turn_count() == rig.turns_for(plan.moves())
@@ -134,7 +134,7 @@ test "the model can follow the plan for a large camera" {
   for seed in 0..300 {
     rig = rigs.large(seed)
     plan = plan_for(rig) else continue
-    order = plan.steps.map(step => Int(step.item))
+    order = plan.order.map(item => Int(item))
     expect plan.turn_count() == rig.turns_for(plan.moves())
     if order.size >= 20 { long_jobs += 1 }
     if rig.opened_by(order).size >= 4 { deep_jobs += 1 }

@@ -1,5 +1,8 @@
 // Says when a list of removals is safe and does the job. It knows nothing of how plans are found,
 // so a slip in the planner can't change what counts as safe.
+//
+// Here, and in choosing and ordering the work, loosening a set of screws counts as removing it.
+// Which screws can stay in is only decided afterward, in loosening.stet.
 import ./camera { Camera, Id, Job, Link, Stop }
 
 // Nothing comes off twice, or while it's hidden or fastened, and at the end the job is done.

@@ -4,7 +4,8 @@
 // the spine. A side spine ends before its parent has another row, so no lines cross.
 import markup
 import ./camera { Camera, Id, Pose, Target }
-import ./plan { Plan, Step }
+import ./plan { Plan }
+import ./steps { Step }
 import ./poses { Band }
 import ./svg { Column }
 import ./wording
@@ -49,8 +50,8 @@ spec fn follows(spines: [Spine], path: [Id]) -> Bool {
 
 pub fn draw(plan: Plan, top: Int) -> Drawing {
   // Each step is drawn with its own number, on its own assembly's spine.
-  claim before Drawing.add_step(sheet, _, number, drawn) {
-    plan.steps.get(number - 1) == drawn and sheet.is_at(plan.camera, drawn.item)
+  claim before Drawing.add_step(sheet, _, drawn) {
+    plan.steps.get(drawn.number - 1) == drawn and sheet.is_at(plan.camera, drawn.item)
   }
 
   claim before Drawing.add_stop(sheet, _, target) { sheet.is_at(plan.camera, target.item) }
@@ -65,7 +66,7 @@ pub fn draw(plan: Plan, top: Int) -> Drawing {
 
     drawing.add_stops(plan, steps_done: at)
     drawing.move_to(plan, step.item, steps_done: at)
-    drawing.add_step(plan, at + 1, step)
+    drawing.add_step(plan, step)
   }
 
   drawing.add_stops(plan, steps_done: plan.steps.size)
@@ -75,7 +76,7 @@ pub fn draw(plan: Plan, top: Int) -> Drawing {
 
 pub fn width_for(plan: Plan) -> Int {
   var deepest = 0
-  for item in plan.steps.map(step => step.item) + plan.stops.map(stop => stop.target.item) {
+  for item in plan.order + plan.stops.map(stop => stop.target.item) {
     deepest = max(deepest, plan.camera.items[item].within.size)
   }
 
@@ -141,7 +142,7 @@ fn Drawing.fork(edit self, plan: Plan, assembly: Id) {
 
   // With one part, the step that lifts it out is always just above the fork.
   if plan.job.has_several_parts() and not item.opens_in_place {
-    lift = plan.steps.find_where(step => step.item == assembly) else panic("it's on the bench")
+    lift = plan.order.find(assembly) else panic("it's on the bench")
     label.add(:plain, "Lifted out at step {lift + 1}")
   }
 
@@ -161,30 +162,30 @@ fn Drawing.extend_spine(edit self, to: Int) {
   @lines.push("<path class='spine {ink.name}' d='M{lane_x(depth)} {from}V{to}'/>\n")
 }
 
-fn Drawing.add_step(edit self, plan: Plan, number: Int, step: Step) {
+fn Drawing.add_step(edit self, plan: Plan, step: Step) {
   x = lane_x(@depth())
   y = @y + 13
   @extend_spine(y)
 
   if step.compartment is some(compartment) {
     label = describe(plan, step, x + branch_length + 12, @y + 16)
-    @add_branch(x, y, number, :brass)
+    @add_branch(x, y, step.number, :brass)
     @marks.push("<circle class='solid brass' cx='{x + branch_length}' cy='{y + 13}' r='4'/>\n")
     @branch_ends.push(BranchEnd { compartment, x: label.right() + 8, y: y + 13 })
     @end_row(label, 0)
   } else if step.is_loosened {
-    @add_diamond(x, y, number)
+    @add_diamond(x, y, step.number)
     @end_row(describe(plan, step, x + 24, @y + 4), 0)
   } else if plan.stays_whole(step.item) {
     label = describe(plan, step, x + branch_length + 12, @y + 16)
-    @add_branch(x, y, number, :green)
+    @add_branch(x, y, step.number, :green)
     @add_card(x + branch_length, @y + 8, label)
     @end_row(label, 12)
   } else {
     ink = lane_ink(@depth())
     @marks.push("""
       <circle class='solid {ink.name}' cx='{x}' cy='{y}' r='13'/>
-      <text class='number reversed' x='{x}' y='{y + 4}'>{number}</text>
+      <text class='number reversed' x='{x}' y='{y + 4}'>{step.number}</text>
 
       """)
     @end_row(describe(plan, step, x + 24, @y + 3), 0)

@@ -1,6 +1,7 @@
 // The phrases that the checklist and the chart share.
 import ./camera { Camera, Id, Item, Pose, Target, is_turn }
-import ./plan { Plan, Step }
+import ./plan { Plan }
+import ./steps { Step }
 
 pub fn title(plan: Plan) -> Text {
   reached = listed(plan.camera, plan.job.targets.filter(target => not target.is_taken))
