@@ -146,7 +146,7 @@ fn putting_back(plan: Plan) -> Text {
     prove page.text == before + step_line(plan.steps.size - at, item, step, "Tighten", "<-")
     prove step == plan.steps[plan.steps.size - 1 - at]
     prove has_step(page.text, plan, plan.steps.size - 1 - at, "Tighten", "<-")
-    page.add_indented(wording.check_first(plan, step.number))
+    page.add_indented(wording.check_first(plan, step))
     page.add_indented(item.note)
   }
 

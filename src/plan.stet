@@ -1,6 +1,6 @@
 // Puts a whole job together: the steps, the stops, the tray and the way back.
 import ./camera { Camera, Id, Job, Link, Pose, Stop, is_turn }
-import ./hiding { is_in_view, is_uncovered_by }
+import ./hiding { hidden_by, is_in_view, loosened_screws_hide_nothing }
 import ./loosening { can_stay_in }
 import ./necessity { has_no_spare_opening, has_no_spare_removal, opens, same_removals_do_as_well }
 import ./ordering
@@ -16,8 +16,8 @@ pub type Plan {
   pub readonly stops: List<Stop>,
   pub readonly tray: List<Id>,  // What's in each compartment.
   pub readonly reassembly: List<Step>,
+  pub readonly hidden: List<List<Id>>,  // By step, the named parts that putting it back hides.
   pub readonly has_fewest_turns: Bool,
-  uncovering_steps: List<Size>,  // By target, the number of the step that brings it into view.
 }
   claim @order == @steps.map(step => step.item)
   claim every at, step in @steps { step.number == at + 1 }
@@ -30,8 +30,8 @@ pub type Plan {
   }
   claim every step in @steps { is_stored(@camera, @tray, step) }
   claim @reassembly == @steps.reversed()
-  claim @uncovering_steps.size == @job.targets.size and every at, target in @job.targets {
-    is_uncovered_by(@camera, @order, loosened_in(@steps), target.item, @uncovering_steps[at])
+  claim @hidden.size == @steps.size and every at, parts in @hidden {
+    parts == hidden_by(@camera, @job, @order, loosened_in(@steps), at + 1)
   }
 
   // The harms: a screw that's lost, counted twice, put back twice or left over at the end.
@@ -79,8 +79,7 @@ pub fn make(take camera: Camera, job: Job) -> Plan {
   proof loosened_screws_hide_nothing(camera, job, order, stops, steps)
   loosened = steps.filter(step => step.is_loosened).map(step => step.item)
   prove loosened == loosened_in(steps)
-  uncovering_steps =
-    job.targets.map(target => hiding.uncovering_step(camera, order, loosened, target.item))
+  hidden = hiding.by_step(camera, job, order, loosened)
   Plan {
     camera,
     job,
@@ -89,59 +88,14 @@ pub fn make(take camera: Camera, job: Job) -> Plan {
     stops,
     tray,
     reassembly: steps.reversed(),
+    hidden,
     has_fewest_turns: arranged.has_fewest_turns,
-    uncovering_steps,
   }
-}
-
-proof fn loosened_screws_hide_nothing(
-  camera: Camera,
-  job: Job,
-  order: [Id],
-  stops: [Stop],
-  steps: [Step],
-) {
-  require is_safe(camera, job, order), has_good_stops(camera, job, order, stops)
-  require every screws in loosened_in(steps) { can_stay_in(camera, job, order, stops, screws) }
-  claim every at, item in order { is_in_view(camera, order[..at], loosened_in(steps), item) }
-  claim every stop in stops {
-    stop.steps_done <= order.size
-      and is_in_view(camera, order[..stop.steps_done], loosened_in(steps), stop.target.item)
-  }
-
-  claim every target in job.targets { is_in_view(camera, order, loosened_in(steps), target.item) }
 }
 
 // The stops that come after just this many steps, in order.
 pub fn Plan.stops_after(self, steps_done: Int) -> List<Stop> {
   @stops.filter(stop => stop.steps_done == steps_done)
-}
-
-// The named parts that go out of reach as the step with this number is put back.
-pub fn Plan.hidden_by(self, number: Int) -> List<Id> {
-  claim if 1 <= number <= @steps.size {
-    result == @job.targets
-      .filter(target => is_hidden_by(self, number, target.item))
-      .map(target => target.item)
-  }
-
-  var hidden = List<Id>()
-  for at, target in @job.targets {
-    prove if 1 <= number <= @steps.size {
-      (@uncovering_steps[at] == number) == is_hidden_by(self, number, target.item)
-    }
-
-    if @uncovering_steps[at] == number { hidden.push(target.item) }
-  }
-
-  hidden
-}
-
-// The item is in view while this step's removal is off, and isn't once that's back on.
-spec fn is_hidden_by(plan: Plan, number: Int, item: Id) -> Bool {
-  1 <= number <= plan.order.size
-    and is_in_view(plan.camera, plan.order[..number], loosened_in(plan.steps), item)
-    and not is_in_view(plan.camera, plan.order[..number - 1], loosened_in(plan.steps), item)
 }
 
 // Includes the turns that only bring a target into view.

@@ -38,7 +38,7 @@ pub fn draw(plan: Plan, left: Int, top: Int, width: Int) -> Section {
     source = if step.compartment is some(number) { ", from tray {number}" } else { "" }
     var label = Column.new(x + 22, y + 4, column_width - 22)
     label.add(:plain, "Step {step.number}: {wording.label_back(plan.camera, step)}{source}")
-    label.add(:remark, wording.check_first(plan, step.number))
+    label.add(:remark, wording.check_first(plan, step))
     label.add(:remark, plan.camera.items[step.item].note)
     section.shapes.push(
       "<rect class='tick' x='{x + 1}' y='{y + 6}' width='12' height='12' rx='2'/>\n"

@@ -106,8 +106,8 @@ pub fn details(plan: Plan, id: Id) -> List<Text> {
 }
 
 // The line that goes under a step of the reassembly. It's empty if there's nothing to check.
-pub fn check_first(plan: Plan, number: Int) -> Text {
-  hidden = plan.hidden_by(number)
+pub fn check_first(plan: Plan, step: Step) -> Text {
+  hidden = plan.hidden[step.number - 1]
   if hidden.is_empty() or not plan.job.has_several_parts() { return "" }
   "Check first, as this hides: {names_of(plan.camera, hidden)}."
 }
