@@ -46,6 +46,19 @@ pub spec fn is_inside(camera: Camera, id: Id, assembly: Id) -> Bool {
   id < camera.items.size and camera.items[id].within.has(assembly)
 }
 
+// Whether this is an assembly that has neither a target nor any removal inside it.
+pub fn stays_whole(camera: Camera, job: Job, removals: [Id], id: Id) -> Bool {
+  // What she's told is whole is just what the rule about openings counts as whole.
+  claim result
+    == (camera.items.get(id) is some(item)
+      and item.kind is :assembly
+      and not opens(camera, job, removals, id))
+
+  camera.items[id].kind is :assembly
+    and not job.has_target_in(camera, id)
+    and not removals.any(removed => camera.items[removed].within.has(id))
+}
+
 // A safe order of the chosen removals has to have them all, so it has nothing to spare either.
 pub proof fn same_removals_do_as_well(camera: Camera, job: Job, chosen: [Id], order: List<Id>) {
   require has_no_spare_removal(camera, job, chosen), has_no_spare_opening(camera, job, chosen)

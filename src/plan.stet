@@ -1,8 +1,8 @@
 // Puts a whole job together: the steps, the stops, the tray and the way back.
-import ./camera { Camera, Id, Job, Link, Pose, Stop, is_turn }
+import ./camera { Camera, Id, Job, Pose, Stop, is_turn }
 import ./hiding { hidden_by, is_in_view, loosened_screws_hide_nothing }
 import ./loosening { can_stay_in }
-import ./necessity { has_no_spare_opening, has_no_spare_removal, opens, same_removals_do_as_well }
+import ./necessity { has_no_spare_opening, has_no_spare_removal, same_removals_do_as_well }
 import ./ordering
 import ./safety { has_good_stops, is_safe }
 import ./selection
@@ -112,90 +112,4 @@ pub fn Plan.turn_count(self) -> Int {
   }
 
   turns
-}
-
-// Whether this is an assembly that has neither a target nor any removal inside it.
-pub fn Plan.stays_whole(self, id: Id) -> Bool {
-  // What she's told is whole is just what the rule about openings counts as whole.
-  claim result
-    == (@camera.items.get(id) is some(item)
-      and item.kind is :assembly
-      and not opens(@camera, @job, @order, id))
-
-  @camera.items[id].kind is :assembly
-    and not @job.has_target_in(@camera, id)
-    and not @steps.any(step => @camera.items[step.item].within.has(id))
-}
-
-// Whether an item stays on though all of its fasteners come off, as when it shares its screws.
-pub fn Plan.leaves_loose(self, id: Id) -> Bool {
-  fasteners = @camera.links.filter(link => link.blocked == id and link.relation is :holds)
-  not fasteners.is_empty()
-    and not @order.has(id)
-    and fasteners.all(link => @order.has(link.blocker))
-}
-
-// What's on the piece with none of its fasteners holding, once this many steps are done. It's in
-// the order of the notes. The piece is an assembly that's been lifted out, or none for the body.
-pub fn Plan.loose_on(self, piece: Id?, steps_done: Size) -> List<Id> {
-  claim every id: Id {
-    result.has(id) == is_loose_on(@camera, @steps[..steps_done], piece, id)
-  }
-
-  claim every at in 1..result.size { result[at - 1] < result[at] }
-
-  items = @camera.items
-  done = @steps[..steps_done]
-  var is_done = List.filled(items.size, false), is_off = List.filled(items.size, false)
-  for at, step in done {
-    invariant every id, flag in is_done { flag == done[..at].any(each => each.item == id) }
-    invariant every id, flag in is_off { flag == has_come_off(done[..at], id) }
-
-    is_done[step.item] = true
-    if not step.is_loosened { is_off[step.item] = true }
-  }
-
-  var has_fasteners = List.filled(items.size, false), is_held = List.filled(items.size, false)
-  for at, link in @camera.links {
-    invariant every id, flag in has_fasteners { flag == is_fastened(@camera.links[..at], [], id) }
-    invariant every id, flag in is_held { flag == is_fastened(@camera.links[..at], done, id) }
-
-    if link.relation is not :holds { continue }
-    has_fasteners[link.blocked] = true
-    if not is_done[link.blocker] { is_held[link.blocked] = true }
-  }
-
-  var loose = List<Id>()
-  for id, item in items {
-    invariant every other: Id {
-      loose.has(other) == (other < id and is_loose_on(@camera, done, piece, other))
-    }
-
-    if not has_fasteners[id] or is_held[id] or is_off[id] { continue }
-    if item.within.first_where(assembly => is_off[assembly]) == piece { loose.push(id) }
-  }
-
-  loose
-}
-
-// It was fastened on the whole camera, and no longer is. It's on the nearest assembly around it
-// that has come off, or else on the body.
-spec fn is_loose_on(camera: Camera, done: [Step], piece: Id?, id: Int) -> Bool {
-  item = camera.items.get(id) else return false
-  is_fastened(camera.links, [], id)
-    and not is_fastened(camera.links, done, id)
-    and not has_come_off(done, id)
-    and item.within.first_where(assembly => has_come_off(done, assembly)) == piece
-}
-
-spec fn is_fastened(links: [Link], done: [Step], id: Int) -> Bool {
-  any link in links {
-    link.relation is :holds
-      and link.blocked == id
-      and not done.any(step => step.item == link.blocker)
-  }
-}
-
-spec fn has_come_off(done: [Step], id: Int) -> Bool {
-  any step in done { step.item == id and not step.is_loosened }
 }

@@ -4,6 +4,7 @@
 // the spine. A side spine ends before its parent has another row, so no lines cross.
 import markup
 import ./camera { Camera, Id, Pose, Target }
+import ./necessity { stays_whole }
 import ./plan { Plan }
 import ./steps { Step }
 import ./poses { Band }
@@ -176,7 +177,7 @@ fn Drawing.add_step(edit self, plan: Plan, step: Step) {
   } else if step.is_loosened {
     @add_diamond(x, y, step.number)
     @end_row(describe(plan, step, x + 24, @y + 4), 0)
-  } else if plan.stays_whole(step.item) {
+  } else if stays_whole(plan.camera, plan.job, plan.order, step.item) {
     label = describe(plan, step, x + branch_length + 12, @y + 16)
     @add_branch(x, y, step.number, :green)
     @add_card(x + branch_length, @y + 8, label)

@@ -1,7 +1,9 @@
 // The phrases that the checklist and the chart share.
 import ./camera { Camera, Id, Item, Pose, Target, is_turn }
+import ./necessity { stays_whole }
 import ./plan { Plan }
 import ./steps { Step }
+import ./unfastened
 
 pub fn title(plan: Plan) -> Text {
   reached = listed(plan.camera, plan.job.targets.filter(target => not target.is_taken))
@@ -66,7 +68,7 @@ pub fn handling(camera: Camera, previous: Pose?, pose: Pose) -> Text? {
 // The line that goes under a turn or a setting down. It's empty if nothing on the piece is loose.
 // On the way back, the step that she's about to undo still counts as done.
 pub fn may_fall(plan: Plan, pose: Pose, steps_done: Size) -> Text {
-  loose = plan.loose_on(pose.piece, steps_done)
+  loose = unfastened.on_piece(plan, pose.piece, steps_done)
   if loose.is_empty() { "" } else { "Loose, and may fall: {names_of(plan.camera, loose)}." }
 }
 
@@ -83,12 +85,12 @@ pub fn details(plan: Plan, id: Id) -> List<Text> {
   held = camera.held_by(id)
   if not held.is_empty() { sentences.push("Holding: {names_of(camera, held)}.") }
 
-  loose = held.filter(other => plan.leaves_loose(other))
+  loose = unfastened.left_behind(plan, held)
   if not loose.is_empty() {
     sentences.push("Stays on, but will be loose: {names_of(camera, loose)}.")
   }
 
-  if plan.stays_whole(id) {
+  if stays_whole(camera, plan.job, plan.order, id) {
     contents = camera.items.filter(item => item.within.first() == id and item.kind is not :screws)
     names = contents.map(item => item.name).join(", ")
     sentences.push(if contents.is_empty() { "Lift out whole." } else { "Lift out whole: {names}." })
