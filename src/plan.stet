@@ -1,5 +1,5 @@
 // Puts a whole job together: the steps, the stops, the tray and the way back.
-import ./camera { Camera, Id, Job, Pose, Stop, is_turn }
+import ./camera { Camera, Id, Job, Stop }
 import ./hiding { hidden_by, is_in_view, loosened_screws_hide_nothing }
 import ./loosening { can_stay_in }
 import ./necessity { has_no_spare_opening, has_no_spare_removal, same_removals_do_as_well }
@@ -96,20 +96,4 @@ pub fn make(take camera: Camera, job: Job) -> Plan {
 // The stops that come after just this many steps, in order.
 pub fn Plan.stops_after(self, steps_done: Int) -> List<Stop> {
   @stops.filter(stop => stop.steps_done == steps_done)
-}
-
-// Includes the turns that only bring a target into view.
-pub fn Plan.turn_count(self) -> Int {
-  var poses = List<Pose>()
-  for done in 0..=@steps.size {
-    for stop in @stops_after(done) { poses.push(@camera.pose_for(stop.target.item)) }
-    if @steps.get(done) is some(step) { poses.push(@camera.pose_for(step.item)) }
-  }
-
-  var turns = 0
-  for at in 1..poses.size {
-    if is_turn(poses[at - 1], poses[at]) { turns += 1 }
-  }
-
-  turns
 }

@@ -1,6 +1,7 @@
 import ./helpers { camera_of, id_of, ids_of, moves_of, plan_for, reach }
 import ./model { Move, Rig, removed_in }
 import ./rigs
+import ./walk { turn_count }
 
 test "small things fill the tray in order, and come back in reverse" {
   parsed = camera_of("""
@@ -57,8 +58,8 @@ fn compare_with_model(rig: Rig) -> List<Text> {
   order = plan.order.map(item => Int(item))
   off = order.sorted()
   opened = rig.opened_by(off)
-  expect plan.turn_count() == rig.turns_for(plan.moves())
-  expect plan.has_fewest_turns and ways.get(off) == plan.turn_count()
+  expect turn_count(plan) == rig.turns_for(plan.moves())
+  expect plan.has_fewest_turns and ways.get(off) == turn_count(plan)
   for other, _ in ways {
     expect not is_strict_subset(other, off)
     expect not is_strict_subset(rig.opened_by(other), opened)
@@ -73,7 +74,7 @@ fn compare_with_model(rig: Rig) -> List<Text> {
       "opened in place"
     } else if not opened.is_empty() {
       "opened and lifted"
-    } else if plan.turn_count() >= 2 {
+    } else if turn_count(plan) >= 2 {
       "several turns"
     } else {
       "simple"
@@ -135,7 +136,7 @@ test "the model can follow the plan for a large camera" {
     rig = rigs.large(seed)
     plan = plan_for(rig) else continue
     order = plan.order.map(item => Int(item))
-    expect plan.turn_count() == rig.turns_for(plan.moves())
+    expect turn_count(plan) == rig.turns_for(plan.moves())
     if order.size >= 20 { long_jobs += 1 }
     if rig.opened_by(order).size >= 4 { deep_jobs += 1 }
   }
@@ -180,7 +181,7 @@ test "the model can follow the plan for many parts of a large camera" {
   for seed in 0..600 {
     rig = rigs.with_more_named(rigs.large(seed), seed, 20)
     plan = plan_for(rig) else continue
-    expect plan.has_fewest_turns and plan.turn_count() == rig.turns_for(plan.moves())
+    expect plan.has_fewest_turns and turn_count(plan) == rig.turns_for(plan.moves())
     for meeting in meetings_in(rig, plan.moves()) { seen.increment(meeting) }
   }
 

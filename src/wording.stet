@@ -4,6 +4,7 @@ import ./necessity { stays_whole }
 import ./plan { Plan }
 import ./steps { Step }
 import ./unfastened
+import ./walk
 
 pub fn title(plan: Plan) -> Text {
   reached = listed(plan.camera, plan.job.targets.filter(target => not target.is_taken))
@@ -33,7 +34,7 @@ pub fn summary(plan: Plan) -> Text {
   }
 
   steps = counted(plan.steps.size, "step")
-  "{steps}, {counted(screws, "screw")}, {counted(plan.turn_count(), "turn")} ({verdict})"
+  "{steps}, {counted(screws, "screw")}, {counted(walk.turn_count(plan), "turn")} ({verdict})"
 }
 
 fn counted(count: i128, noun: Str) -> Text {
