@@ -27,7 +27,7 @@ pub fn draw(plan: Plan, left: Int, top: Int, width: Int) -> Section {
     }
 
     pose = plan.camera.pose_for(step.item)
-    if wording.handling(plan.camera, previous, pose) is some(handling) {
+    if wording.handling_between(plan.camera, previous, pose) is some(handling) {
       var caption = Column.new(x, y + 8, column_width)
       caption.add(:detail, handling)
       caption.add(:remark, wording.may_fall(plan, pose, steps_done: plan.steps.size - at))

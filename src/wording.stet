@@ -4,7 +4,11 @@ import ./necessity { stays_whole }
 import ./plan { Plan }
 import ./steps { Step }
 import ./unfastened
-import ./walk
+import ./walk { Direction, Handling, Move }
+
+// The lines that go under a label. `reminders` are her notes and the warnings that matter most,
+// which the chart sets in red. An empty one isn't shown.
+pub data Advice { details: List<Text> = [], reminders: List<Text> = [] }
 
 pub fn title(plan: Plan) -> Text {
   reached = listed(plan.camera, plan.job.targets.filter(target => not target.is_taken))
@@ -45,6 +49,41 @@ pub fn label(item: Item) -> Text {
   if item.count == 1 { item.name } else { "{item.count} × {item.name}" }
 }
 
+pub fn move_label(camera: Camera, move: Move, direction: Direction) -> Text {
+  name = label(camera.items[move.item()])
+  match move {
+    :step(step) => if step.is_loosened { "{screw_verb(direction)} {name}" } else { name }
+    :stop(stop) => if stop.target.is_taken { "Removed: {name}" } else { "Reached: {name}" }
+  }
+}
+
+table screw_verb(direction: Direction) -> Str {
+  :apart => "Loosen"
+  :back  => "Tighten"
+}
+
+pub fn under_move(plan: Plan, move: Move, direction: Direction) -> Advice {
+  note = plan.camera.items[move.item()].note
+  match move {
+    :step(step) => match direction {
+      :apart => Advice { details: details(plan, step.item), reminders: [note] }
+      :back => Advice { reminders: [check_first(plan, step), note] }
+    }
+
+    // A part that came off has had its note shown already, at its own step.
+    :stop(stop) => if stop.target.is_taken { Advice {} } else { Advice { reminders: [note] } }
+  }
+}
+
+pub fn handling_label(camera: Camera, handling: Handling) -> Text {
+  verb = if handling.turn is none { "Set down" } else { "Turn" }
+  "{verb} the {piece_name(camera, handling.pose)} so that its {handling.pose.side.name} faces up"
+}
+
+pub fn under_handling(plan: Plan, handling: Handling) -> Advice {
+  Advice { reminders: [may_fall(plan, handling.pose, handling.steps_done)] }
+}
+
 pub fn label_apart(camera: Camera, step: Step) -> Text {
   name = label(camera.items[step.item])
   if step.is_loosened { "Loosen {name}" } else { name }
@@ -60,7 +99,7 @@ pub fn piece_name(camera: Camera, pose: Pose) -> Text {
 }
 
 // Returns none if the work is already lying the right way.
-pub fn handling(camera: Camera, previous: Pose?, pose: Pose) -> Text? {
+pub fn handling_between(camera: Camera, previous: Pose?, pose: Pose) -> Text? {
   if previous == pose { return none }
   verb = if previous is some(before) and is_turn(before, pose) { "Turn" } else { "Set down" }
   "{verb} the {piece_name(camera, pose)} so that its {pose.side.name} faces up"
