@@ -92,8 +92,3 @@ pub fn make(take camera: Camera, job: Job) -> Plan {
     has_fewest_turns: arranged.has_fewest_turns,
   }
 }
-
-// The stops that come after just this many steps, in order.
-pub fn Plan.stops_after(self, steps_done: Int) -> List<Stop> {
-  @stops.filter(stop => stop.steps_done == steps_done)
-}

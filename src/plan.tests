@@ -18,8 +18,7 @@ test "small things fill the tray in order, and come back in reverse" {
 
   expect plan.steps == [pins, lid, shim] and plan.reassembly == [shim, lid, pins]
   expect plan.tray == ids_of(parsed, "pins, shim")
-  expect plan.stops_after(3).map(stop => stop.target.item) == ids_of(parsed, "goal")
-  expect plan.stops_after(each(0..3)).is_empty()
+  expect plan.stops.map(stop => (stop.target.item, stop.steps_done)) == [(id_of(parsed, "goal"), 3)]
 }
 
 test "a screw that holds two parts comes out once" {

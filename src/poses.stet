@@ -1,27 +1,24 @@
 // Draws a band behind each run of steps, with a picture at its left of which way up the work lies.
 import markup
-import ./camera { Pose, Side, is_turn }
+import ./camera { Pose, Side }
 import ./plan { Plan }
 import ./svg { Column }
+import ./walk { Handling }
 import ./wording
 
 pub const width = 176
 const picture_height = 62
 
-// `turn` counts the turns so far, and is none if the band doesn't start with one.
-pub type Band { pub readonly pose: Pose, top: Int, turn: Int?, caption: Column }
+pub type Band { pose: Pose, top: Int, caption: Column }
 
-// Starts the band that comes after `earlier`.
-pub fn Band.new(plan: Plan, earlier: [Band], pose: Pose, steps_done: Size, top: Int) -> Band {
-  is_turned = earlier.last() is some(previous) and is_turn(previous.pose, pose)
-  turn: Int? = if is_turned { earlier.count(band => band.turn is not none) + 1 } else { none }
-
+pub fn Band.new(plan: Plan, handling: Handling, top: Int) -> Band {
+  pose = handling.pose
   var caption = Column.new(28, top + picture_height, width - 36)
   caption.add(:name, "{pose.side.name} faces up")
-  action = if turn is some(number) { "Turn {number}:" } else { "Set down" }
+  action = if handling.turn is some(number) { "Turn {number}:" } else { "Set down" }
   caption.add(:detail, "{action} the {wording.piece_name(plan.camera, pose)}")
-  caption.add(:remark, wording.may_fall(plan, pose, steps_done))
-  Band { pose, top, turn, caption }
+  caption.add_advice(wording.under_handling(plan, handling))
+  Band { pose, top, caption }
 }
 
 // The next band mustn't start above this.

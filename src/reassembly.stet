@@ -1,8 +1,8 @@
 // Draws the reassembly list, with a box to tick for each step.
 import markup
-import ./camera { Pose }
 import ./plan { Plan }
 import ./svg { Column }
+import ./walk
 import ./wording
 
 const column_count = 2
@@ -19,34 +19,33 @@ pub fn draw(plan: Plan, left: Int, top: Int, width: Int) -> Section {
 
   column_width = (width + gutter) / column_count - gutter
   per_column = plan.reassembly.size.ceil_div(column_count)
-  var x = left, y = heading.y, previous: Pose? = none
-  for at, step in plan.reassembly {
+  var x = left, y = heading.y
+  for at, stage in walk.stages(plan, :back) {
+    :step(step) = stage.move else panic("the way back has no stops")
     if at > 0 and at % per_column == 0 {
       x += column_width + gutter
       y = heading.y
     }
 
-    pose = plan.camera.pose_for(step.item)
-    if wording.handling_between(plan.camera, previous, pose) is some(handling) {
+    if stage.handling is some(handling) {
       var caption = Column.new(x, y + 8, column_width)
-      caption.add(:detail, handling)
-      caption.add(:remark, wording.may_fall(plan, pose, steps_done: plan.steps.size - at))
+      caption.add(:detail, wording.handling_label(plan.camera, handling))
+      caption.add_advice(wording.under_handling(plan, handling))
       section.shapes.extend(caption.shapes)
       y = caption.y
     }
 
     source = if step.compartment is some(number) { ", from tray {number}" } else { "" }
+    name = wording.move_label(plan.camera, stage.move, :back)
     var label = Column.new(x + 22, y + 4, column_width - 22)
-    label.add(:plain, "Step {step.number}: {wording.label_back(plan.camera, step)}{source}")
-    label.add(:remark, wording.check_first(plan, step))
-    label.add(:remark, plan.camera.items[step.item].note)
+    label.add(:plain, "Step {step.number}: {name}{source}")
+    label.add_advice(wording.under_move(plan, stage.move, :back))
     section.shapes.push(
       "<rect class='tick' x='{x + 1}' y='{y + 6}' width='12' height='12' rx='2'/>\n"
     )
     section.shapes.extend(label.shapes)
 
     y = label.y
-    previous = pose
     section.bottom = max(section.bottom, y)
   }
 

@@ -3,12 +3,13 @@
 // whole branches off to the right. Plain parts, opened assemblies, loosened screws and stops sit on
 // the spine. A side spine ends before its parent has another row, so no lines cross.
 import markup
-import ./camera { Camera, Id, Pose, Target }
+import ./camera { Camera, Id, Stop }
 import ./necessity { stays_whole }
 import ./plan { Plan }
 import ./steps { Step }
 import ./poses { Band }
-import ./svg { Column }
+import ./svg { Column, Font }
+import ./walk { Handling, Move, Stage }
 import ./wording
 
 const main_spine_x = poses.width + 24
@@ -33,8 +34,7 @@ pub type Drawing {
   pub readonly y: Int,  // The top of the next row.
   pub readonly bands: List<Band> = [],
   pub readonly branch_ends: List<BranchEnd> = [],
-  spines: List<Spine>,      // The main spine, and then each one that's open inside it.
-  opened: Set<Id> = Set(),  // The assemblies that have had a side spine.
+  spines: List<Spine>,  // The main spine, and then each one that's open inside it.
   lines: List<Html> = [],
   marks: List<Html> = [],
 }
@@ -55,22 +55,20 @@ pub fn draw(plan: Plan, top: Int) -> Drawing {
     plan.steps.get(drawn.number - 1) == drawn and sheet.is_at(plan.camera, drawn.item)
   }
 
-  claim before Drawing.add_stop(sheet, _, target) { sheet.is_at(plan.camera, target.item) }
+  claim before Drawing.add_stop(sheet, _, stop) { sheet.is_at(plan.camera, stop.target.item) }
   claim result.branch_ends.map(end => end.compartment)
     == plan.steps.filter_map(step => step.compartment)
 
   var drawing = Drawing { y: top, spines: [Spine { assembly: none, tip: top + row_gap }] }
-
-  for at, step in plan.steps {
-    invariant drawing.branch_ends.map(end => end.compartment)
-      == plan.steps[..at].filter_map(each => each.compartment)
-
-    drawing.add_stops(plan, steps_done: at)
-    drawing.move_to(plan, step.item, steps_done: at)
-    drawing.add_step(plan, step)
+  for stage in walk.stages(plan, :apart) {
+    if stage.handling is some(handling) { drawing.start_band(plan, handling) }
+    drawing.move_to(plan, stage)
+    match stage.move {
+      :step(step) => drawing.add_step(plan, step)
+      :stop(stop) => drawing.add_stop(plan, stop)
+    }
   }
 
-  drawing.add_stops(plan, steps_done: plan.steps.size)
   drawing.end_band()
   drawing
 }
@@ -94,13 +92,12 @@ fn lane_ink(depth: Int) -> Ink {
 
 fn Drawing.depth(self) -> Int { @spines.size - 1 }
 
-// Ends the side spines that this item isn't on, and starts those that it is.
-fn Drawing.move_to(edit self, plan: Plan, item: Id, steps_done: Size) {
+// Ends the side spines that this stage's item isn't on, and starts those that it is.
+fn Drawing.move_to(edit self, plan: Plan, stage: Stage) {
   proved require @spines.size >= 1
-  claim @is_at(plan.camera, item) and @branch_ends == old @branch_ends
+  claim @is_at(plan.camera, stage.move.item()) and @branch_ends == old @branch_ends
 
-  @take_pose(plan, plan.camera.pose_for(item), steps_done)
-  path = plan.camera.items[item].within.reversed()
+  path = plan.camera.items[stage.move.item()].within.reversed()
   var kept = 0
   while kept < min(path.size, @depth()) and @spines[kept + 1].assembly == path[kept] { kept += 1 }
 
@@ -108,14 +105,13 @@ fn Drawing.move_to(edit self, plan: Plan, item: Id, steps_done: Size) {
   for at in kept..path.size {
     invariant follows(@spines, path[..at]) and @branch_ends == old @branch_ends
 
-    @fork(plan, path[at])
+    @fork(plan, path[at], is_first: stage.entered.has(path[at]))
   }
 }
 
-fn Drawing.take_pose(edit self, plan: Plan, pose: Pose, steps_done: Size) {
-  if @bands.last()?.pose == pose { return }
+fn Drawing.start_band(edit self, plan: Plan, handling: Handling) {
   @end_band()
-  @bands.push(Band(plan, @bands, pose, steps_done, @y))
+  @bands.push(Band(plan, handling, @y))
   @y += 2 * row_gap
 }
 
@@ -123,7 +119,8 @@ fn Drawing.end_band(edit self) {
   if @bands.last() is some(band) { @y = max(@y, band.caption_bottom()) }
 }
 
-fn Drawing.fork(edit self, plan: Plan, assembly: Id) {
+// An assembly may have several side spines, and only the first has its note.
+fn Drawing.fork(edit self, plan: Plan, assembly: Id, is_first: Bool) {
   from_x = lane_x(@depth())
   to_x = from_x + lane_width
   top = @y - row_gap
@@ -151,7 +148,7 @@ fn Drawing.fork(edit self, plan: Plan, assembly: Id) {
 
   // The note is outside the group, so that it looks like the others and not like its spine.
   var note = Column.new(to_x + 24, label.y, label_width)
-  if @opened.add(assembly) { note.add(:remark, wording.opening_note(item)) }
+  if is_first { note.add(:remark, wording.opening_note(item)) }
   @marks.extend(note.shapes)
   @y = max(note.y, tip) + row_gap
 }
@@ -169,16 +166,16 @@ fn Drawing.add_step(edit self, plan: Plan, step: Step) {
   @extend_spine(y)
 
   if step.compartment is some(compartment) {
-    label = describe(plan, step, x + branch_length + 12, @y + 16)
+    label = describe(plan, :step(step), x + branch_length + 12, @y + 16)
     @add_branch(x, y, step.number, :brass)
     @marks.push("<circle class='solid brass' cx='{x + branch_length}' cy='{y + 13}' r='4'/>\n")
     @branch_ends.push(BranchEnd { compartment, x: label.right() + 8, y: y + 13 })
     @end_row(label, 0)
   } else if step.is_loosened {
     @add_diamond(x, y, step.number)
-    @end_row(describe(plan, step, x + 24, @y + 4), 0)
+    @end_row(describe(plan, :step(step), x + 24, @y + 4), 0)
   } else if stays_whole(plan.camera, plan.job, plan.order, step.item) {
-    label = describe(plan, step, x + branch_length + 12, @y + 16)
+    label = describe(plan, :step(step), x + branch_length + 12, @y + 16)
     @add_branch(x, y, step.number, :green)
     @add_card(x + branch_length, @y + 8, label)
     @end_row(label, 12)
@@ -189,16 +186,16 @@ fn Drawing.add_step(edit self, plan: Plan, step: Step) {
       <text class='number reversed' x='{x}' y='{y + 4}'>{step.number}</text>
 
       """)
-    @end_row(describe(plan, step, x + 24, @y + 3), 0)
+    @end_row(describe(plan, :step(step), x + 24, @y + 3), 0)
   }
 }
 
-fn describe(plan: Plan, step: Step, x: Int, y: Int) -> Column {
-  item = plan.camera.items[step.item]
+fn describe(plan: Plan, move: Move, x: Int, y: Int) -> Column {
+  is_minor = move is :step(step) and plan.camera.items[step.item].kind.is_tiny
+  font: Font = if is_minor { :plain } else { :name }
   var label = Column.new(x, y, label_width)
-  label.add(if item.kind.is_tiny { :plain } else { :name }, wording.label_apart(plan.camera, step))
-  label.add(:detail, wording.details(plan, step.item).join(" "))
-  label.add(:remark, item.note)
+  label.add(font, wording.move_label(plan.camera, move, :apart))
+  label.add_advice(wording.under_move(plan, move, :apart))
   label
 }
 
@@ -232,17 +229,7 @@ fn Drawing.add_card(edit self, x: Int, y: Int, label: Column) {
   }
 }
 
-fn Drawing.add_stops(edit self, plan: Plan, steps_done: Size) {
-  proved require @spines.size >= 1
-  claim @spines.size >= 1 and @branch_ends == old @branch_ends
-
-  for stop in plan.stops_after(steps_done) {
-    @move_to(plan, stop.target.item, steps_done)
-    @add_stop(plan.camera, stop.target)
-  }
-}
-
-fn Drawing.add_stop(edit self, camera: Camera, target: Target) {
+fn Drawing.add_stop(edit self, plan: Plan, stop: Stop) {
   x = lane_x(@depth())
   y = @y + 20
   @extend_spine(y)
@@ -251,11 +238,7 @@ fn Drawing.add_stop(edit self, camera: Camera, target: Target) {
     <circle class='solid red' cx='{x}' cy='{y}' r='9'/>
 
     """)
-
-  var label = Column.new(x + 28, y - 10, label_width)
-  label.add(:name, wording.stop_label(camera, target))
-  label.add(:remark, wording.stop_note(camera, target))
-  @end_row(label, 12)
+  @end_row(describe(plan, :stop(stop), x + 28, y - 10), 12)
 }
 
 fn Drawing.end_row(edit self, label: Column, padding: Int) {

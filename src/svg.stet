@@ -1,6 +1,7 @@
 // Sets text in an SVG. Positions are in whole pixels.
 import markup
 import unicode
+import ./wording { Advice }
 
 // Each case is also a class in style.html, which has the same sizes. `remark` is the red italic of
 // notes and warnings alike.
@@ -30,6 +31,12 @@ pub fn Column.add(edit self, font: Font, text: Str) {
     @y += font.line_height
     @widest = max(@widest, width_of(line, font))
   }
+}
+
+// The details run on as one paragraph, and each reminder starts a new line.
+pub fn Column.add_advice(edit self, advice: Advice) {
+  @add(:detail, advice.details.join(" "))
+  for reminder in advice.reminders { @add(:remark, reminder) }
 }
 
 pub fn Column.right(self) -> Int { @x + @widest }

@@ -1,5 +1,5 @@
 // The phrases that the checklist and the chart share.
-import ./camera { Camera, Id, Item, Pose, Target, is_turn }
+import ./camera { Camera, Id, Item, Pose, Target }
 import ./necessity { stays_whole }
 import ./plan { Plan }
 import ./steps { Step }
@@ -45,7 +45,7 @@ fn counted(count: i128, noun: Str) -> Text {
   if count == 1 { "1 {noun}" } else { "{count} {noun}s" }
 }
 
-pub fn label(item: Item) -> Text {
+fn label(item: Item) -> Text {
   if item.count == 1 { item.name } else { "{item.count} × {item.name}" }
 }
 
@@ -62,6 +62,7 @@ table screw_verb(direction: Direction) -> Str {
   :back  => "Tighten"
 }
 
+// Both the checklist and the chart show all of this, so a new line for the repairer goes here.
 pub fn under_move(plan: Plan, move: Move, direction: Direction) -> Advice {
   note = plan.camera.items[move.item()].note
   match move {
@@ -80,36 +81,15 @@ pub fn handling_label(camera: Camera, handling: Handling) -> Text {
   "{verb} the {piece_name(camera, handling.pose)} so that its {handling.pose.side.name} faces up"
 }
 
+// Warns of what's loose on the piece that she's turning or setting down.
 pub fn under_handling(plan: Plan, handling: Handling) -> Advice {
-  Advice { reminders: [may_fall(plan, handling.pose, handling.steps_done)] }
-}
-
-pub fn label_apart(camera: Camera, step: Step) -> Text {
-  name = label(camera.items[step.item])
-  if step.is_loosened { "Loosen {name}" } else { name }
-}
-
-pub fn label_back(camera: Camera, step: Step) -> Text {
-  name = label(camera.items[step.item])
-  if step.is_loosened { "Tighten {name}" } else { name }
+  loose = unfastened.on_piece(plan, handling.pose.piece, handling.steps_done)
+  if loose.is_empty() { return Advice {} }
+  Advice { reminders: ["Loose, and may fall: {names_of(plan.camera, loose)}."] }
 }
 
 pub fn piece_name(camera: Camera, pose: Pose) -> Text {
   if pose.piece is some(assembly) { camera.items[assembly].name } else { "body" }
-}
-
-// Returns none if the work is already lying the right way.
-pub fn handling_between(camera: Camera, previous: Pose?, pose: Pose) -> Text? {
-  if previous == pose { return none }
-  verb = if previous is some(before) and is_turn(before, pose) { "Turn" } else { "Set down" }
-  "{verb} the {piece_name(camera, pose)} so that its {pose.side.name} faces up"
-}
-
-// The line that goes under a turn or a setting down. It's empty if nothing on the piece is loose.
-// On the way back, the step that she's about to undo still counts as done.
-pub fn may_fall(plan: Plan, pose: Pose, steps_done: Size) -> Text {
-  loose = unfastened.on_piece(plan, pose.piece, steps_done)
-  if loose.is_empty() { "" } else { "Loose, and may fall: {names_of(plan.camera, loose)}." }
 }
 
 // The note to show before the first work inside an assembly. One that's opened on the bench has had
@@ -119,7 +99,7 @@ pub fn opening_note(assembly: Item) -> Text {
 }
 
 // Says what an item is holding, and what's to become of an assembly.
-pub fn details(plan: Plan, id: Id) -> List<Text> {
+fn details(plan: Plan, id: Id) -> List<Text> {
   camera = plan.camera
   var sentences = List<Text>()
   held = camera.held_by(id)
@@ -148,20 +128,10 @@ pub fn details(plan: Plan, id: Id) -> List<Text> {
 }
 
 // The line that goes under a step of the reassembly. It's empty if there's nothing to check.
-pub fn check_first(plan: Plan, step: Step) -> Text {
+fn check_first(plan: Plan, step: Step) -> Text {
   hidden = plan.hidden[step.number - 1]
   if hidden.is_empty() or not plan.job.has_several_parts() { return "" }
   "Check first, as this hides: {names_of(plan.camera, hidden)}."
 }
 
 fn names_of(camera: Camera, ids: [Id]) -> Text { ids.map(id => camera.items[id].name).join(", ") }
-
-pub fn stop_label(camera: Camera, target: Target) -> Text {
-  verb = if target.is_taken { "Removed" } else { "Reached" }
-  "{verb}: {label(camera.items[target.item])}"
-}
-
-// A target that came off has had its note shown already, at its own step.
-pub fn stop_note(camera: Camera, target: Target) -> Text {
-  if target.is_taken { "" } else { camera.items[target.item].note }
-}
