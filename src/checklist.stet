@@ -1,8 +1,10 @@
 // Writes a plan as plain text.
+part proofs/checklist
+
 import ./camera { Camera, Id }
 import ./completeness { has_note, line_for, shows }
 import ./plan { Plan }
-import ./walk { Direction, Move }
+import ./walk { Direction, Move, Stage, are_moves_of, enters_before_working }
 import ./wording { Advice }
 
 pub fn write(plan: Plan) -> Text {
@@ -25,17 +27,23 @@ fn section(plan: Plan, direction: Direction) -> Text {
   }
 
   var text = ""
-  for stage in walk.stages(plan, direction) {
+  stages = walk.stages(plan, direction)
+  for at, stage in stages {
+    invariant shows_all(text, plan.camera, stages[..at], direction)
+
     if stage.handling is some(handling) {
       text.add("{wording.handling_label(plan.camera, handling)}.\n")
       text.add(advice_lines(wording.under_handling(plan, handling)))
     }
 
     text.add(opening_lines(plan.camera, stage.entered))
+    spec before = text
     text.add(move_line(plan.camera, stage.move, direction))
+    proof line_is_shown(before, text, plan.camera, stages, at, direction)
     text.add(advice_lines(wording.under_move(plan, stage.move, direction)))
   }
 
+  proof steps_are_shown(text, plan, stages, direction)
   text
 }
 

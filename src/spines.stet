@@ -60,7 +60,12 @@ pub fn draw(plan: Plan, top: Int) -> Drawing {
     == plan.steps.filter_map(step => step.compartment)
 
   var drawing = Drawing { y: top, spines: [Spine { assembly: none, tip: top + row_gap }] }
-  for stage in walk.stages(plan, :apart) {
+  stages = walk.stages(plan, :apart)
+  spec moves = stages.map(stage => stage.move)
+  for at, stage in stages {
+    invariant drawing.branch_ends.map(end => end.compartment)
+      == walk.steps_in(moves[..at]).filter_map(step => step.compartment)
+
     if stage.handling is some(handling) { drawing.start_band(plan, handling) }
     drawing.move_to(plan, stage)
     match stage.move {

@@ -32,18 +32,17 @@ pub fn stages(plan: Plan, direction: Direction) -> List<Stage> {
     :back => plan.reassembly.map(step => Move.step(step))
   }
 
-  var walked = List<Stage>(), lying: Pose? = none, turns = 0, opened = Set<Id>()
-  for move in moves {
-    pose = plan.camera.pose_for(move.item())
-    var handling: Handling? = none
-    if lying != pose {
-      is_turned = lying is some(previous) and is_turn(previous, pose)
-      if is_turned { turns += 1 }
-      turn: Int? = if is_turned { turns } else { none }
-      handling = Handling { pose, turn, steps_done: move.steps_done_before(direction) }
-      lying = pose
+  prove are_moves_of(plan, direction, moves)
+  var walked = List<Stage>(), bench = Bench {}, opened = Set<Id>()
+  for at, move in moves {
+    invariant walked.map(stage => stage.move) == moves[..at]
+    invariant every id in opened {
+      any stage in walked { stage.entered.has(id) }
     }
 
+    invariant if direction is :apart { enters_before_working(plan.camera, walked) }
+
+    handling = bench.handle(plan.camera.pose_for(move.item()), move.steps_done_before(direction))
     entered = match direction {
       :apart => enter_around(plan.camera, move.item(), edit opened)
       :back => List<Id>()
@@ -79,19 +78,41 @@ fn steps_and_stops(plan: Plan) -> List<Move> {
   claim are_moves_of(plan, :apart, result)
 
   var moves = List<Move>()
-  for done in 0..=plan.steps.size {
-    for stop in plan.stops {
-      if stop.steps_done == done { moves.push(:stop(stop)) }
-    }
+  for at, step in plan.steps {
+    invariant steps_in(moves) == plan.steps[..at]
+    invariant every stop in plan.stops { stop.steps_done >= at or moves.has(:stop(stop)) }
 
-    if plan.steps.get(done) is some(step) { moves.push(:step(step)) }
+    moves.append(stops_after(plan, steps_done: at))
+    moves.push(:step(step))
   }
 
+  moves.append(stops_after(plan, steps_done: plan.steps.size))
   moves
+}
+
+fn stops_after(plan: Plan, steps_done: Size) -> List<Move> {
+  claim steps_in(result).is_empty()
+  claim every stop in plan.stops { stop.steps_done != steps_done or result.has(:stop(stop)) }
+
+  plan.stops.filter(stop => stop.steps_done == steps_done).map(stop => Move.stop(stop))
+}
+
+// How the work lies now, and how often it has been turned.
+type Bench { pose: Pose? = none, turns: Int = 0 }
+
+fn Bench.handle(edit self, pose: Pose, steps_done: Size) -> Handling? {
+  if @pose == pose { return none }
+  is_turned = @pose is some(previous) and is_turn(previous, pose)
+  if is_turned { @turns += 1 }
+  @pose = pose
+  Handling { pose, turn: if is_turned { @turns } else { none }, steps_done }
 }
 
 // Returns the assemblies around the item that weren't yet among those opened.
 fn enter_around(camera: Camera, item: Id, edit opened: Set<Id>) -> List<Id> {
+  claim every id in opened { (old opened).has(id) or result.has(id) }
+  claim camera.items.get(item) is some(found) and every id in found.within { opened.has(id) }
+
   var entered = List<Id>()
   for assembly in reverse camera.items[item].within {
     if opened.add(assembly) { entered.push(assembly) }
