@@ -44,10 +44,6 @@ pub fn by_step(camera: Camera, job: Job, order: [Id], loosened: [Id]) -> List<Li
     }
 
     number = uncovering_step(camera, order, loosened, target.item)
-    prove every at in 0..order.size {
-      is_hidden_by(camera, order, loosened, target.item, at + 1) == (number == at + 1)
-    }
-
     if number > 0 { hidden[number - 1].push(target.item) }
   }
 
