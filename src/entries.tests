@@ -1,10 +1,5 @@
 import random
-
-// Returns the mistake in these notes, in the form "3: what's wrong".
-fn mistake_in(text: Str) -> Text {
-  _ = parse(text) catch e { return "{e.line}: {e.message}" }
-  "none"
-}
+import ./helpers { mistake_in }
 
 test "every keyword is read" {
   notes = parse("""
@@ -90,7 +85,7 @@ test "a line can't hide behind an unusual line break" {
   before = each("note Careful.", "# Careful.", "camera Kestrel", "part lid")
   expect mistake_in("part a\n{before}{line_break}covers b")
     == "2: this line has a line break that isn't a plain newline"
-  expect mistake_in("part a\n{line_break}\n{before}{line_break}\ncovers b") == "none"
+  expect parse("part a\n{line_break}\n{before}{line_break}\ncovers b") succeeds
 }
 
 test "a count is a positive whole number" {
@@ -148,5 +143,5 @@ test "a line that runs on is called that, whatever else is wrong with it" {
 
 test "a no-break space indents a line, and a byte order mark doesn't" {
   expect mistake_in("\u{feff}part a\nnote b\n\u{a0}small c").starts_with("3: this looks like more")
-  expect mistake_in("\u{feff}\u{a0}part a\nnote b\n small c") == "none"
+  expect parse("\u{feff}\u{a0}part a\nnote b\n small c") succeeds
 }

@@ -1,11 +1,20 @@
+// What the tests share for writing notes, jobs and plans.
 import ./camera { Camera, Id, Job, Stop, Target }
 import ./model { Move, Rig }
 import ./needs { Deadlock }
 import ./notes
 import ./plan { Plan }
 
-// Reads notes whose lines may also be separated by semicolons, to keep the tests short.
-pub fn camera_of(text: Str) -> Camera { notes.parse(text.replace(";", "\n")) }
+// To keep the tests short, the lines of their notes may also be separated by semicolons.
+pub fn in_full(shorthand: Str) -> Text { shorthand.replace(";", "\n") }
+
+pub fn camera_of(text: Str) -> Camera { notes.parse(in_full(text)) }
+
+// Returns the mistake in these notes, in the form "3: what's wrong".
+pub fn mistake_in(text: Str) -> Text {
+  _ = camera_of(text) catch e { return "{e.line}: {e.message}" }
+  "none"
+}
 
 pub fn id_of(camera: Camera, name: Str) -> Id { camera.find(name) else panic("no {name}") }
 

@@ -1,6 +1,6 @@
 // These tests run the real main on a simulated machine.
 import server/scenarios { CommandResult, run_command, start_command }
-import ./helpers { reach }
+import ./helpers { in_full, reach }
 import ./needs { Deadlock }
 import ./sheet { Sheet }
 
@@ -16,8 +16,8 @@ const box_camera = """
     side top
   """
 
-fn with_tool(scene: fn()) {
-  scenarios.run(main, autostart: false, files: [("notes", box_camera)], scene)
+fn with_notes(text: Str, scene: fn()) {
+  scenarios.run(main, autostart: false, files: [("notes", in_full(text))], scene)
 }
 
 fn refusal(exit_code: u8, message: Str) -> CommandResult {
@@ -25,14 +25,14 @@ fn refusal(exit_code: u8, message: Str) -> CommandResult {
 }
 
 test "the parts are listed" with scenarios {
-  with_tool(() => {
+  with_notes(box_camera, () => {
     expect run_command("notes") == CommandResult { stdout: "lid\npins\nshutter\n" }
     expect run_command("--help").stdout.contains("usage")
   })
 }
 
 test "notes that are missing or wrong are refused" with scenarios {
-  with_tool(() => {
+  with_notes(box_camera, () => {
     expect run_command("x") == refusal(2, "\"x\": no such file or folder")
     scenarios.write_file("bad", "part lid\n")
     expect run_command("bad") == refusal(1, "line 1: \"lid\" needs a side")
@@ -40,14 +40,14 @@ test "notes that are missing or wrong are refused" with scenarios {
 }
 
 test "a job's checklist is printed" with scenarios {
-  with_tool(() => {
+  with_notes(box_camera, () => {
     expect run_command("notes Shutter").stdout.starts_with("Reaching the shutter\n2 steps, ")
     expect run_command("notes shutter -r").stdout.starts_with("Removing the shutter\n3 steps, ")
   })
 }
 
 test "a job that can't be done prints no steps" with scenarios {
-  with_tool(() => {
+  with_notes(box_camera, () => {
     expect run_command("notes meter") == refusal(1, "the notes have no \"meter\"")
     expect run_command("notes shut")
       == refusal(1, "the notes have no \"shut\". Did you mean \"shutter\"?")
@@ -62,7 +62,7 @@ test "a job that can't be done prints no steps" with scenarios {
 }
 
 test "the chart is saved beside the checklist, or printed in its place" with scenarios {
-  with_tool(() => {
+  with_notes(box_camera, () => {
     expect run_command("notes shutter --chart out.svg") == run_command("notes shutter")
     printed = run_command("notes shutter --chart -").stdout
     expect printed.starts_with("<svg ") and scenarios.read_file("out.svg") == printed
@@ -72,7 +72,7 @@ test "the chart is saved beside the checklist, or printed in its place" with sce
 }
 
 test "the chart is never saved over the notes" with scenarios {
-  with_tool(() => {
+  with_notes(box_camera, () => {
     expect run_command("notes shutter -o ./notes")
       == refusal(2, "the chart would overwrite the notes")
     expect scenarios.read_file("notes") == box_camera
@@ -80,23 +80,18 @@ test "the chart is never saved over the notes" with scenarios {
 }
 
 test "whatever fails, the chart is the old one or the new one" with scenarios {
-  with_tool(() => {
+  with_notes(box_camera, () => {
     scenarios.write_file("out.svg", "an earlier chart")
     scenarios.check_all_or_nothing("notes shutter -o out.svg")
   })
 }
 
 test "a reader that goes away ends the tool with 141" with scenarios {
-  with_tool(() => {
+  with_notes(box_camera, () => {
     process = start_command("notes")
     process.close_output()
     expect process.wait_for_exit(1m) == 141
   })
-}
-
-// The notes' lines may also be separated by semicolons.
-fn with_notes(text: Str, scene: fn()) {
-  scenarios.run(main, autostart: false, files: [("notes", text.replace(";", "\n"))], scene)
 }
 
 fn expect_checklist(text: Str, arguments: Str, stdout: Str) {
@@ -363,7 +358,7 @@ test "one blocked part refuses the whole job" with scenarios {
 }
 
 test "how the parts are named changes nothing" with scenarios {
-  with_tool(() => {
+  with_notes(box_camera, () => {
     for output in ["", "-o -"] {
       expect run_command("notes --take lid {output}") == run_command("notes lid LID -r {output}")
       expect run_command("notes lid --take pins -r {output}")

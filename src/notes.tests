@@ -1,11 +1,6 @@
+import ./helpers { mistake_in }
 import ./model { Tie }
 import ./rigs
-
-// Returns the mistake in these notes, whose lines are separated by semicolons.
-fn mistake_in(text: Str) -> Text {
-  _ = parse(text.replace(";", "\n")) catch e { return "{e.line}: {e.message}" }
-  "none"
-}
 
 const nested = """
   assembly board
