@@ -4,7 +4,7 @@ import ./helpers { in_full, reach }
 import ./needs { Deadlock }
 import ./sheet { Sheet }
 
-const box_camera = """
+pub const box_camera = """
   part lid
     side top
     covers shutter
@@ -16,11 +16,11 @@ const box_camera = """
     side top
   """
 
-fn with_notes(text: Str, scene: fn()) {
+pub fn with_notes(text: Str, scene: fn()) {
   scenarios.run(main, autostart: false, files: [("notes", in_full(text))], scene)
 }
 
-fn refusal(exit_code: u8, message: Str) -> CommandResult {
+pub fn refusal(exit_code: u8, message: Str) -> CommandResult {
   CommandResult { exit_code, stderr: "teardown: {message}\n" }
 }
 
@@ -94,250 +94,9 @@ test "a reader that goes away ends the tool with 141" with scenarios {
   })
 }
 
-fn expect_checklist(text: Str, arguments: Str, stdout: Str) {
+pub fn expect_checklist(text: Str, arguments: Str, stdout: Str) {
   with_notes(text, () => {
     expect run_command("notes {arguments}") == CommandResult { stdout }
-  })
-}
-
-const rangefinder = """
-  camera Test rangefinder
-  screws top screws; count 2; side back; holds top cover
-  part top cover; side top; covers rangefinder, meter; note Mind the flash wire.
-  part rangefinder; side top; note Never touch the silvering.
-  part meter; side top
-  """
-
-test "parts behind one cover share a checklist, and one that's named twice counts once"
-    with scenarios {
-  expect_checklist(
-    rangefinder,
-    "meter rangefinder METER",
-    """
-      Test rangefinder
-      Reaching the rangefinder and the meter
-      2 steps, 2 screws, 1 turn (no order of these steps has fewer)
-
-      TAKE APART
-      Set down the body so that its back faces up.
-         1. 2 × top screws -> tray 1
-            Holding: top cover.
-      Turn the body so that its top faces up.
-            Loose, and may fall: top cover.
-         2. top cover
-            Mind the flash wire.
-          * Reached: rangefinder
-            Never touch the silvering.
-          * Reached: meter
-
-      PUT BACK
-      Set down the body so that its top faces up.
-         2. top cover
-            Check first, as this hides: rangefinder, meter.
-            Mind the flash wire.
-      Turn the body so that its back faces up.
-            Loose, and may fall: top cover.
-         1. 2 × top screws <- tray 1
-
-      """,
-  )
-}
-
-test "a part is reached before it comes off for one that's taken" with scenarios {
-  text = """
-    part base plate; side bottom; covers cocking rack
-    part cocking rack; side bottom; covers spring clip; note Mark the meshing tooth.
-    small spring clip; side bottom; holds wind gear
-    part wind gear; side bottom
-    """
-  expect_checklist(
-    text,
-    "--take 'wind gear' 'cocking rack' 'wind gear'",
-    """
-      Reaching the cocking rack; removing the wind gear
-      4 steps, 0 screws, 0 turns (no order of these steps has fewer)
-
-      TAKE APART
-      Set down the body so that its bottom faces up.
-         1. base plate
-          * Reached: cocking rack
-            Mark the meshing tooth.
-         2. cocking rack
-            Mark the meshing tooth.
-         3. spring clip -> tray 1
-            Holding: wind gear.
-         4. wind gear
-          * Removed: wind gear
-
-      PUT BACK
-      Set down the body so that its bottom faces up.
-         4. wind gear
-         3. spring clip <- tray 1
-         2. cocking rack
-            Mark the meshing tooth.
-         1. base plate
-            Check first, as this hides: cocking rack.
-
-      """,
-  )
-}
-
-test "stops are ordered with the steps for the fewest turns" with scenarios {
-  text = """
-    part timer gear; side front
-    part battery lead; side bottom
-    part strap lug; side left
-    screws base screws; count 3; holds base plate
-    part base plate; side bottom; covers battery lead, leatherette
-    part leatherette; side left; covers timer gear, strap lug
-    """
-  expect_checklist(
-    text,
-    "'strap lug' 'battery lead' 'timer gear'",
-    """
-      Reaching the timer gear, the battery lead and the strap lug
-      3 steps, 3 screws, 2 turns (no order of these steps has fewer)
-
-      TAKE APART
-      Set down the body so that its bottom faces up.
-         1. 3 × base screws -> tray 1
-            Holding: base plate.
-         2. base plate
-          * Reached: battery lead
-      Turn the body so that its left faces up.
-         3. leatherette
-          * Reached: strap lug
-      Turn the body so that its front faces up.
-          * Reached: timer gear
-
-      PUT BACK
-      Set down the body so that its left faces up.
-         3. leatherette
-            Check first, as this hides: timer gear, strap lug.
-      Turn the body so that its bottom faces up.
-         2. base plate
-            Check first, as this hides: battery lead.
-         1. 3 × base screws <- tray 1
-
-      """,
-  )
-}
-
-test "an assembly with a named part in it is opened, and not lifted out" with scenarios {
-  text = """
-    assembly lens board; side front; opens in place
-    screws board screws; count 4; holds lens board
-    part light shield; in lens board; side front; covers flash contact, gear
-    part flash contact; in lens board; side front
-    part gear; side front
-    """
-  expect_checklist(
-    text,
-    "gear 'flash contact'",
-    """
-      Reaching the flash contact and the gear
-      1 step, 0 screws, 0 turns (no order of these steps has fewer)
-
-      TAKE APART
-      Set down the body so that its front faces up.
-         1. light shield
-          * Reached: flash contact
-          * Reached: gear
-
-      PUT BACK
-      Set down the body so that its front faces up.
-         1. light shield
-            Check first, as this hides: flash contact, gear.
-
-      """,
-  )
-}
-
-test "the body comes first, and then the assembly that was lifted out last" with scenarios {
-  text = """
-    assembly shutter; side front; covers governor
-    part speed ring; in shutter; side front; covers blades
-    part blades; in shutter; side back
-    assembly governor; side front; covers cam
-    part pallet; in governor; side left
-    part cam; side top
-    """
-  expect_checklist(
-    text,
-    "blades pallet cam",
-    """
-      Reaching the blades, the pallet and the cam
-      3 steps, 0 screws, 2 turns (no order of these steps has fewer)
-
-      TAKE APART
-      Set down the body so that its front faces up.
-         1. shutter
-            Lift out, to open on the bench.
-         2. governor
-            Lift out, to open on the bench.
-      Turn the body so that its top faces up.
-          * Reached: cam
-      Set down the governor so that its left faces up.
-          * Reached: pallet
-      Set down the shutter so that its front faces up.
-         3. speed ring
-      Turn the shutter so that its back faces up.
-          * Reached: blades
-
-      PUT BACK
-      Set down the shutter so that its front faces up.
-         3. speed ring
-            Check first, as this hides: blades.
-      Set down the body so that its front faces up.
-         2. governor
-            Check first, as this hides: pallet, cam.
-         1. shutter
-
-      """,
-  )
-}
-
-test "an assembly that opens in place is finished before it's lifted out" with scenarios {
-  text = """
-    assembly mirror box; side front; opens in place; covers curtain
-    part mirror; in mirror box; side front
-    part focusing screen; in mirror box; side top
-    part curtain; side front
-    """
-  expect_checklist(
-    text,
-    "curtain 'focusing screen' --remove",
-    """
-      Removing the focusing screen and the curtain
-      3 steps, 0 screws, 1 turn (no order of these steps has fewer)
-
-      TAKE APART
-      Set down the body so that its top faces up.
-         1. focusing screen
-          * Removed: focusing screen
-      Turn the body so that its front faces up.
-         2. mirror box
-            Lift out what's left of it.
-         3. curtain
-          * Removed: curtain
-
-      PUT BACK
-      Set down the body so that its front faces up.
-         3. curtain
-         2. mirror box
-            Check first, as this hides: curtain.
-      Turn the body so that its top faces up.
-         1. focusing screen
-
-      """,
-  )
-}
-
-test "one unknown name refuses the whole job" with scenarios {
-  with_notes(rangefinder, () => {
-    expect run_command("notes meter --take rangefinder --take prism -o out.svg")
-      == refusal(1, "the notes have no \"prism\"")
-    expect scenarios.read_file("out.svg") is none
   })
 }
 
@@ -354,21 +113,6 @@ test "one blocked part refuses the whole job" with scenarios {
       "these are in each other's way: \"hinge\" covers \"latch\"; \"latch\" covers \"hinge\"",
     )
     expect scenarios.read_file("out.svg") is none
-  })
-}
-
-test "how the parts are named changes nothing" with scenarios {
-  with_notes(box_camera, () => {
-    for output in ["", "-o -"] {
-      expect run_command("notes --take lid {output}") == run_command("notes lid LID -r {output}")
-      expect run_command("notes lid --take pins -r {output}")
-        == run_command("notes pins lid -r {output}")
-      expect run_command("notes shutter lid --take pins {output}")
-        == run_command("notes --take pins lid pins shutter lid {output}")
-    }
-
-    expect run_command("notes --take lid -o out.svg").stdout.starts_with("Removing the lid\n")
-    expect run_command("notes shutter shutter") == run_command("notes shutter")
   })
 }
 
@@ -845,7 +589,7 @@ test "a refusal says what's in an assembly, where that joins up the loop" with s
   })
 }
 
-const plate_and_key = """
+pub const plate_and_key = """
   camera Box camera
   part front plate; side front; covers shutter blades
   screws plate screws; count 4; holds front plate
@@ -858,23 +602,6 @@ test "the list of parts has each entry, and not the camera's name" with scenario
     expect run_command("notes")
       == CommandResult { stdout: "front plate\nplate screws\nshutter blades\nwind key\n" }
   })
-}
-
-test "a part in plain view has a stop, and nothing to put back" with scenarios {
-  expect_checklist(
-    plate_and_key,
-    "'wind key'",
-    """
-      Box camera
-      Reaching the wind key
-      0 steps, 0 screws, 0 turns (no order of these steps has fewer)
-
-      TAKE APART
-      Set down the body so that its right faces up.
-          * Reached: wind key
-
-      """,
-  )
 }
 
 test "screws come right out if they cover a part that has to come off" with scenarios {
@@ -993,13 +720,6 @@ test "a refusal says which assembly isn't marked to open in place" with scenario
     + `"cap" is in "lens", which isn't marked "opens in place"`
   with_notes(text, () => {
     expect run_command("notes glass") == refusal(1, "these are in each other's way: {reasons}")
-  })
-}
-
-test "an unknown name is answered with each name that has it inside" with scenarios {
-  with_notes(plate_and_key, () => {
-    expect run_command("notes plate")
-      == refusal(1, `the notes have no "plate". Did you mean "front plate" or "plate screws"?`)
   })
 }
 
