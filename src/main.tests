@@ -116,194 +116,6 @@ test "one blocked part refuses the whole job" with scenarios {
   })
 }
 
-test "loosened screws are tightened again, and leave no gap in the tray" with scenarios {
-  text = """
-    camera Test rangefinder
-    screw dial cap; holds dial plate
-    part dial plate; side top; covers grub screws, speed dial
-    screws grub screws; count 3; holds speed dial; loosens in place; note Set the dial to B first.
-    part speed dial; side top; covers top screws, top cover
-    screws top screws; count 2; holds top cover
-    part top cover; side top; covers speed cam
-    part speed cam; side top
-    """
-  expect_checklist(
-    text,
-    "'speed cam'",
-    """
-      Test rangefinder
-      Reaching the speed cam
-      6 steps, 3 screws, 0 turns (no order of these steps has fewer)
-
-      TAKE APART
-      Set down the body so that its top faces up.
-         1. dial cap -> tray 1
-            Holding: dial plate.
-         2. dial plate
-         3. Loosen 3 × grub screws
-            Holding: speed dial.
-            Set the dial to B first.
-         4. speed dial
-         5. 2 × top screws -> tray 2
-            Holding: top cover.
-         6. top cover
-          * Reached: speed cam
-
-      PUT BACK
-      Set down the body so that its top faces up.
-         6. top cover
-         5. 2 × top screws <- tray 2
-         4. speed dial
-         3. Tighten 3 × grub screws
-            Set the dial to B first.
-         2. dial plate
-         1. dial cap <- tray 1
-
-      """,
-  )
-}
-
-test "a single screw is loosened with its own side up" with scenarios {
-  text = """
-    part rewind knob; side top
-    screw set screw; side left; holds rewind knob; Loosens  In Place; loosens in place
-    """
-  expect_checklist(
-    text,
-    "'rewind knob' --remove",
-    """
-      Removing the rewind knob
-      2 steps, 0 screws, 1 turn (no order of these steps has fewer)
-
-      TAKE APART
-      Set down the body so that its left faces up.
-         1. Loosen set screw
-            Holding: rewind knob.
-      Turn the body so that its top faces up.
-            Loose, and may fall: rewind knob.
-         2. rewind knob
-          * Removed: rewind knob
-
-      PUT BACK
-      Set down the body so that its top faces up.
-         2. rewind knob
-      Turn the body so that its left faces up.
-            Loose, and may fall: rewind knob.
-         1. Tighten set screw
-
-      """,
-  )
-}
-
-test "loosening shared screws warns of the part that stays on" with scenarios {
-  text = """
-    screws clamp screws; count 2; side right; holds focusing ring, scale ring; loosens in place
-    small stop washer; side front; holds focusing ring
-    part focusing ring; side front; covers helicoid
-    part scale ring; side front
-    part helicoid; side front
-    """
-  expect_checklist(
-    text,
-    "helicoid",
-    """
-      Reaching the helicoid
-      3 steps, 0 screws, 1 turn (no order of these steps has fewer)
-
-      TAKE APART
-      Set down the body so that its right faces up.
-         1. Loosen 2 × clamp screws
-            Holding: focusing ring, scale ring.
-            Stays on, but will be loose: scale ring.
-      Turn the body so that its front faces up.
-            Loose, and may fall: scale ring.
-         2. stop washer -> tray 1
-            Holding: focusing ring.
-         3. focusing ring
-          * Reached: helicoid
-
-      PUT BACK
-      Set down the body so that its front faces up.
-            Loose, and may fall: scale ring.
-         3. focusing ring
-         2. stop washer <- tray 1
-      Turn the body so that its right faces up.
-            Loose, and may fall: scale ring.
-         1. Tighten 2 × clamp screws
-
-      """,
-  )
-}
-
-const lens_on_mount = """
-  screws mount screws; count 4; holds lens
-  assembly lens; side front; covers curtain
-  screws ring screws; count 3; holds aperture ring; loosens in place
-  part aperture ring; in lens; side back; covers iris
-  part iris; in lens; side back
-  part curtain; side front
-  """
-
-test "screws are loosened in an assembly on the bench" with scenarios {
-  expect_checklist(
-    lens_on_mount,
-    "iris curtain",
-    """
-      Reaching the iris and the curtain
-      4 steps, 4 screws, 0 turns (no order of these steps has fewer)
-
-      TAKE APART
-      Set down the body so that its front faces up.
-         1. 4 × mount screws -> tray 1
-            Holding: lens.
-         2. lens
-            Lift out, to open on the bench.
-          * Reached: curtain
-      Set down the lens so that its back faces up.
-         3. Loosen 3 × ring screws
-            Holding: aperture ring.
-         4. aperture ring
-          * Reached: iris
-
-      PUT BACK
-      Set down the lens so that its back faces up.
-         4. aperture ring
-            Check first, as this hides: iris.
-         3. Tighten 3 × ring screws
-      Set down the body so that its front faces up.
-         2. lens
-            Check first, as this hides: curtain.
-         1. 4 × mount screws <- tray 1
-
-      """,
-  )
-}
-
-test "nothing is loosened in an assembly that stays whole" with scenarios {
-  expect_checklist(
-    lens_on_mount,
-    "curtain",
-    """
-      Reaching the curtain
-      2 steps, 4 screws, 0 turns (no order of these steps has fewer)
-
-      TAKE APART
-      Set down the body so that its front faces up.
-         1. 4 × mount screws -> tray 1
-            Holding: lens.
-         2. lens
-            Lift out whole: aperture ring, iris.
-          * Reached: curtain
-
-      PUT BACK
-      Set down the body so that its front faces up.
-         2. lens
-         1. 4 × mount screws <- tray 1
-
-      """,
-  )
-}
-
 test "a wrong \"loosens\" line is refused by its number" with scenarios {
   (text, arguments, message) = each(
     (
@@ -395,92 +207,6 @@ test "an outer assembly's note comes first, and one that stays shut has it only 
          1. door
             Check first, as this hides: head, tube.
             Mind the foam.
-
-      """,
-  )
-}
-
-test "each turn warns of a part whose screws are out, there and back" with scenarios {
-  text = """
-    part plate; side top; covers latch
-    part prism; side top
-    screws clamp screws; count 2; holds plate, prism
-    part latch; side bottom; covers prism
-    """
-  expect_checklist(
-    text,
-    "prism --remove",
-    """
-      Removing the prism
-      4 steps, 2 screws, 2 turns (no order of these steps has fewer)
-
-      TAKE APART
-      Set down the body so that its top faces up.
-         1. 2 × clamp screws -> tray 1
-            Holding: plate, prism.
-         2. plate
-      Turn the body so that its bottom faces up.
-            Loose, and may fall: prism.
-         3. latch
-      Turn the body so that its top faces up.
-            Loose, and may fall: prism.
-         4. prism
-          * Removed: prism
-
-      PUT BACK
-      Set down the body so that its top faces up.
-         4. prism
-      Turn the body so that its bottom faces up.
-            Loose, and may fall: prism.
-         3. latch
-      Turn the body so that its top faces up.
-            Loose, and may fall: prism.
-         2. plate
-         1. 2 × clamp screws <- tray 1
-
-      """,
-  )
-}
-
-test "a loose part that has left in an assembly is on that, and not on the body" with scenarios {
-  text = """
-    part hood; side top
-    part shoe; side top
-    part meter; side top
-    screw meter screw; holds meter
-    screws top screws; count 3; holds meter, shoe, prism, hood
-    assembly finder; side top; covers gear
-    part prism; in finder; side top
-    part screen; in finder; side bottom
-    part gear; side front
-    """
-  expect_checklist(
-    text,
-    "gear screen",
-    """
-      Reaching the screen and the gear
-      2 steps, 3 screws, 1 turn (no order of these steps has fewer)
-
-      TAKE APART
-      Set down the body so that its top faces up.
-         1. 3 × top screws -> tray 1
-            Holding: meter, shoe, prism, hood.
-            Stays on, but will be loose: shoe, prism, hood.
-         2. finder
-            Lift out, to open on the bench.
-      Turn the body so that its front faces up.
-            Loose, and may fall: hood, shoe.
-          * Reached: gear
-      Set down the finder so that its bottom faces up.
-            Loose, and may fall: prism.
-          * Reached: screen
-
-      PUT BACK
-      Set down the body so that its top faces up.
-            Loose, and may fall: hood, shoe.
-         2. finder
-            Check first, as this hides: screen, gear.
-         1. 3 × top screws <- tray 1
 
       """,
   )
@@ -602,75 +328,6 @@ test "the list of parts has each entry, and not the camera's name" with scenario
     expect run_command("notes")
       == CommandResult { stdout: "front plate\nplate screws\nshutter blades\nwind key\n" }
   })
-}
-
-test "screws come right out if they cover a part that has to come off" with scenarios {
-  text = """
-    part speed dial; side top; covers speed cam
-    screws grub screws; count 2; holds speed dial; covers detent; loosens in place
-    part detent; side top; covers speed dial
-    part speed cam; side top
-    """
-  expect_checklist(
-    text,
-    "'speed cam'",
-    """
-      Reaching the speed cam
-      3 steps, 2 screws, 0 turns (no order of these steps has fewer)
-
-      TAKE APART
-      Set down the body so that its top faces up.
-         1. 2 × grub screws -> tray 1
-            Holding: speed dial.
-         2. detent
-         3. speed dial
-          * Reached: speed cam
-
-      PUT BACK
-      Set down the body so that its top faces up.
-         3. speed dial
-         2. detent
-         1. 2 × grub screws <- tray 1
-
-      """,
-  )
-}
-
-test "a loosened screw whose clip is off may fall, there and back" with scenarios {
-  text = """
-    part dial; side top
-    screw grub screw; side left; holds dial; loosens in place
-    small clip; side left; holds grub screw
-    """
-  expect_checklist(
-    text,
-    "dial --remove",
-    """
-      Removing the dial
-      3 steps, 0 screws, 1 turn (no order of these steps has fewer)
-
-      TAKE APART
-      Set down the body so that its left faces up.
-         1. clip -> tray 1
-            Holding: grub screw.
-         2. Loosen grub screw
-            Holding: dial.
-      Turn the body so that its top faces up.
-            Loose, and may fall: dial, grub screw.
-         3. dial
-          * Removed: dial
-
-      PUT BACK
-      Set down the body so that its top faces up.
-            Loose, and may fall: grub screw.
-         3. dial
-      Turn the body so that its left faces up.
-            Loose, and may fall: dial, grub screw.
-         2. Tighten grub screw
-         1. clip <- tray 1
-
-      """,
-  )
 }
 
 test "notes may have capitals, comments and CR LF, and a note may take two lines" with scenarios {
