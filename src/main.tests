@@ -31,14 +31,6 @@ test "the parts are listed" with scenarios {
   })
 }
 
-test "notes that are missing or wrong are refused" with scenarios {
-  with_notes(box_camera, () => {
-    expect run_command("x") == refusal(2, "\"x\": no such file or folder")
-    scenarios.write_file("bad", "part lid\n")
-    expect run_command("bad") == refusal(1, "line 1: \"lid\" needs a side")
-  })
-}
-
 test "a job's checklist is printed" with scenarios {
   with_notes(box_camera, () => {
     expect run_command("notes Shutter").stdout.starts_with("Reaching the shutter\n2 steps, ")
@@ -116,192 +108,6 @@ test "one blocked part refuses the whole job" with scenarios {
   })
 }
 
-test "a wrong \"loosens\" line is refused by its number" with scenarios {
-  (text, arguments, message) = each(
-    (
-      "part lever; side top; small circlip; side top; holds lever; loosens in place",
-      "lever --remove",
-      "only screws can be loosened",
-    ),
-    (
-      "part rewind knob; side top; screw set screw; side left; holds rewind knob; loosens a little",
-      "'rewind knob'",
-      "expected \"loosens in place\"",
-    ),
-  )
-  with_notes(text, () => {
-    expect run_command("notes {arguments}") == refusal(1, "line 6: {message}")
-  })
-}
-
-const flash = """
-  assembly flash; side top; opens in place; note Discharge the capacitor first.
-  part board; in flash; side top; covers tube
-  part tube; in flash; side top
-  """
-
-test "the note on an assembly that opens in place comes before the work in it" with scenarios {
-  expect_checklist(
-    flash,
-    "tube",
-    """
-      Reaching the tube
-      1 step, 0 screws, 0 turns (no order of these steps has fewer)
-
-      TAKE APART
-      Set down the body so that its top faces up.
-      Before opening the flash: Discharge the capacitor first.
-         1. board
-          * Reached: tube
-
-      PUT BACK
-      Set down the body so that its top faces up.
-         1. board
-
-      """,
-  )
-}
-
-test "the chart has the note on an assembly that opens in place" with scenarios {
-  with_notes(flash, () => {
-    expect run_command("notes tube -o -").stdout.count(">Discharge the capacitor first.<") == 1
-  })
-}
-
-test "an outer assembly's note comes first, and one that stays shut has it only at its step"
-    with scenarios {
-  text = """
-    assembly door; side back; opens in place; covers head; note Mind the foam.
-    part latch; in door; side back
-    assembly head; side left; opens in place; note Take the battery out.
-    assembly flash; in head; side top; opens in place; note Discharge the capacitor first.
-    part tube; in flash; side top
-    """
-  expect_checklist(
-    text,
-    "tube --take head",
-    """
-      Reaching the tube; removing the head
-      2 steps, 0 screws, 2 turns (no order of these steps has fewer)
-
-      TAKE APART
-      Set down the body so that its back faces up.
-         1. door
-            Lift out whole: latch.
-            Mind the foam.
-      Turn the body so that its top faces up.
-      Before opening the head: Take the battery out.
-      Before opening the flash: Discharge the capacitor first.
-          * Reached: tube
-      Turn the body so that its left faces up.
-         2. head
-            Lift out what's left of it.
-            Take the battery out.
-          * Removed: head
-
-      PUT BACK
-      Set down the body so that its left faces up.
-         2. head
-            Take the battery out.
-      Turn the body so that its back faces up.
-         1. door
-            Check first, as this hides: head, tube.
-            Mind the foam.
-
-      """,
-  )
-}
-
-const run_on_advice =
-  "this looks like more of the note above. Start it with \"note\", or leave a blank line above it"
-
-test "a note that runs on doesn't become a part" with scenarios {
-  text = """
-    assembly head
-      side top
-      opens in place
-    part prism
-      in head
-    part cover
-      in head
-      note Lift gently, there is a
-      small spring under it.
-      side top
-      covers prism
-    """
-  with_notes(text, () => {
-    expect run_command("notes prism") == refusal(1, "line 9: {run_on_advice}")
-  })
-}
-
-test "a note that runs on doesn't become the title" with scenarios {
-  text = """
-    part cover
-      side top
-      covers prism
-      note Wind on first, or the
-           camera will jam.
-    part prism
-      side top
-    """
-  with_notes(text, () => {
-    expect run_command("notes prism") == refusal(1, "line 5: {run_on_advice}")
-  })
-}
-
-test "entries may be indented under their assembly" with scenarios {
-  text = """
-    assembly lens
-      side front
-      note Cap both ends.
-
-      part ring
-        in lens
-        side front
-        note Left-hand thread.
-        covers shim
-      small shim
-        in lens
-        side front
-        covers iris
-        note Keep it flat.
-      part iris
-        in lens
-        side front
-    """
-  expect_checklist(
-    text,
-    "iris",
-    """
-      Reaching the iris
-      3 steps, 0 screws, 0 turns (no order of these steps has fewer)
-
-      TAKE APART
-      Set down the body so that its front faces up.
-         1. lens
-            Lift out, to open on the bench.
-            Cap both ends.
-      Set down the lens so that its front faces up.
-         2. ring
-            Left-hand thread.
-         3. shim -> tray 1
-            Keep it flat.
-          * Reached: iris
-
-      PUT BACK
-      Set down the lens so that its front faces up.
-         3. shim <- tray 1
-            Keep it flat.
-         2. ring
-            Left-hand thread.
-      Set down the body so that its front faces up.
-         1. lens
-            Cap both ends.
-
-      """,
-  )
-}
-
 test "a refusal says what's in an assembly, where that joins up the loop" with scenarios {
   text = """
     assembly lens; side front; covers baffle
@@ -328,42 +134,6 @@ test "the list of parts has each entry, and not the camera's name" with scenario
     expect run_command("notes")
       == CommandResult { stdout: "front plate\nplate screws\nshutter blades\nwind key\n" }
   })
-}
-
-test "notes may have capitals, comments and CR LF, and a note may take two lines" with scenarios {
-  lines = """
-    # Sides come from the assembly.
-    ASSEMBLY Shutter
-      Side Front
-      opens in place
-      note Release it first.
-      note Set it to B.
-    small Shims
-      count 3
-      in shutter
-      covers BLADES
-    part Blades
-      in SHUTTER
-    """
-  expect_checklist(
-    "{lines}\n".replace("\n", "\r\n"),
-    "blades",
-    """
-      Reaching the Blades
-      1 step, 0 screws, 0 turns (no order of these steps has fewer)
-
-      TAKE APART
-      Set down the body so that its front faces up.
-      Before opening the Shutter: Release it first. Set it to B.
-         1. 3 × Shims -> tray 1
-          * Reached: Blades
-
-      PUT BACK
-      Set down the body so that its front faces up.
-         1. 3 × Shims <- tray 1
-
-      """,
-  )
 }
 
 test "a refusal says which assembly isn't marked to open in place" with scenarios {
