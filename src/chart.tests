@@ -1,5 +1,6 @@
 import ./helpers { camera_of, reach }
 import ./instructions
+import ./jobs { Marking, random_jobs }
 import ./model { Rig, name_of, removed_in }
 import ./plan as plans
 import ./sheet { Row, Sheet }
@@ -114,13 +115,7 @@ test "a long title and a long list of parts to check are wrapped" {
 test "a repairer can follow the chart for a random camera, there and back" {
   set_time_limit(120s)
   var returns_to_a_spine = 0, double_openings = 0
-  jobs = if each(false, true) {
-    instructions.jobs_with_grub_screws()
-  } else {
-    instructions.random_jobs()
-  }
-
-  for (rig, plan) in jobs {
+  for (rig, plan) in random_jobs(each(Marking.all)) {
     chart = draw(plan)
     drawn = Sheet(chart)
     rows = drawn.rows()

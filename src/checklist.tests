@@ -1,5 +1,6 @@
 import ./helpers { camera_of, job_of, reach, remove }
 import ./instructions { Handling, Instruction, Opening }
+import ./jobs { Marking, random_jobs }
 import ./plan as plans
 
 const folder = """
@@ -190,14 +191,8 @@ fn read_half(text: Str, arrow: Str) -> List<Instruction> {
 
 test "a repairer can follow the checklist for a random camera, there and back" {
   set_time_limit(120s)
-  jobs = if each(false, true) {
-    instructions.jobs_with_grub_screws()
-  } else {
-    instructions.random_jobs()
-  }
-
   var warnings = Map<(Bool, Bool), Int>()
-  for (rig, plan) in jobs {
+  for (rig, plan) in random_jobs(each(Marking.all)) {
     (top, some(steps)) = write(plan).cut_text("\n\nTAKE APART\n") else panic("no steps")
     (first_half, second_half) = steps.cut_text("\nPUT BACK\n")
     apart = read_half(first_half, "->")

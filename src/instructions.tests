@@ -1,9 +1,6 @@
 // What a repairer should be told at each step, worked out from the model alone. The tests of the
 // checklist and of the chart read these back from what's printed and drawn.
-import ./helpers { plan_for }
 import ./model { Move, Rig, name_of, removed_in }
-import ./plan { Plan }
-import ./rigs
 
 // What to do with the work before a step, and what she's warned of as she does it.
 pub data Handling { is_turn: Bool, piece: Text, side: Text, warning: Text = "" }
@@ -20,34 +17,6 @@ pub data Instruction {
   tray: Int? = none,
   remarks: Text = "",
 }
-
-pub fn random_jobs() -> List<(Rig, Plan)> {
-  var jobs = rigs.assorted(800).filter_map(rig => job_for(rig))
-  expect jobs.size >= 500
-
-  // Few jobs open an assembly that the target isn't in, so those have to be searched for.
-  for seed in 800..8000 {
-    (rig, plan) = job_for(rigs.small(seed)) else continue
-    opened = rig.opened_by(plan.order.map(item => Int(item)))
-    if opened.any(assembly => not rig.opened_by([]).has(assembly)) { jobs.push((rig, plan)) }
-  }
-
-  several = List.filled_by(600, seed => {
-    rigs.with_more_named(if seed % 3 == 0 { rigs.large(seed) } else { rigs.small(seed) }, seed, 8)
-  })
-
-  jobs + several.filter_map(rig => job_for(rig))
-}
-
-// The same jobs, with most screws marked "loosens in place".
-pub fn jobs_with_grub_screws() -> List<(Rig, Plan)> {
-  jobs = random_jobs()
-  List.filled_by(jobs.size, seed => {
-    job_for(rigs.with_grub_screws(jobs[seed].0, seed)) else panic("it could be done unmarked")
-  })
-}
-
-fn job_for(rig: Rig) -> (Rig, Plan)? { (rig, try plan_for(rig)) }
 
 pub fn Handling.read(sentence: Str) -> Handling {
   (action, some(rest)) = sentence.cut_text(" the ") else panic("no piece in {sentence}")
