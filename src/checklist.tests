@@ -1,3 +1,4 @@
+import ./coverage { Coverage }
 import ./helpers { camera_of, job_of, reach, remove }
 import ./instructions { Handling, Instruction, Opening }
 import ./jobs { Marking, random_jobs }
@@ -191,7 +192,7 @@ fn read_half(text: Str, arrow: Str) -> List<Instruction> {
 
 test "a repairer can follow the checklist for a random camera, there and back" {
   set_time_limit(120s)
-  var warnings = Map<(Bool, Bool), Int>()
+  var warnings = Coverage()
   for (rig, plan) in random_jobs(each(Marking.all)) {
     (top, some(steps)) = write(plan).cut_text("\n\nTAKE APART\n") else panic("no steps")
     (first_half, second_half) = steps.cut_text("\nPUT BACK\n")
@@ -205,11 +206,16 @@ test "a repairer can follow the checklist for a random camera, there and back" {
 
     for handling in apart.filter_map(step => step.handling) {
       if not handling.warning.is_empty() {
-        warnings.increment((handling.is_turn, handling.piece == "body"))
+        action = if handling.is_turn { "turning" } else { "setting down" }
+        piece = if handling.piece == "body" { "the body" } else { "an assembly" }
+        warnings.add("{action} {piece}")
       }
     }
   }
 
-  // Each kind of handling had warnings, apart from setting down the whole camera.
-  expect warnings.size == 3 and warnings.all((_, count) => count >= 50)
+  // Setting down the body has no warning, as the camera is still whole.
+  warnings.expect_just(
+    ["turning the body", "turning an assembly", "setting down an assembly"],
+    at_least: 50,
+  )
 }

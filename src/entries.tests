@@ -1,4 +1,5 @@
 import random
+import ./coverage { Coverage }
 import ./helpers { mistake_in }
 
 test "every keyword is read" {
@@ -104,7 +105,7 @@ const first_lines: List<Text> = ["part a", "ASSEMBLY a", "screw a", "Screws a", 
 const other_lines: List<Text> = ["note a", "Note a", "note a", "covers a", "# note a", ""]
 
 test "indentation changes nothing, except that a note can't run on into an entry or a title" {
-  var seen = Map<Text, Int>()
+  var seen = Coverage()
   for seed in 0..3000 {
     var rng = random.new(seed)
     var lines = List.filled_by(rng.between(2, 10), at => {
@@ -126,14 +127,15 @@ test "indentation changes nothing, except that a note can't run on into an entry
 
     if run_on is some(at) {
       expect mistake_in(text).starts_with("{at + 1}: this looks like more of the note above")
-      seen.increment(lines[at])
+      seen.add(lines[at])
     } else {
       expect parse(text) == parse(lines.join("\n"))
-      seen.increment("accepted")
+      seen.add("accepted")
     }
   }
 
-  expect seen.size == 7 and seen.all((_, count) => count >= 50)
+  // Each line that starts an entry or names the camera was refused somewhere.
+  seen.expect_just(first_lines + ["camera a", "accepted"], at_least: 50)
 }
 
 test "a line that runs on is called that, whatever else is wrong with it" {

@@ -1,3 +1,4 @@
+import ./coverage { Coverage }
 import ./helpers { camera_of, id_of, job_of, moves_of, plan_for }
 import ./plan
 import ./rigs
@@ -56,7 +57,7 @@ test "a screw comes out if it covers what holds its own assembly" {
 
 test "marking screws moves no step or stop, and loosens just those that the model can leave in" {
   set_time_limit(120s)
-  var seen = Map<(Bool, Bool), Int>()
+  var seen = Coverage()
   for seed in 0..6000 {
     named = rigs.with_more_named(
       if seed % 10 == 0 { rigs.large(seed) } else { rigs.small(seed) },
@@ -75,10 +76,17 @@ test "marking screws moves no step or stop, and loosens just those that the mode
       expect step.is_loosened == loosened.has(step.item)
       covers_a_step = rig.tied_to(step.item, "covers").any(thing => order.has(Id(thing)))
       if rig.things[step.item].loosens_in_place {
-        seen.increment((step.is_loosened, covers_a_step))
+        action = if step.is_loosened { "loosened" } else { "taken out" }
+        seen.add("{action}, and covers {if covers_a_step { "a step" } else { "no step" }}")
       }
     }
   }
 
-  expect seen.size == 4 and seen.all((_, count) => count >= 10)
+  kinds: List<Text> = [
+    "loosened, and covers no step",
+    "loosened, and covers a step",
+    "taken out, and covers no step",
+    "taken out, and covers a step",
+  ]
+  seen.expect_just(kinds, at_least: 10)
 }

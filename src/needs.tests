@@ -1,3 +1,4 @@
+import ./coverage { Coverage }
 import ./helpers { camera_of, job_named_in }
 import ./model { Rig, Tie }
 import ./plan
@@ -43,7 +44,7 @@ fn is_a_loop(reasons: [Reason], start: Int) -> Bool {
 
 test "a repairer can follow a random refusal all the way around its loop" {
   set_time_limit(120s)
-  var seen = Map<(Bool, Bool), Int>()
+  var seen = Coverage()
   for seed, one_named in rigs.assorted(4000) {
     rig = if seed % 3 == 0 { rigs.with_more_named(one_named, seed, 8) } else { one_named }
     parsed = camera_of(rig.notes())
@@ -53,11 +54,12 @@ test "a repairer can follow a random refusal all the way around its loop" {
       expect reasons.all(reason => reason.is_true(rig))
       expect is_a_loop(reasons, reasons[0].from) or is_a_loop(reasons, reasons[0].to)
 
-      // The loops that cross two levels at once, by whether they go in and whether that's shut.
+      // The loops that cross two levels at once.
       for at in 1..reasons.size {
         (before, reason) = (reasons[at - 1], reasons[at])
         if before.verb == "is in" and reason.verb == "is in" and not before.keeps_shut {
-          seen.increment((reason.to == before.from, reason.keeps_shut))
+          way = if reason.to == before.from { "two levels in" } else { "two levels out" }
+          seen.add(if reason.keeps_shut { "{way}, to one that stays shut" } else { way })
         }
       }
 
@@ -65,5 +67,8 @@ test "a repairer can follow a random refusal all the way around its loop" {
     }
   }
 
-  expect seen.size == 3 and seen.all((_, count) => count >= 10)
+  seen.expect_just(
+    ["two levels in", "two levels out", "two levels out, to one that stays shut"],
+    at_least: 10,
+  )
 }

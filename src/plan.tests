@@ -1,3 +1,4 @@
+import ./coverage { Coverage }
 import ./helpers { camera_of, id_of, ids_of, moves_of, plan_for, reach }
 import ./model { Move, Rig, removed_in }
 import ./rigs
@@ -110,12 +111,20 @@ fn is_strict_subset(few: [Int], many: [Int]) -> Bool {
 
 test "no other way removes less, opens less or turns less" {
   set_time_limit(120s)
-  var seen = Map<Text, Int>()
+  var seen = Coverage()
   for seed in 0..3000 {
-    for feature in compare_with_model(rigs.small(seed)) { seen.increment(feature) }
+    for feature in compare_with_model(rigs.small(seed)) { seen.add(feature) }
   }
 
-  expect seen.size == 14 and seen.all((_, count) => count >= 100)
+  outcomes: List<Text> = [
+    "deadlock", "opened in place", "opened and lifted", "several turns", "simple",
+  ]
+  fasteners: List<Text> = [
+    "held by screw", "held by screws", "held by small", "held by part", "held by assembly",
+  ]
+  counts: List<Text> = ["several screws", "several small"]
+  sides: List<Text> = ["side of what's held", "side of the assembly"]
+  seen.expect_just(outcomes + fasteners + counts + sides, at_least: 100)
 }
 
 test "no other way does better where there's a choice of assemblies" {
@@ -162,12 +171,14 @@ fn meetings_in(rig: Rig, moves: [Move]) -> List<Text> {
   flags.filter_map(((name, is_met)) => if is_met { Text(name) } else { none })
 }
 
+type Shape = small | knot
+
 test "no other way does better for several parts" {
   set_time_limit(120s)
-  (is_knot, first) = each((false, 0), (false, 1000), (true, 0))
+  (shape, first_seed) = each((Shape.small, 0), (Shape.small, 1000), (Shape.knot, 0))
   var planned = 0
-  for seed in first..first + 1000 {
-    rig = if is_knot { rigs.knot(seed) } else { rigs.small(seed) }
+  for seed in first_seed..first_seed + 1000 {
+    rig = if shape is :knot { rigs.knot(seed) } else { rigs.small(seed) }
     if compare_with_model(rigs.with_more_named(rig, seed, 3)) != ["deadlock"] { planned += 1 }
   }
 
@@ -176,13 +187,16 @@ test "no other way does better for several parts" {
 
 test "the model can follow the plan for many parts of a large camera" {
   set_time_limit(120s)
-  var seen = Map<Text, Int>()
+  var seen = Coverage()
   for seed in 0..600 {
     rig = rigs.with_more_named(rigs.large(seed), seed, 20)
     plan = plan_for(rig) else continue
     expect plan.has_fewest_turns and turn_count(plan) == rig.turns_for(plan.moves())
-    for meeting in meetings_in(rig, plan.moves()) { seen.increment(meeting) }
+    for meeting in meetings_in(rig, plan.moves()) { seen.add(meeting) }
   }
 
-  expect seen.size == 3 and seen.all((_, count) => count >= 50)
+  seen.expect_just(
+    ["reached and then removed", "lifted with a named part in it", "side by side on the bench"],
+    at_least: 50,
+  )
 }
