@@ -21,6 +21,7 @@ pub spec fn line_for(camera: Camera, move: Move, direction: Direction) -> [u8]? 
   }
 }
 
+// The checklist finds its items by Move.item, so this doesn't.
 spec fn item_of(move: Move) -> Id {
   match move {
     :step(step) => step.item
@@ -48,7 +49,7 @@ spec fn count_of(item: Item) -> [u8] {
   if item.count == 1 { [] } else { signed_decimal(item.count) + " × " }
 }
 
-pub spec fn has_notes_before(text: [u8], camera: Camera, item: Id, line: [u8]) -> Bool {
+spec fn has_notes_before(text: [u8], camera: Camera, item: Id, line: [u8]) -> Bool {
   any earlier: [u8] {
     has_notes_around(earlier, camera, item) and text.contains(earlier + line)
   }

@@ -6,8 +6,8 @@ import markup
 import ./camera { Camera, Id, Stop }
 import ./necessity { stays_whole }
 import ./plan { Plan }
-import ./steps { Step }
 import ./poses { Band }
+import ./steps { Step }
 import ./svg { Column, Font }
 import ./walk { Handling, Move, Stage }
 import ./wording

@@ -45,12 +45,12 @@ fn counted(count: i128, noun: Str) -> Text {
   if count == 1 { "1 {noun}" } else { "{count} {noun}s" }
 }
 
-fn label(item: Item) -> Text {
+fn counted_name(item: Item) -> Text {
   if item.count == 1 { item.name } else { "{item.count} × {item.name}" }
 }
 
 pub fn move_label(camera: Camera, move: Move, direction: Direction) -> Text {
-  name = label(camera.items[move.item()])
+  name = counted_name(camera.items[move.item()])
   match move {
     :step(step) => if step.is_loosened { "{screw_verb(direction)} {name}" } else { name }
     :stop(stop) => if stop.target.is_taken { "Removed: {name}" } else { "Reached: {name}" }
