@@ -1,41 +1,76 @@
 # Camera Teardown Chart
 
-`teardown` reads a repairer's notes and works out what must come off a camera to reach one part or several. It orders the removals to limit turning the body over, prints one checklist, and draws [a chart like this one](examples/kestrel.svg).
+`teardown` is for a camera repairer who wants to reach one part, or a few, without dismantling the whole camera. You write notes on which parts cover others, which screws hold what, and which assemblies lift out whole. The program works out what must come off, and orders the work so that you seldom turn the camera over. It prints a checklist for taking the camera apart and putting it back, and it can draw [a chart like this one](examples/kestrel.svg).
 
-    stet build -o tmp/teardown
-    tmp/teardown examples/kestrel.txt                                         # lists the parts
-    tmp/teardown examples/kestrel.txt "shutter blades" --chart tmp/chart.svg  # checklist and chart
-    tmp/teardown examples/kestrel.txt mirror --remove                         # takes the part off too
-    tmp/teardown examples/kestrel.txt mirror escapement --take meter          # reaches two, takes one off
+## A first job
 
-`--remove` takes off all the parts that are named, and `--take PART`, which may be repeated, takes off one. Each named part gets one *stop*, which is a `Reached` or `Removed` line. The body is finished first, and then each assembly on the bench. With two or more parts, the reassembly list says `Check first` under the step that hides any of them again.
-
-Under each `Turn` or `Set down` line, there and back, `Loose, and may fall: prism.` lists whatever is then on that piece with all of its fasteners off or loosened, even if it's covered. What has left in an assembly is on that assembly. The chart has the same words in its left margin and its reassembly list.
-
-`--chart -` prints the SVG in place of the checklist. The exit code is 1 for a mistake in the notes or a job that can't be done, 2 for a wrong command line or unreadable notes, and 3 if the output couldn't be written.
-
-In the chart, the black spine is the body, and each opened assembly has a colored side spine. Screws and small parts branch off to numbered tray compartments, and assemblies that stay whole branch off as green cards. Screws that are only loosened are a hollow diamond on the spine. Each stop is a red mark. The left margin shows which way up the work lies, and the reassembly list is at the bottom, with each step's note.
-
-## Writing the notes
+These notes are in examples/box.txt:
 
     camera Box camera
 
     part front plate
       side front
-      covers shutter
+      covers shutter blades
     screws plate screws
       count 4
+      side left
       holds front plate
       note M2 × 4, brass.
 
-    assembly shutter
+    part shutter blades
       side front
-    part blades
-      in shutter
+      note Never oil them.
+    part wind key
+      side right
 
-Each line is a keyword and a value. Case doesn't matter, entries can be in any order, and a line that starts with `#` is a comment. **To comment out an entry, comment out all of its lines.** If you comment out just the first, the others go to the entry above.
+Build the program, and ask it how to reach the shutter blades:
 
-Start each line of a long note with `note`. To catch a note that runs on, a line that starts an entry or names the camera is a mistake if it's directly below a `note` line, and is indented further than the first line of that note's entry. Each leading space or tab counts as one. If you did mean a new entry, leave a blank line above it. Indentation matters nowhere else, so **a run-on line that isn't indented that far can't be noticed.**
+    stet build -o tmp/teardown
+    tmp/teardown examples/box.txt "shutter blades"
+
+It prints this checklist. The wind key isn't in the way, so it stays on.
+
+    Box camera
+    Reaching the shutter blades
+    2 steps, 4 screws, 1 turn (no order of these steps has fewer)
+
+    TAKE APART
+    Set down the body so that its left faces up.
+       1. 4 × plate screws -> tray 1
+          Holding: front plate.
+          M2 × 4, brass.
+    Turn the body so that its front faces up.
+          Loose, and may fall: front plate.
+       2. front plate
+        * Reached: shutter blades
+          Never oil them.
+
+    PUT BACK
+    Set down the body so that its front faces up.
+       2. front plate
+    Turn the body so that its left faces up.
+          Loose, and may fall: front plate.
+       1. 4 × plate screws <- tray 1
+          M2 × 4, brass.
+
+## Running it
+
+The first argument is the notes, and the others are the parts that you want to reach. These commands use the notes on a larger camera:
+
+    tmp/teardown examples/kestrel.txt                                         # lists the parts
+    tmp/teardown examples/kestrel.txt "shutter blades" --chart tmp/chart.svg  # checklist and chart
+    tmp/teardown examples/kestrel.txt mirror --remove                         # takes the part off too
+    tmp/teardown examples/kestrel.txt mirror escapement --take meter          # reaches two, takes one off
+
+- `--remove` takes off all the parts that you name.
+- `--take PART` takes off one part, and may be repeated.
+- `--chart FILE` saves the chart as SVG. `--chart -` prints it in place of the checklist.
+
+The exit code is 1 for a mistake in the notes or a job that can't be done, 2 for a wrong command line or unreadable notes, and 3 if the output couldn't be written.
+
+## Writing the notes
+
+Each line is a keyword and a value. `camera NAME` gives the camera's name, and may be left out. The other lines make up *entries*, which describe the parts and can be in any order. Case doesn't matter.
 
 | An entry starts with | For |
 |-|-|
@@ -55,9 +90,29 @@ Start each line of a long note with `note`. To catch a note that runs on, a line
 | `count 3` | How many screws or small parts there are. `screws` needs this line. |
 | `note TEXT` | A reminder to show at its step. |
 
-An assembly that opens in place may have no step, so its note also comes once, directly before the first step or stop inside it, as `Before opening the flash: Discharge the capacitor first.` Outer assemblies go first. The chart has the note where that side spine first starts.
+A line that starts with `#` is a comment. **To comment out an entry, comment out all of its lines.** If you comment out just the first, the others go to the entry above.
 
-The step for screws that loosen in place reads `Loosen 2 × grub screws`, and `Tighten 2 × grub screws` on the way back. They take no compartment, and aren't among the summary's screws. They still come out and go to the tray if you ask to take them off, or if they cover something that the job needs. Their step doesn't say why, even if your note on them says "Loosen only". Marking screws never changes which steps a job has, or their order, even if another order would let more of them stay in.
+Start each line of a long note with `note`. To catch a note that runs on, a line that starts an entry or names the camera is a mistake if it's directly below a `note` line, and is indented further than the first line of that note's entry. Each leading space or tab counts as one. If you did mean a new entry, leave a blank line above it. Indentation matters nowhere else, so **a run-on line that isn't indented that far can't be noticed.**
+
+## Reading the checklist
+
+**Steps and stops.** A numbered line is a *step*, which takes something off. Screws and small parts go to a numbered compartment of a tray. Each part that you named gets one *stop*, which is a `Reached` or `Removed` line. Stops with no step, turn or setting down between them are in the order of the notes.
+
+**Assemblies.** An assembly is lifted out before it's opened on the bench, unless it's marked `opens in place`. The body is finished first, and then each assembly on the bench. Of those waiting, the one that was lifted out last goes first.
+
+An assembly that opens in place may have no step, so its note also comes once, directly before the first step or stop inside it, as `Before opening the flash: Discharge the capacitor first.` Outer assemblies go first.
+
+**Screws that loosen in place.** Their step reads `Loosen 2 × grub screws`, and `Tighten 2 × grub screws` on the way back. They take no compartment, and aren't among the summary's screws. They still come out and go to the tray if you ask to take them off, or if they cover something that the job needs. Their step doesn't say why, even if your note on them says "Loosen only". Marking screws never changes which steps a job has, or their order, even if another order would let more of them stay in.
+
+**Loose parts.** Under each `Turn` or `Set down` line, there and back, `Loose, and may fall: prism.` lists whatever is then on that piece with all of its fasteners off or loosened, even if it's covered. What has left in an assembly is on that assembly.
+
+**Putting it back.** The list under `PUT BACK` undoes the steps in reverse. If you named two or more parts, it says `Check first` under the step that hides any of them again.
+
+## Reading the chart
+
+The black spine is the body, and each opened assembly has a colored side spine. If the assembly opens in place, its note is where that spine first starts. Screws and small parts branch off to numbered tray compartments, and assemblies that stay whole branch off as green cards. Screws that are only loosened are a hollow diamond on the spine, and each stop is a red mark.
+
+The left margin shows which way up the work lies, and what's loose on it. The reassembly list is at the bottom, with the same notes and warnings as the checklist's.
 
 ## What's proved, checked and tested
 
