@@ -116,38 +116,91 @@ The left margin shows which way up the work lies, and what's loose on it. The re
 
 ## What's proved, checked and tested
 
-The program first makes a *plan*: the steps, the stops, the tray and the order for putting it all back. It then writes the checklist and draws the chart from that plan. The checks and proofs are about the plan, unless they say otherwise. **That the checklist and the chart show the plan's steps and stops in the right order, with nothing added or repeated, is only tested.**
+The program first makes a *plan*: the steps, the stops, the tray and the order for putting it all back. It then writes the checklist and draws the chart from that plan. The checks and proofs are about the plan, unless they say otherwise.
 
-A *safe order* takes nothing off twice, or while something still covers or holds it. It ends with every part that you named uncovered, and off if you asked for that. src/safety.stet states that exactly. In these rules, loosening a screw counts as taking it off, except in the rules on loosening, the tray and what a step hides.
+In short, every plan is checked to be safe, and it's proved that a plan has no step to spare and loses no screw. That it has the fewest turns is only tested. **That the checklist and the chart show the plan's steps and stops in the right order, with nothing added or repeated, is only tested too.**
+
+Below, *proved* means that a rule holds for every input. *Only tested* means that it was tried on examples, mostly against a model that shares no code with the program. In these rules, loosening a screw counts as taking it off, except in the rules on loosening, the tray and what a step hides.
+
+### Safety
+
+A *safe order* takes nothing off twice, or while something still covers or holds it. It ends with every part that you named uncovered, and off if you asked for that. src/safety.stet states that exactly.
 
 **Checked on every run:**
-- The plan is a safe order. It's proved that in such an order each fastener is off before what it holds, even inside an assembly.
+- The plan is a safe order.
 - Each part that you named has exactly one stop. `Removed` follows the part's own step. At `Reached` the part is uncovered, and hasn't come off, either by itself or in an assembly that opens in place.
 
-The checks are proved to match those rules, and no plan can skip them. If one ever failed, the program would stop with no steps printed.
+**Proved:**
+- The checks match those rules, and no plan can skip them. If one ever failed, the program would stop with no steps printed.
+- In a safe order, each fastener is off before what it holds, even inside an assembly.
+- You're only told that parts are in each other's way if the job has no safe order.
+
+**Only tested:**
+- A job that can be done gets a plan that passes the checks.
+- A refusal lists a true loop with no missing link. Random refusals are read back and followed around.
+
+### The notes and the job
 
 **Proved:**
-- *The notes.* The plan uses each `covers`, `holds`, `in`, `opens in place` and `loosens in place` line, for the entry above it and with every name that it lists. Nothing else is taken to cover, hold or contain anything, except that screws are in an assembly if all that they hold is.
-- *The job* has just the parts that you named, and asks to take off just those that you said to. Naming them in another order, or twice, gives the same job.
+- The plan uses each `covers`, `holds`, `in`, `opens in place` and `loosens in place` line, for the entry above it and with every name that it lists.
+- Nothing else is taken to cover, hold or contain anything, except that screws are in an assembly if all that they hold is.
+- The job has just the parts that you named, and asks to take off just those that you said to. Naming them in another order, or twice, gives the same job.
+
+**Only tested:**
+- Good notes are accepted, and their `side`, `count` and `note` lines are read rightly. 600 random cameras of up to 60 entries are written out and read back.
+- The right spellings count as the same name.
+- A wrong `loosens` line is refused, and so is a note that runs on. 3,000 random texts try the rule on indentation.
+
+### What comes off, and in what order
+
+**Proved:**
 - *Nothing comes off that could have stayed on.* No safe order does the job with only some of the plan's steps, though a different choice of steps might be shorter. If the whole job is to reach one part, that part stays on.
 - *An assembly stays whole unless the job needs something inside it.* No safe order keeps one more assembly whole, unless it opens one that the plan doesn't. An assembly always counts as opened if you named a part in it.
-- *Refusals.* You're only told that parts are in each other's way if the job has no safe order.
-- *Loosening.* Screws are loosened, and not taken out, just when they're marked `loosens in place`, you didn't ask to take them off, and leaving them in blocks no step or stop of this plan. Nothing is taken off or reached under a loosened screw.
-- *The tray.* Each set of screws or small parts that comes off is in exactly one compartment, which is the one that its step names. The tray has nothing else, and so no loosened screws.
-- *Putting back.* The plan undoes each step exactly once, in reverse order. It tightens each loosened set of screws exactly once, and no other.
-- *What a step hides.* The parts to check at a step are just the named parts that are in view before it's put back, and not after.
-- *What's loose.* After any number of steps, the parts that count as loose on a piece are just those that are on it and have fasteners, with every one off or loosened. They're in the order of the notes. That each turn and setting down prints the list for its own piece and moment is only tested.
-- *The checklist* has a line for each stop, and one for each step, with its number, count and name. Screws and small parts have a line to their compartment and a line back from it, with the same numbers. Loosened screws have a `Loosen` line and a `Tighten` line.
-- *Notes before opening.* If an assembly that opens in place has a note, the checklist has its `Before opening` line somewhere above each step and stop inside it.
-- *The chart* is never saved without first finding that the file isn't the notes, and no other file is written. Of the drawing, only the numbers and side spines that it starts from are proved, and not what ends up in the picture.
+- Screws are loosened, and not taken out, just when they're marked `loosens in place`, you didn't ask to take them off, and leaving them in blocks no step or stop of this plan. Nothing is taken off or reached under a loosened screw.
 
-**Only tested,** mostly against a model that shares no code with the program:
-- *Reading the notes:* that good notes are accepted, that a wrong `loosens` line or a note that runs on is refused, which spellings count as the same name, and the `side`, `count` and `note` lines. 600 random cameras of up to 60 entries are written out and read back, and 3,000 random texts try the rule on indentation.
-- That a job that can be done gets a plan that passes the checks, and that a refusal lists a true loop with no missing link. Random refusals are read back and followed around.
-- That `loosens in place` moves no step or stop.
-- *The order of work:* the body comes first, and then the assembly that was lifted out last. Nothing is done in an assembly that opens in place once it's been lifted out. Stops that come together are in the order of the notes.
-- That an opened assembly is left in place if it can be, and that no order of the same steps and stops has fewer turns. These are compared with trying every way, for 4,000 jobs of one part and 3,000 of two to four, on cameras of up to ten entries, and the turns on 300 tangles of 15 parts too. On a very tangled job the search can't try every order, and the summary then says "another order may have fewer".
-- *The rest of the checklist:* the order of its lines, the sides and turns, the title, the summary, the warnings, the notes at steps and stops, that `Before opening` comes just once and directly before the first work inside, the `Check first` lines, and that a part or an assembly has its line under `PUT BACK`.
-- *All that the chart shows,* including that each step, stop, note, warning and compartment is drawn, and its reassembly list. The pictures of the camera are only compared with examples/kestrel.svg.
+**Only tested:**
+- An opened assembly is left in place if it can be.
+- No order of the same steps and stops has fewer turns. On a very tangled job the search can't try every order, and the summary then says "another order may have fewer".
+- The body comes first, and then the assembly that was lifted out last. Nothing is done in an assembly that opens in place once it's been lifted out. Stops that come together are in the order of the notes.
+- `loosens in place` moves no step or stop.
+
+The first two of those are compared with trying every way, for 4,000 jobs of one part and 3,000 of two to four, on cameras of up to ten entries. The turns are also compared on 300 tangles of 15 parts.
+
+### The tray and the way back
+
+**Proved:**
+- Each set of screws or small parts that comes off is in exactly one compartment, which is the one that its step names. The tray has nothing else, and so no loosened screws.
+- The plan undoes each step exactly once, in reverse order. It tightens each loosened set of screws exactly once, and no other.
+- The parts that a step hides are just the named parts that are in view before it's put back, and not after.
+
+### The checklist and the chart
+
+**Proved:**
+- The checklist has a line for each stop, and one for each step, with its number, count and name. Screws and small parts have a line to their compartment and a line back from it, with the same numbers. Loosened screws have a `Loosen` line and a `Tighten` line.
+- If an assembly that opens in place has a note, the checklist has its `Before opening` line somewhere above each step and stop inside it.
+- After any number of steps, the parts that count as loose on a piece are just those that are on it and have fasteners, with every one off or loosened. They're in the order of the notes.
+- The chart is never saved without first finding that the file isn't the notes, and no other file is written.
+- The drawing starts from the right step numbers and side spines. That doesn't cover what ends up in the picture.
+
+**Only tested:**
+- Each turn and setting down prints the list of loose parts for its own piece and moment.
+- `Before opening` comes just once, and directly before the first work inside.
+- The rest of the checklist is right: the order of its lines, the sides and turns, the title, the summary, the warnings, the notes at steps and stops, the `Check first` lines, and that a part or an assembly has its line under `PUT BACK`.
+- The chart is right in all that it shows, including each step, stop, note, warning and compartment, and its reassembly list. The pictures of the camera are only compared with examples/kestrel.svg.
 
 To test the checklist and the chart, both are read back as a repairer would read them, and followed in the model. That's done for over 500 random jobs of one to nine parts, with and without `loosens in place`.
+
+## Changing the program
+
+A job goes through the modules in src/ in this order:
+
+| Modules | What they do |
+|-|-|
+| entries, notes | They read the notes into a camera. |
+| needs, selection, ordering | They choose what comes off, and put it in order. |
+| plan, with steps, loosening and hiding | They check that order, and make the plan from it. |
+| walk | It lists the turns, steps and stops as the repairer meets them, there or back. |
+| wording, with unfastened | They say what she's told at each. A new line for her goes in `under_move` or `under_handling`. |
+| checklist, chart | They lay that out. The chart's pieces are in spines, poses, tray and reassembly. |
+
+The rules that the proofs are about are stated in fidelity, safety, necessity and completeness, or beside their code. The tests in src/rules/ run the whole command, with a file for each rule, and the slow model is in src/model.tests. To check a change, run `stet prove --thorough` and then `stet test --thorough --scripts`.
