@@ -2,7 +2,7 @@
 part proofs/checklist
 
 import ./camera { Camera, Id }
-import ./completeness { has_note, line_for, shows }
+import ./completeness { has_note, has_notes_around, has_notes_before, line_for, shows }
 import ./plan { Plan }
 import ./walk { Direction, Move, Stage, are_moves_of, enters_before_working }
 import ./wording { Advice }

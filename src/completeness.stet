@@ -49,7 +49,7 @@ spec fn count_of(item: Item) -> [u8] {
   if item.count == 1 { [] } else { signed_decimal(item.count) + " × " }
 }
 
-spec fn has_notes_before(text: [u8], camera: Camera, item: Id, line: [u8]) -> Bool {
+pub spec fn has_notes_before(text: [u8], camera: Camera, item: Id, line: [u8]) -> Bool {
   any earlier: [u8] {
     has_notes_around(earlier, camera, item) and text.contains(earlier + line)
   }

@@ -25,9 +25,15 @@ proof fn line_is_shown(
   require line_for(camera, stages[at].move, direction) is some(added) and after == before + added
   claim shows(after, camera, stages[at].move, direction)
 
-  prove if direction is :apart {
-    completeness.has_notes_around(before, camera, stages[at].move.item())
+  // The prover finds this by itself, but only after a long search.
+  if direction is :apart and line_for(camera, stages[at].move, direction) is some(added) {
+    line_follows_notes(before, camera, stages[at].move.item(), added)
   }
+}
+
+proof fn line_follows_notes(earlier: [u8], camera: Camera, item: Id, added: [u8]) {
+  require has_notes_around(earlier, camera, item)
+  claim has_notes_before(earlier + added, camera, item, added)
 }
 
 proof fn steps_are_shown(text: [u8], plan: Plan, stages: [Stage], direction: Direction) {
